@@ -1,0 +1,45 @@
+// A registry of each site's DSCP markings and queue weights, which tenants publish and routers
+// fetch. Any number of copies can share the database. NOTES.md lists the rules that always hold,
+// and README.md says what checks each of them.
+
+import cores
+import settings
+import system
+import server/config
+import server/db { Db }
+import server/http
+import server/members
+import server/session
+import server/session_sql
+import ./access
+import ./accounts
+import ./database
+import ./tenants
+
+fn add_routes(edit router: http.Router<Text>) {
+  accounts.add_routes(edit router)
+  tenants.add_routes(edit router)
+  router.health("/healthz", () => true)
+}
+
+fn main() {
+  system.private_file_modes()
+  host = settings.host("HOST") else "127.0.0.1"
+  port = settings.port("PORT") else 8080
+  http_config = http.Config { max_body: 65_536, staff_role: access.staff_role }
+
+  // Check the settings first, since a migration can't be undone.
+  http_config.validate(host)
+
+  var opened = db.open_from_settings(db.all_serializable())
+  opened.migrate<database.Migrations>()
+  with Db = opened {
+    members.add_admin_from_env("OWNER_NAME", "OWNER_PASSWORD", database.accounts, access.owner_role)
+  }
+
+  cores.each(config.core_count(port), _ => {
+    with Db = opened, session.Sessions = session_sql.in_db() {
+      http.serve(host, port, http_config, access.sign_in, http.json_errors, add_routes)
+    }
+  })
+}

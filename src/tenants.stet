@@ -1,0 +1,25 @@
+// The routes for tenants and their contracts.
+import error
+import json { Json }
+import sql { Row }
+import server/db { Tx }
+import server/http { Created, Staff }
+import server/row_ids { Id }
+import server/verbs { Verbs }
+import ./access { Tenants }
+import ./units { Kbps, Name }
+
+pub fn add_routes(edit router: http.Router<Text>) { router.change("POST /tenants", add_tenant) }
+
+data Tenant is Json, Row { id: Id<Tenants>, name: Text, contract_kbps: Kbps }
+data NewTenant is Json { name: Name, contract_kbps: Kbps }
+
+fn add_tenant(staff: Staff<Text>, edit tx: Tx, new: NewTenant) -> Created<Tenant> {
+  added = tx.execute_one<Tenant>("""
+    insert into {access.tenants_for_staff(staff)} (name, contract_kbps)
+    values ({new.name}, {new.contract_kbps})
+    on conflict (name) do nothing returning *
+    """)
+
+  Created(added else fail error.conflict("another tenant has that name", code: "name_taken"))
+}

@@ -1,0 +1,14 @@
+// The values that several kinds of request have in common.
+
+// Bandwidth in kilobits a second, up to a petabit.
+pub type Kbps = Int where 0 <= it <= 1_000_000_000_000
+
+// Names are passed on to routers and terminals, so they have no line breaks or escapes.
+pub type Name = Text
+  where is_name(it), "must have 1 to 64 printable characters, and no space at either end"
+
+fn is_name(text: Str) -> Bool {
+  1 <= text.char_count() <= 64
+    and text.trim() == text
+    and text.chars.all(char => not char.is_unsafe_to_print())
+}
