@@ -6,6 +6,7 @@ import server/http { Staff }
 import server/members_sql
 import server/row_ids
 import server/tables
+import server/verbs
 import ./database { accounts }
 
 // ## Callers
@@ -16,6 +17,16 @@ pub const owner_role = 2
 
 pub fn sign_in(request: http.SignInRequest) -> auth.SignIn<Text> {
   members_sql.identify_caller(request, accounts)
+}
+
+pub check Owner { pub readonly staff: Staff<Text> }
+
+pub Owner is verbs.Caller<Text> {
+  checks = ["owner"]
+  role = owner_role
+  fn admit(take by: Staff<Text>, _given: (), edit _tx: verbs.NoDatabase) -> Owner {
+    Owner { staff: by }
+  }
 }
 
 // ## Tables

@@ -1,14 +1,77 @@
-// What people do with their own accounts.
-import server/http { Anyone, NoLimit, Request, Response }
-import server/members
+// Accounts and sessions. Nobody signs up: each person is invited, and chooses their own password.
+import json { Json }
+import server/account { Password }
+import server/auth
+import server/db { Tx }
+import server/http { Anyone, NoLimit, Request, Response, SignedIn, Staff }
+import server/members { Member }
+import server/members_sql
+import server/owned
+import server/password_reset
 import server/verbs { Verbs }
+import ./access
 import ./database { accounts }
 
 pub fn add_routes(edit router: http.Router<Text>) {
-  router.with(members.slow, group => group.write("POST /login", log_in))
+  router.with(members.slow, group => {
+    group.write("POST /join", join)
+    group.write("POST /login", log_in)
+    group.write("POST /password", change_password)
+  })
+
+  router.write("POST /logout", log_out)
+  router.read("GET /accounts", list_accounts)
+  router.change("DELETE /accounts/:id", remove_account)
+
+  // A code is never stored, so a retry can't be sent the same one. It gets a new one.
+  router.change("POST /staff", invite_staff, key: :ignored)
 }
 
-// The library slows down wrong guesses itself.
+// ## A person's own account
+// The library slows down wrong guesses itself, so the public routes need no limit.
+
+data Joining is Json { code: Text, password: Password }
+
+fn join(_: Anyone<NoLimit>, request: Request, form: Joining) -> Response {
+  password_reset.finish(request, form.code, form.password, accounts, (_, _) => http.empty(204))
+}
+
 fn log_in(_: Anyone<NoLimit>, request: Request) -> Response {
   members.log_in_by_name(request, accounts)
+}
+
+data PasswordChange is Json { old_password: Password, new_password: Password }
+
+fn change_password(caller: SignedIn<Text>, request: Request, form: PasswordChange) -> Response {
+  members.new_password(request, caller, form.old_password, form.new_password, accounts, (_, me) => {
+    me.to_response()
+  })
+}
+
+fn log_out(caller: SignedIn<Text>, request: Request) -> Response {
+  members.log_out(request, caller, accounts)
+}
+
+// ## Other people's accounts
+
+data Invitation is Json { name: Text }
+
+fn invite_staff(owner: access.Owner, edit tx: Tx, invitation: Invitation) -> Response {
+  (code, permission) = (auth.new_token(), members.as_staff(owner.staff))
+  member = password_reset.invite_by_hand(edit tx, invitation.name, code, permission, accounts)
+  members.set_role(edit tx, member.id, access.staff_role, permission, accounts)
+  Member { ..member, role: access.staff_role }.to_response(201).with_token("code", code)
+}
+
+data AccountPage is Json { items: List<Member>, next: Text? }
+
+fn list_accounts(_: Staff<Text>, paging: owned.Wanted<100>) -> AccountPage {
+  wanted = paging.page()
+  page = members_sql.list(wanted.after else "", wanted.limit)
+  AccountPage { items: page.items, next: page.next }
+}
+
+// Staff can only remove an account whose role is below their own.
+fn remove_account(staff: Staff<Text>, edit tx: Tx, id: Str) {
+  members.remove_account(edit tx, id, members.as_staff(staff), accounts)
 }

@@ -1,6 +1,7 @@
 // The tables, and the rules that the database keeps about them.
 import server/db
 import server/idempotency_sql
+import server/jobs_sql
 import server/members_sql
 import server/session_sql
 
@@ -25,5 +26,7 @@ pub Migrations is db.Schema {
           contract_kbps bigint not null check (contract_kbps >= 0))
         """,
     ),
+    members_sql.create_reset_table,
+    jobs_sql.create_calls_table,  // The library needs it for invitations.
   ]
 }

@@ -25,6 +25,62 @@ fn log_in(name: Str) -> TestClient {
   as_user(name).with_login(try_log_in(name, password_of(name)))
 }
 
+// ## Accounts
+
+fn named(name: Str) -> Text { json.object().put("name", name).finish() }
+
+fn try_join(code: Str, password: Str) -> Reply {
+  anonymous().post("/join", json.object().put("code", code).put("password", password).finish())
+}
+
+fn accept(invitation: Reply) -> TestClient {
+  name = invitation.text_at("name")
+  expect try_join(invitation.text_at("code"), password_of(name)).status() == 204
+  log_in(name)
+}
+
+test "an invitation works once, and inviting again ends the last code" {
+  with_server(() => {
+    owner = log_in("owner")
+    (first, second) = (owner.post("/staff", named("sam")), owner.post("/staff", named("sam")))
+    expect try_join(first.text_at("code"), password_of("sam")).status() == 403
+    expect post_tenant(accept(second), "acme", 1).status() == 201
+    expect try_join(second.text_at("code"), "a thief's password").status() == 403
+    expect owner.post("/staff", named("sam")).status() == 409
+  })
+}
+
+test "only the owner adds and removes staff" {
+  with_server(() => {
+    owner = log_in("owner")
+    invitation = owner.post("/staff", named("sam"))
+    sam = accept(invitation)
+    expect sam.post("/staff", named("sue")).status() == 403
+
+    first_page = sam.get("/accounts?limit=1")
+    second_page = sam.get("/accounts?after={first_page.text_at("next")}")
+    expect first_page.text_at("items.0.name") == "owner"
+    expect second_page.int_at("items.size") == 1 and second_page.text_at("items.0.name") == "sam"
+    expect sam.delete("/accounts/{first_page.text_at("items.0.id")}").status() == 403
+
+    expect owner.delete("/accounts/{invitation.text_at("id")}").status() == 204
+    expect sam.get("/accounts").status() == 401
+  })
+}
+
+test "a new password or logging out ends a session" {
+  with_server(() => {
+    (here, elsewhere) = (log_in("owner"), log_in("owner"))
+    form =
+      json.object().put("old_password", password_of("owner")).put("new_password", "one that's new")
+    renewed = here.with_login(here.post("/password", form.finish()))
+    expect elsewhere.get("/accounts").status() == 401
+    expect try_log_in("owner", "one that's new").status() == 200
+    expect renewed.post("/logout", "").status() == 204
+    expect renewed.get("/accounts").status() == 401
+  })
+}
+
 // ## Tenants
 
 fn post_tenant(client: TestClient, name: Str, contract_kbps: Int) -> Reply {
