@@ -1,9 +1,12 @@
 // Who is calling, and which rows they may reach. A statement takes each table from one of these
 // functions, and the library adds the owner's condition, so a handler can't forget it.
-import sql
+import error
+import sql { Row }
 import server/auth
-import server/http { Staff }
+import server/db { Tx }
+import server/http { MaybeStaff, Staff }
 import server/members_sql
+import server/owned
 import server/row_ids
 import server/tables
 import server/verbs
@@ -47,6 +50,45 @@ pub Tenants is row_ids.Table {
   fn column() -> row_ids.Column { Tenants.whole().ids_in("id") }
 }
 
+pub type Admins {}
+data Seat is Row { account_id: Text }
+
+Admins is tables.OfTenant {
+  Tenant = Customer
+  name = "tenant_admin"
+  tenant_column = "tenant_id"
+  may_cross = ["account_id"]
+}
+
+Admins is tables.Admits {
+  Row = Seat
+  member_column = "account_id"
+}
+
+// Staff see every tenant, and an admin only their own.
+pub fn visible_tenants(user: MaybeStaff<Text>) -> sql.Rows<Tenants> {
+  if user.staff is some(staff) { return tenants_for_staff(staff).read_only() }
+  Tenants.readable_in(Admins.tenants_of(user.caller.owner()))
+}
+
+// ## What staff reach
+
 pub fn tenants_for_staff(staff: Staff<Text>) -> sql.Writable<Tenants, sql.Everyone> {
   Tenants.whole().for_staff(staff)
+}
+
+fn tenant_for_staff(edit tx: Tx, _staff: Staff<Text>, id: Int) -> owned.TenantOf<Customer> {
+  error.found(owned.owner_by_row_in(edit tx, Tenants.whole(), "id", id))
+}
+
+pub fn admins_for_staff(edit tx: Tx, staff: Staff<Text>, tenant: Int) -> sql.Writable<Admins> {
+  tables.any_owner_references<Admins>()  // An account has no tenant until a row here gives it one.
+  Admins.writable(tenant_for_staff(edit tx, staff, tenant))
+}
+
+// Returns the id of the tenant that this account is an admin of.
+pub fn tenant_of_account(edit tx: Tx, staff: Staff<Text>, account: Str) -> Int? {
+  tx.one<Int>(
+    "select tenant_id from {Admins.whole().for_staff(staff)} where account_id = {account}"
+  )
 }

@@ -1,4 +1,5 @@
 // Accounts and sessions. Nobody signs up: each person is invited, and chooses their own password.
+import error
 import json { Json }
 import server/account { Password }
 import server/auth
@@ -54,11 +55,16 @@ fn log_out(caller: SignedIn<Text>, request: Request) -> Response {
 
 // ## Other people's accounts
 
-data Invitation is Json { name: Text }
+pub data Invitation is Json { name: Text }
+
+pub fn name_taken() -> error.Error { error.conflict("that name is taken", code: "taken") }
 
 fn invite_staff(owner: access.Owner, edit tx: Tx, invitation: Invitation) -> Response {
   (code, permission) = (auth.new_token(), members.as_staff(owner.staff))
   member = password_reset.invite_by_hand(edit tx, invitation.name, code, permission, accounts)
+
+  // A name that's invited again keeps its account, so that mustn't have been meant for a tenant.
+  if access.tenant_of_account(edit tx, owner.staff, member.id) is not none { fail name_taken() }
   members.set_role(edit tx, member.id, access.staff_role, permission, accounts)
   Member { ..member, role: access.staff_role }.to_response(201).with_token("code", code)
 }

@@ -28,5 +28,14 @@ pub Migrations is db.Schema {
     ),
     members_sql.create_reset_table,
     jobs_sql.create_calls_table,  // The library needs it for invitations.
+    db.step(
+      "create_tenant_admin",
+      """
+        create table tenant_admin (
+          account_id text primary key references st_member on delete cascade,
+          tenant_id bigint not null references tenant);
+        create index admin_by_tenant on tenant_admin (tenant_id, account_id)
+        """,
+    ),
   ]
 }

@@ -13,12 +13,14 @@ import server/session
 import server/session_sql
 import ./access
 import ./accounts
+import ./admins
 import ./database
 import ./tenants
 
 fn add_routes(edit router: http.Router<Text>) {
   accounts.add_routes(edit router)
   tenants.add_routes(edit router)
+  admins.add_routes(edit router)
   router.health("/healthz", () => true)
 }
 

@@ -1,6 +1,7 @@
 // These tests run the real server beside an empty database, on a simulated network and clock.
 import json
 import keys { FakeKeys }
+import tasks
 import server/db { Schema }
 import server/scenarios { Reply, TestClient, anonymous, as_user }
 import server/test_db
@@ -99,5 +100,62 @@ test "staff add a tenant, with a name of its own and a contract that's in range"
     expect post_tenant(staff, "acme", 1).text_at("code") == "name_taken"
     expect post_tenant(staff, "bolt", -1).status() == 400
     expect post_tenant(staff, "bolt", 1_000_000_000_001).status() == 400
+  })
+}
+
+data TestTenant { path: Text, admin: TestClient }
+
+fn add_admin(staff: TestClient, tenant_path: Str, name: Str) -> TestClient {
+  accept(staff.post("{tenant_path}/admins", named(name)))
+}
+
+// Its admin has the same name.
+fn add_tenant(staff: TestClient, name: Str, contract_kbps: Int) -> TestTenant {
+  path = "/tenants/{post_tenant(staff, name, contract_kbps).int_at("id")}"
+  TestTenant { path, admin: add_admin(staff, path, name) }
+}
+
+test "staff see every tenant, and an admin only their own" {
+  with_server(() => {
+    staff = log_in("owner")
+    (acme, bolt) = (add_tenant(staff, "acme", 500), add_tenant(staff, "bolt", 700))
+    expect staff.get("/tenants").int_at("items.size") == 2
+    seen = bolt.admin.get("/tenants")
+    expect seen.int_at("items.size") == 1 and seen.text_at("items.0.name") == "bolt"
+    expect bolt.admin.get(bolt.path).int_at("contract_kbps") == 700
+    expect bolt.admin.get(acme.path).status() == 404
+    expect post_tenant(bolt.admin, "cog", 1).status() == 403
+    expect bolt.admin.post("{acme.path}/admins", named("spy")).status() == 403
+    expect staff.post("/tenants/99/admins", named("cog")).status() == 404
+  })
+}
+
+test "staff dismiss an admin by removing their account" {
+  with_server(() => {
+    staff = log_in("owner")
+    acme = add_tenant(staff, "acme", 500)
+    id = staff.get("{acme.path}/admins").text_at("items.0.id")
+    expect staff.delete("/accounts/{id}").status() == 204
+    expect acme.admin.get(acme.path).status() == 401
+    expect staff.get("{acme.path}/admins").int_at("items.size") == 0
+  })
+}
+
+test "a name that's invited for one job can't be invited for another" {
+  with_server(() => {
+    owner = log_in("owner")
+    for name in ["acme", "bolt"] { _ = post_tenant(owner, name, 1) }
+    jobs: List<Text> = ["/staff", "/tenants/1/admins", "/tenants/2/admins"]
+    for at, job in jobs {
+      invitation = owner.post(job, named("pat{at}"))
+      for other in jobs {
+        if other != job { expect owner.post(other, named("pat{at}")).status() == 409 }
+      }
+
+      expect accept(invitation).get("/tenants").int_at("items.size") == if at == 0 { 2 } else { 1 }
+    }
+
+    statuses = tasks.map_index(3, at => owner.post(jobs[at], named("lee")).status())
+    expect statuses.sorted() == [201, 409, 409]
   })
 }

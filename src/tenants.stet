@@ -2,14 +2,19 @@
 import error
 import json { Json }
 import sql { Row }
-import server/db { Tx }
-import server/http { Created, Staff }
+import server/db { Page, Tx }
+import server/http { Created, MaybeStaff, Staff }
+import server/owned
 import server/row_ids { Id }
 import server/verbs { Verbs }
 import ./access { Tenants }
 import ./units { Kbps, Name }
 
-pub fn add_routes(edit router: http.Router<Text>) { router.change("POST /tenants", add_tenant) }
+pub fn add_routes(edit router: http.Router<Text>) {
+  router.change("POST /tenants", add_tenant)
+  router.read("GET /tenants", list_tenants)
+  router.read("GET /tenants/:tenant", show_tenant)
+}
 
 data Tenant is Json, Row { id: Id<Tenants>, name: Text, contract_kbps: Kbps }
 data NewTenant is Json { name: Name, contract_kbps: Kbps }
@@ -22,4 +27,12 @@ fn add_tenant(staff: Staff<Text>, edit tx: Tx, new: NewTenant) -> Created<Tenant
     """)
 
   Created(added else fail error.conflict("another tenant has that name", code: "name_taken"))
+}
+
+fn list_tenants(user: MaybeStaff<Text>, paging: owned.Wanted<100>) -> Page<Tenant> {
+  db.page<Tenant>(access.visible_tenants(user), "id", paging.page())
+}
+
+fn show_tenant(user: MaybeStaff<Text>, tenant: Int) -> Tenant {
+  error.found(db.find<Tenant>(access.visible_tenants(user), tenant))
 }

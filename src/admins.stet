@@ -1,0 +1,55 @@
+// Staff decide who each tenant's admins are. To dismiss one, they remove the account.
+import json { Json }
+import sql { Row }
+import server/auth
+import server/db { Page, Tx }
+import server/http { Response, Staff }
+import server/members
+import server/members_sql
+import server/owned
+import server/password_reset
+import server/verbs { Verbs }
+import ./access
+import ./accounts { Invitation }
+import ./database
+
+pub fn add_routes(edit router: http.Router<Text>) {
+  router.change("POST /tenants/:tenant/admins", invite_admin, key: :ignored)
+  router.query("GET /tenants/:tenant/admins", list_admins)
+}
+
+fn invite_admin(staff: Staff<Text>, edit tx: Tx, tenant: Int, invitation: Invitation) -> Response {
+  admins = access.admins_for_staff(edit tx, staff, tenant)
+  (code, permission) = (auth.new_token(), members.as_staff(staff))
+  member =
+    password_reset.invite_by_hand(edit tx, invitation.name, code, permission, database.accounts)
+
+  // A name that's invited again keeps its account, so that mustn't have been meant for another job.
+  employer = access.tenant_of_account(edit tx, staff, member.id)
+  if member.role >= access.staff_role or (employer is some(other) and other != tenant) {
+    fail accounts.name_taken()
+  }
+
+  if employer is none {
+    tx.execute("insert into {admins} (account_id) values ({member.id})")
+  }
+
+  member.to_response(201).with_token("code", code)
+}
+
+data Admin is Json, Row { id: Text, name: Text }
+
+fn list_admins(
+  staff: Staff<Text>,
+  edit tx: Tx,
+  tenant: Int,
+  paging: owned.Wanted<100>,
+) -> Page<Admin> {
+  admins = access.admins_for_staff(edit tx, staff, tenant)
+  rows: sql.Rows<Admin> = """
+    select person.id, person.name from {admins}
+    join {members_sql.member_names()} person on person.id = tenant_admin.account_id
+    """
+
+  tx.page<Admin>(rows, "name, id", paging.page())
+}
