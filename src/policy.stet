@@ -1,0 +1,63 @@
+// What a site's policy says, and what makes one valid.
+import json { Json }
+import ./units { Kbps, Name }
+
+pub type Dscp = Int where 0 <= it <= 63
+pub type Weight = Int where 0 <= it <= 100
+
+pub data Marking { class: Name, dscp: Dscp }
+pub data Queue { name: Name, weight: Weight }
+
+// A policy as a tenant sends it.
+pub data Draft is Json { expedited_kbps: Kbps, markings: List<Marking>, queues: List<Queue> }
+
+// A policy that may be published. Only this type is saved, or sent to a router.
+pub type Policy {
+  pub readonly expedited_kbps: Kbps,
+  pub readonly markings: List<Marking>,
+  pub readonly queues: List<Queue>,
+}
+  claim @queues.sum(queue => queue.weight) == 100
+
+pub Policy is Json { is_saved = true }
+
+pub type Flaw = weights_sum_to(Int) | repeated_class | repeated_queue
+
+pub fn Draft.to_policy(self) -> Policy {
+  // No draft is refused without a reason.
+  claim succeeds
+    == (@queues.sum(queue => queue.weight) == 100
+      and are_distinct(@markings.map(marking => marking.class))
+      and are_distinct(@queues.map(queue => queue.name)))
+
+  // The policy is just what the tenant wrote.
+  claim if succeeds {
+    result.expedited_kbps == @expedited_kbps
+      and result.markings == @markings
+      and result.queues == @queues
+  }
+
+  total = @queues.sum(queue => queue.weight)
+  if total != 100 { fail Flaw.weights_sum_to(total) }
+
+  // A router that kept only one of two entries would mark or weigh traffic differently.
+  if has_repeat(@markings.map(marking => marking.class)) { fail Flaw.repeated_class }
+  if has_repeat(@queues.map(queue => queue.name)) { fail Flaw.repeated_queue }
+  Policy { expedited_kbps: @expedited_kbps, markings: @markings, queues: @queues }
+}
+
+spec fn are_distinct(names: [Name]) -> Bool {
+  every later in 0..names.size {
+    every earlier in 0..later { names[earlier] != names[later] }
+  }
+}
+
+fn has_repeat(names: [Name]) -> Bool {
+  claim result == not are_distinct(names)
+
+  for at, name in names {
+    if names[..at].has(name) { return true }
+  }
+
+  false
+}
