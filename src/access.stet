@@ -4,7 +4,8 @@ import error
 import sql { Row }
 import server/auth
 import server/db { Tx }
-import server/http { MaybeStaff, Staff }
+import server/db_group
+import server/http { MaybeStaff, SignedIn, Staff }
 import server/members_sql
 import server/owned
 import server/row_ids
@@ -29,6 +30,19 @@ pub Owner is verbs.Caller<Text> {
   role = owner_role
   fn admit(take by: Staff<Text>, _given: (), edit _tx: verbs.NoDatabase) -> Owner {
     Owner { staff: by }
+  }
+}
+
+// An admin of the tenant in the path. Anyone else gets 404. A change holds the tenant's lock.
+pub check Admin { tenant: owned.TenantOf<Customer>, pub readonly account: SignedIn<Text> }
+
+data InTenant { tenant: Int }
+
+pub Admin is verbs.Caller<Text> {
+  checks = ["tenant admin"]
+  fn admit(take by: SignedIn<Text>, given: InTenant, edit tx: Tx) -> Admin {
+    (tenant, _) = Admins.admit_in(edit tx, by.owner(), "{given.tenant}")
+    Admin { tenant, account: by }
   }
 }
 
@@ -65,6 +79,29 @@ Admins is tables.Admits {
   member_column = "account_id"
 }
 
+pub type Sites {}
+
+Sites is tables.OfTenant {
+  Tenant = Customer
+  name = "site"
+  tenant_column = "tenant_id"
+}
+
+pub Sites is row_ids.Table {
+  Key = Int
+  fn column() -> row_ids.Column { Sites.whole().ids_in("id") }
+}
+
+fn allocation_key(tenant: owned.TenantOf<Customer>) -> db_group.Key {
+  db_group.owned_tables(Tenants.writable(tenant)).with_table(Sites.writable(tenant)).key([])
+}
+
+// ## What admins reach
+
+pub fn Admin.allocation_key(self) -> db_group.Key { allocation_key(@tenant) }
+
+pub fn Admin.sites(self) -> sql.Rows<Sites> { Sites.readable(@tenant) }
+
 // Staff see every tenant, and an admin only their own.
 pub fn visible_tenants(user: MaybeStaff<Text>) -> sql.Rows<Tenants> {
   if user.staff is some(staff) { return tenants_for_staff(staff).read_only() }
@@ -78,7 +115,13 @@ pub fn tenants_for_staff(staff: Staff<Text>) -> sql.Writable<Tenants, sql.Everyo
 }
 
 fn tenant_for_staff(edit tx: Tx, _staff: Staff<Text>, id: Int) -> owned.TenantOf<Customer> {
-  error.found(owned.owner_by_row_in(edit tx, Tenants.whole(), "id", id))
+  tenant = error.found(owned.owner_by_row_in(edit tx, Tenants.whole(), "id", id))
+  tx.lock(tenant)
+  tenant
+}
+
+pub fn allocation_key_for_staff(edit tx: Tx, staff: Staff<Text>, tenant: Int) -> db_group.Key {
+  allocation_key(tenant_for_staff(edit tx, staff, tenant))
 }
 
 pub fn admins_for_staff(edit tx: Tx, staff: Staff<Text>, tenant: Int) -> sql.Writable<Admins> {

@@ -1,5 +1,7 @@
 // The tables, and the rules that the database keeps about them.
 import server/db
+import server/db_group
+import server/db_rules
 import server/idempotency_sql
 import server/jobs_sql
 import server/members_sql
@@ -36,6 +38,26 @@ pub Migrations is db.Schema {
           tenant_id bigint not null references tenant);
         create index admin_by_tenant on tenant_admin (tenant_id, account_id)
         """,
+    ),
+    db_group.create_table,
+    db.step(
+      "create_site",
+      """
+        create table site (
+          id bigserial primary key,
+          tenant_id bigint not null references tenant,
+          name text not null,
+          version bigint not null check (version >= 0),
+          expedited_kbps bigint not null check (expedited_kbps >= 0),
+          unique (tenant_id, id),
+          unique (tenant_id, name))
+        """,
+    ),
+    // The server is proved to keep this rule. Here it also binds psql and other programs.
+    db_rules.always(
+      "within_contract",
+      "tenant",
+      "contract_kbps >= (select coalesce(sum(expedited_kbps), 0) from site where tenant_id = tenant.id)",
     ),
   ]
 }

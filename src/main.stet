@@ -15,12 +15,14 @@ import ./access
 import ./accounts
 import ./admins
 import ./database
+import ./sites
 import ./tenants
 
 fn add_routes(edit router: http.Router<Text>) {
   accounts.add_routes(edit router)
   tenants.add_routes(edit router)
   admins.add_routes(edit router)
+  sites.add_routes(edit router)
   router.health("/healthz", () => true)
 }
 
@@ -33,7 +35,9 @@ fn main() {
   // Check the settings first, since a migration can't be undone.
   http_config.validate(host)
 
-  var opened = db.open_from_settings(db.all_serializable())
+  // A tenant's writes take turns, since access.stet locks the tenant before it gives out its rows.
+  // At serializable, a burst of them would conflict and have to be run again.
+  var opened = db.open_from_settings(db.all_read_committed())
   opened.migrate<database.Migrations>()
   with Db = opened {
     members.add_admin_from_env("OWNER_NAME", "OWNER_PASSWORD", database.accounts, access.owner_role)

@@ -159,3 +159,43 @@ test "a name that's invited for one job can't be invited for another" {
     expect statuses.sorted() == [201, 409, 409]
   })
 }
+
+// ## Contracts and sites
+
+fn set_contract(client: TestClient, tenant: TestTenant, kbps: Int) -> Reply {
+  client.put("{tenant.path}/contract", json.object().put("contract_kbps", kbps).finish())
+}
+
+// Returns the site's path.
+fn TestTenant.add_site(self, name: Str) -> Text {
+  "{@path}/sites/{@admin.post("{@path}/sites", named(name)).int_at("id")}"
+}
+
+test "only staff set a contract" {
+  with_server(() => {
+    staff = log_in("owner")
+    (acme, bolt) = (add_tenant(staff, "acme", 500), add_tenant(staff, "bolt", 700))
+    expect set_contract(acme.admin, acme, 900).status() == 403
+    expect set_contract(staff, acme, -1).status() == 400
+    expect set_contract(staff, acme, 600).status() == 204
+    expect staff.get(acme.path).int_at("contract_kbps") == 600
+    expect staff.get(bolt.path).int_at("contract_kbps") == 700
+  })
+}
+
+test "a tenant's sites have different names, and only its admins reach them" {
+  with_server(() => {
+    staff = log_in("owner")
+    (acme, bolt) = (add_tenant(staff, "acme", 500), add_tenant(staff, "bolt", 700))
+    (oslo, rome) = (acme.add_site("oslo"), acme.add_site("rome"))
+    _ = bolt.add_site("oslo")
+    expect acme.admin.post("{acme.path}/sites", named("oslo")).text_at("code") == "name_taken"
+    expect acme.admin.get(rome).text_at("name") == "rome"
+    expect acme.admin.get(oslo).int_at("version") == 0
+    expect acme.admin.get("{acme.path}/sites").int_at("items.size") == 2
+
+    expect bolt.admin.get(oslo).status() == 404 and staff.get(oslo).status() == 404
+    expect bolt.admin.get(oslo.replace(acme.path, bolt.path)).status() == 404
+    expect bolt.admin.post("{acme.path}/sites", named("bonn")).status() == 404
+  })
+}

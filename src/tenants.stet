@@ -8,12 +8,14 @@ import server/owned
 import server/row_ids { Id }
 import server/verbs { Verbs }
 import ./access { Tenants }
+import ./allocation
 import ./units { Kbps, Name }
 
 pub fn add_routes(edit router: http.Router<Text>) {
   router.change("POST /tenants", add_tenant)
   router.read("GET /tenants", list_tenants)
   router.read("GET /tenants/:tenant", show_tenant)
+  router.change("PUT /tenants/:tenant/contract", set_contract)
 }
 
 data Tenant is Json, Row { id: Id<Tenants>, name: Text, contract_kbps: Kbps }
@@ -35,4 +37,11 @@ fn list_tenants(user: MaybeStaff<Text>, paging: owned.Wanted<100>) -> Page<Tenan
 
 fn show_tenant(user: MaybeStaff<Text>, tenant: Int) -> Tenant {
   error.found(db.find<Tenant>(access.visible_tenants(user), tenant))
+}
+
+data NewContract is Json { contract_kbps: Kbps }
+
+fn set_contract(staff: Staff<Text>, edit tx: Tx, tenant: Int, new: NewContract) {
+  key = access.allocation_key_for_staff(edit tx, staff, tenant)
+  _ = allocation.update(edit tx, key, current => current.set_contract(new.contract_kbps))
 }

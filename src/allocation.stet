@@ -1,0 +1,86 @@
+// How a tenant's contract is shared among its sites. Every change to a contract or a site goes
+// through `update`, so the claims on `keep_rules` cover each route, including later ones.
+import error
+import maps
+import sql { Row }
+import server/db { Tx }
+import server/db_group
+import ./units { Kbps }
+
+// Each change loads all of the tenant's sites, so there has to be a limit.
+pub const max_sites = 10_000
+
+pub data Contract { contract_kbps: Kbps }
+pub Contract is Row
+
+// `version` and `expedited_kbps` are the current policy's, and are 0 until there is one.
+pub data Site { name: Text, version: Size = 0, expedited_kbps: Kbps = 0 }
+pub Site is Row
+
+pub data Allocation {
+  contract: Contract = Contract { contract_kbps: 0 },
+  sites: Map<Int, Site> = Map(),
+}
+
+fn Allocation.tables(edit self, edit tables: db_group.Tables) {
+  tables.required_row("tenant (id)", edit @contract)
+  tables.rows("site (tenant_id, id)", edit @sites)
+}
+
+fn Allocation.reserved_kbps(self) -> i128 { maps.sum(@sites, site => site.expedited_kbps) }
+
+fn Allocation.is_within_contract(self) -> Bool { @reserved_kbps() <= @contract.contract_kbps }
+
+// Locks the tenant's allocation, and saves what `change` does to it. Returns it as it's now stored.
+pub fn update(
+  edit tx: Tx,
+  key: db_group.Key,
+  change: pure fn(edit Allocation) fails error.Error,
+) -> Allocation {
+  (_, saved) = db_group.update(
+    edit tx,
+    key,
+    Allocation {},
+    Allocation.tables,
+    Allocation.is_within_contract,
+    allocation => keep_rules(edit allocation, change),
+  )
+  saved
+}
+
+fn keep_rules(edit allocation: Allocation, change: pure fn(edit Allocation) fails error.Error) {
+  // The sites never reserve more than the contract. This is spelled out, so that a slip in
+  // `reserved_kbps` can't change the code and the rule together.
+  claim if succeeds and (old allocation).is_within_contract() {
+    maps.sum(allocation.sites, site => site.expedited_kbps) <= allocation.contract.contract_kbps
+  }
+
+  // A new table won't compile until it's listed here. Decide what its rules are then.
+  Allocation { contract: _, sites: _ } = allocation
+  change(edit allocation)
+}
+
+pub fn Allocation.add_site(edit self, name: Str) {
+  if @sites.any((_, site) => site.name == name) {
+    fail error.conflict("another site has that name", code: "name_taken")
+  }
+
+  if @sites.size >= max_sites {
+    fail error.conflict("a tenant may have up to {max_sites} sites", code: "too_many_sites")
+  }
+
+  maps.add(edit @sites, Site { name })
+}
+
+pub fn Allocation.set_contract(edit self, contract_kbps: Kbps) {
+  claim succeeds == (maps.sum(old @sites, site => site.expedited_kbps) <= contract_kbps)
+  claim if succeeds { @contract.contract_kbps == contract_kbps }
+  claim identical(@sites, old @sites)
+
+  reserved = @reserved_kbps()
+  if reserved > contract_kbps {
+    fail error.conflict("the tenant's sites have {reserved} kbps reserved", code: "below_reserved")
+  }
+
+  @contract.contract_kbps = contract_kbps
+}

@@ -1,0 +1,36 @@
+// The routes for a tenant's sites.
+import error
+import json { Json }
+import maps
+import sql { Row }
+import server/db { Page, Tx }
+import server/http { Created }
+import server/owned
+import server/row
+import server/row_ids { Id }
+import server/verbs { Verbs }
+import ./access { Admin, Sites }
+import ./allocation
+import ./units { Name }
+
+pub fn add_routes(edit router: http.Router<Text>) {
+  router.change("POST /tenants/:tenant/sites", add_site)
+  router.query("GET /tenants/:tenant/sites", list_sites)
+  router.query("GET /tenants/:tenant/sites/:site", show_site)
+}
+
+data Site is Json, Row { id: Id<Sites>, name: Text, version: Int, expedited_kbps: Int }
+data NewSite is Json { name: Name }
+
+fn add_site(admin: Admin, edit tx: Tx, new: NewSite) -> Created<Site> {
+  saved = allocation.update(edit tx, admin.allocation_key(), current => current.add_site(new.name))
+  Created(row.required(tx.find<Site>(admin.sites(), maps.last_key(saved.sites))))
+}
+
+fn list_sites(admin: Admin, edit tx: Tx, paging: owned.Wanted<100>) -> Page<Site> {
+  tx.page<Site>(admin.sites(), "id", paging.page())
+}
+
+fn show_site(admin: Admin, edit tx: Tx, site: Int) -> Site {
+  error.found(tx.find<Site>(admin.sites(), site))
+}
