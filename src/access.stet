@@ -92,6 +92,18 @@ pub Sites is row_ids.Table {
   fn column() -> row_ids.Column { Sites.whole().ids_in("id") }
 }
 
+pub type Versions {}
+
+Versions is tables.OfTenant {
+  Tenant = Customer
+  name = "policy_version"
+  tenant_column = "tenant_id"
+}
+
+pub Versions is row_ids.Table {
+  fn column() -> row_ids.Column { Versions.whole().ids_in("id") }
+}
+
 fn allocation_key(tenant: owned.TenantOf<Customer>) -> db_group.Key {
   db_group.owned_tables(Tenants.writable(tenant)).with_table(Sites.writable(tenant)).key([])
 }
@@ -101,6 +113,13 @@ fn allocation_key(tenant: owned.TenantOf<Customer>) -> db_group.Key {
 pub fn Admin.allocation_key(self) -> db_group.Key { allocation_key(@tenant) }
 
 pub fn Admin.sites(self) -> sql.Rows<Sites> { Sites.readable(@tenant) }
+
+// Fails with 404 unless this is one of the tenant's sites.
+pub fn Admin.check_site(self, edit tx: Tx, site: Int) {
+  _ = error.found(tx.one<Int>("select id from {@sites()} where id = {site}"))
+}
+
+pub fn Admin.versions(self) -> sql.Writable<Versions> { Versions.writable(@tenant) }
 
 // Staff see every tenant, and an admin only their own.
 pub fn visible_tenants(user: MaybeStaff<Text>) -> sql.Rows<Tenants> {

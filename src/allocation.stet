@@ -55,6 +55,14 @@ fn keep_rules(edit allocation: Allocation, change: pure fn(edit Allocation) fail
     maps.sum(allocation.sites, site => site.expedited_kbps) <= allocation.contract.contract_kbps
   }
 
+  // No site is lost, its version never falls, and nothing about it changes without a new version.
+  claim every id: Int {
+    if succeeds and (old allocation).sites.get(id) is some(before) {
+      allocation.sites.get(id) is some(after)
+        and (after == before or after.version > before.version)
+    }
+  }
+
   // A new table won't compile until it's listed here. Decide what its rules are then.
   Allocation { contract: _, sites: _ } = allocation
   change(edit allocation)
@@ -83,4 +91,32 @@ pub fn Allocation.set_contract(edit self, contract_kbps: Kbps) {
   }
 
   @contract.contract_kbps = contract_kbps
+}
+
+// Gives the site its next version, which reserves `expedited_kbps` in place of what it had.
+pub fn Allocation.publish(edit self, id: Int, expedited_kbps: Kbps) {
+  // A tenant can use all of its contract, and what this site had before doesn't count against it.
+  claim succeeds
+    == ((old @sites).get(id) is some(before)
+      and maps.sum(old @sites, site => site.expedited_kbps) - before.expedited_kbps + expedited_kbps
+        <= (old @contract).contract_kbps)
+
+  claim if succeeds {
+    @sites[id].version == (old @sites)[id].version + 1
+      and @sites[id].expedited_kbps == expedited_kbps
+  }
+
+  // It takes nothing from another site, and doesn't raise the contract.
+  claim every other: Int { other == id or @sites.get(other) == (old @sites).get(other) }
+  claim @contract == old @contract
+
+  unreserved = @contract.contract_kbps - @reserved_kbps()
+  edit site = @sites.get(id) else fail error.not_found()
+  available = unreserved + site.expedited_kbps
+  if expedited_kbps > available {
+    fail error.conflict("the contract leaves {available} kbps for this site", code: "over_contract")
+  }
+
+  site.version += 1
+  site.expedited_kbps = expedited_kbps
 }

@@ -59,5 +59,22 @@ pub Migrations is db.Schema {
       "tenant",
       "contract_kbps >= (select coalesce(sum(expedited_kbps), 0) from site where tenant_id = tenant.id)",
     ),
+    // A version's id is random, so that it's never reused, even after a backup is restored.
+    db.step(
+      "create_policy_version",
+      """
+        create table policy_version (
+          id uuid primary key default gen_random_uuid(),
+          tenant_id bigint not null,
+          site_id bigint not null,
+          version bigint not null check (version >= 1),
+          policy jsonb not null,
+          expedited_kbps bigint not null generated always as ((policy ->> 'expedited_kbps')::bigint) stored,
+          published_by text not null,
+          published_at timestamptz not null default now(),
+          foreign key (tenant_id, site_id) references site (tenant_id, id),
+          unique (tenant_id, site_id, version))
+        """,
+    ),
   ]
 }

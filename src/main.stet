@@ -17,12 +17,14 @@ import ./admins
 import ./database
 import ./sites
 import ./tenants
+import ./versions
 
 fn add_routes(edit router: http.Router<Text>) {
   accounts.add_routes(edit router)
   tenants.add_routes(edit router)
   admins.add_routes(edit router)
   sites.add_routes(edit router)
+  versions.add_routes(edit router)
   router.health("/healthz", () => true)
 }
 

@@ -199,3 +199,97 @@ test "a tenant's sites have different names, and only its admins reach them" {
     expect bolt.admin.post("{acme.path}/sites", named("bonn")).status() == 404
   })
 }
+
+// ## Publishing
+
+fn policy_json(expedited_kbps: Int, dscp: Int = 46, voice_weight: Int = 30) -> Text {
+  markings = `[{"class":"voice","dscp":DSCP},{"class":"bulk","dscp":0}]`
+  queues = `[{"name":"voice","weight":WEIGHT},{"name":"rest","weight":70}]`
+  "\{\"expedited_kbps\":{expedited_kbps},\"markings\":{markings},\"queues\":{queues}\}"
+    .replace("DSCP", "{dscp}")
+    .replace("WEIGHT", "{voice_weight}")
+}
+
+fn TestTenant.publish(self, site: Str, body: Str) -> Reply { @admin.post("{site}/versions", body) }
+
+test "each site numbers its versions from 1, and keeps them all" {
+  with_server(() => {
+    acme = add_tenant(log_in("owner"), "acme", 500)
+    (oslo, rome) = (acme.add_site("oslo"), acme.add_site("rome"))
+    expect acme.publish(oslo, policy_json(100, dscp: 0)).int_at("version") == 1
+    expect acme.publish(oslo, policy_json(200, dscp: 63)).int_at("version") == 2
+    expect acme.publish(rome, policy_json(50)).int_at("version") == 1
+
+    expect acme.admin.get("{oslo}/versions/1").json_at("policy") == policy_json(100, dscp: 0)
+    expect acme.admin.get("{oslo}/versions/2").json_at("policy") == policy_json(200, dscp: 63)
+    expect acme.admin.get("{oslo}/versions/3").status() == 404
+    history = acme.admin.get("{oslo}/versions")
+    expect history.int_at("items.size") == 2 and history.int_at("items.0.version") == 2
+    expect acme.admin.get("{acme.path}/sites/99/versions").status() == 404
+    expect acme.publish("{acme.path}/sites/99", policy_json(0)).status() == 404
+  })
+}
+
+test "a policy with a bad code, weight or bandwidth isn't published" {
+  with_server(() => {
+    acme = add_tenant(log_in("owner"), "acme", 500)
+    oslo = acme.add_site("oslo")
+    for dscp in [-1, 64] {
+      expect acme.publish(oslo, policy_json(1, dscp)).text_at("field") == "markings[0].dscp"
+    }
+
+    for voice_weight in [29, 31] {
+      expect acme.publish(oslo, policy_json(1, 46, voice_weight)).text_at("code") == "bad_weights"
+    }
+
+    negative_weight = policy_json(1, 46, -1).replace("70", "101")
+    for body in [negative_weight, policy_json(-1), policy_json(Int.max_value())] {
+      expect acme.publish(oslo, body).status() == 400
+    }
+
+    expect acme.publish(oslo, policy_json(1).replace("bulk", "voice")).text_at("code")
+      == "repeated_class"
+    expect acme.publish(oslo, policy_json(1).replace("rest", "voice")).text_at("code")
+      == "repeated_queue"
+    expect acme.admin.get(oslo).int_at("version") == 0
+  })
+}
+
+test "a tenant's sites can share all of its contract, and no more" {
+  with_server(() => {
+    staff = log_in("owner")
+    (acme, bolt) = (add_tenant(staff, "acme", 500), add_tenant(staff, "bolt", 500))
+    (oslo, rome) = (acme.add_site("oslo"), acme.add_site("rome"))
+    expect bolt.publish(bolt.add_site("bonn"), policy_json(500)).status() == 201
+    expect acme.publish(oslo, policy_json(300)).status() == 201
+    refused = acme.publish(rome, policy_json(201))
+    expect refused.text_at("code") == "over_contract" and refused.contains("leaves 200 kbps")
+    expect acme.publish(rome, policy_json(200)).int_at("version") == 1
+
+    // Only a site's current policy counts.
+    expect acme.publish(oslo, policy_json(300, dscp: 40)).status() == 201
+    expect set_contract(staff, acme, 499).text_at("code") == "below_reserved"
+    expect acme.publish(oslo, policy_json(299)).status() == 201
+    expect set_contract(staff, acme, 499).status() == 204
+  })
+}
+
+test "two admins and staff who act at once can't overrun the contract" {
+  with_server(() => {
+    staff = log_in("owner")
+    acme = add_tenant(staff, "acme", 500)
+    colleague = add_admin(staff, acme.path, "cy")
+    (oslo, rome) = (acme.add_site("oslo"), acme.add_site("rome"))
+    statuses = tasks.map_index(3, at => match at {
+      0 => acme.publish(oslo, policy_json(300)).status()
+      1 => colleague.post("{rome}/versions", policy_json(300)).status()
+      else => set_contract(staff, acme, 299).status()
+    })
+
+    expect statuses.count(status => status == 409) == 2
+    expect statuses.count(status => status is 201 | 204) == 1
+
+    numbers = tasks.map_index(4, _ => acme.publish(oslo, policy_json(0)).int_at("version")).sorted()
+    expect numbers == List.filled_by(4, at => numbers[0] + at)
+  })
+}

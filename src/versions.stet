@@ -1,0 +1,81 @@
+// The routes that publish a site's policy, and read its history.
+import error
+import format
+import json { Json }
+import sql { Row }
+import server/db { Page, Tx }
+import server/http { Created }
+import server/owned
+import server/row
+import server/row_ids { Id }
+import server/verbs { Verbs }
+import ./access { Admin, Versions }
+import ./allocation
+import ./policy { Draft, Flaw, Policy }
+
+pub fn add_routes(edit router: http.Router<Text>) {
+  router.change("POST /tenants/:tenant/sites/:site/versions", publish_draft)
+  router.query("GET /tenants/:tenant/sites/:site/versions", list_versions)
+  router.query("GET /tenants/:tenant/sites/:site/versions/:version", show_version)
+}
+
+// ## Publishing
+
+data Summary is Json, Row {
+  id: Id<Versions>,
+  version: Int,
+  expedited_kbps: Int,
+  published_by: Text,
+  published_at: Moment,
+}
+
+fn publish_draft(admin: Admin, edit tx: Tx, site: Int, draft: Draft) -> Created<Summary> {
+  checked = draft.to_policy() catch flaw { fail refusal(flaw) }
+  Created(publish(edit tx, admin, site, checked))
+}
+
+fn refusal(flaw: Flaw) -> error.Error {
+  match flaw {
+    :weights_sum_to(total) =>
+      error.bad_request("the weights sum to {total}, not 100", code: "bad_weights")
+    :repeated_class => error.bad_request("a class is marked twice", code: "repeated_class")
+    :repeated_queue => error.bad_request("a queue is listed twice", code: "repeated_queue")
+  }
+}
+
+// Makes `content` the site's current policy, under its next version number.
+fn publish(edit tx: Tx, admin: Admin, site: Int, content: Policy) -> Summary {
+  saved = allocation.update(edit tx, admin.allocation_key(), current => {
+    current.publish(site, content.expedited_kbps)
+  })
+
+  row.required(tx.execute_one<Summary>("""
+    insert into {admin.versions()} (site_id, version, policy, published_by)
+    values ({site}, {saved.sites[site].version}, {json.AsText(content)}, {admin.account.id})
+    returning *
+    """))
+}
+
+// ## History
+
+fn list_versions(admin: Admin, edit tx: Tx, site: Int, paging: owned.Wanted<100>) -> Page<Summary> {
+  admin.check_site(edit tx, site)
+  tx.page<Summary>(admin.versions().where("site_id = {site}"), "version desc", paging.page())
+}
+
+data Stored is Row { summary: Summary, policy: json.AsText<Policy> }
+
+fn find_version(edit tx: Tx, admin: Admin, site: Int, version: Int) -> Stored {
+  error.found(
+    tx.one<Stored>(
+      "select * from {admin.versions()} where site_id = {site} and version = {version}"
+    )
+  )
+}
+
+data Version is Json { summary: format.Flat<Summary>, policy: Policy }
+
+fn show_version(admin: Admin, edit tx: Tx, site: Int, version: Int) -> Version {
+  stored = find_version(edit tx, admin, site, version)
+  Version { summary: format.Flat(stored.summary), policy: stored.policy.value }
+}
