@@ -76,5 +76,6 @@ pub Migrations is db.Schema {
           unique (tenant_id, site_id, version))
         """,
     ),
+    db.step("add_restored_from", "alter table policy_version add column restored_from bigint"),
   ]
 }

@@ -293,3 +293,54 @@ test "two admins and staff who act at once can't overrun the contract" {
     expect numbers == List.filled_by(4, at => numbers[0] + at)
   })
 }
+
+// ## Rolling back
+
+fn TestTenant.roll_back(self, site: Str, version: Int) -> Reply {
+  @admin.post("{site}/rollback", json.object().put("version", version).finish())
+}
+
+test "rolling back publishes the earlier content as a new version" {
+  with_server(() => {
+    acme = add_tenant(log_in("owner"), "acme", 500)
+    (oslo, rome) = (acme.add_site("oslo"), acme.add_site("rome"))
+    _ = acme.publish(oslo, policy_json(100, dscp: 10))
+    _ = acme.publish(oslo, policy_json(200, dscp: 20))
+
+    restored = acme.roll_back(oslo, 1)
+    expect restored.int_at("version") == 3 and restored.int_at("restored_from") == 1
+    expect acme.admin.get("{oslo}/versions/3").json_at("policy") == policy_json(100, dscp: 10)
+    expect acme.admin.get("{oslo}/versions/2").json_at("policy") == policy_json(200, dscp: 20)
+    expect acme.admin.get(oslo).int_at("expedited_kbps") == 100
+
+    for missing in [-1, 0, 4] { expect acme.roll_back(oslo, missing).status() == 404 }
+    expect acme.roll_back(rome, 1).status() == 404
+  })
+}
+
+test "a rollback can't take back bandwidth that another site now has" {
+  with_server(() => {
+    acme = add_tenant(log_in("owner"), "acme", 500)
+    (oslo, rome) = (acme.add_site("oslo"), acme.add_site("rome"))
+    _ = acme.publish(oslo, policy_json(400))
+    _ = acme.publish(oslo, policy_json(100))
+    _ = acme.publish(rome, policy_json(101))
+    expect acme.roll_back(oslo, 1).text_at("code") == "over_contract"
+    expect acme.admin.get(oslo).int_at("version") == 2
+  })
+}
+
+test "whatever fails, a rollback that's retried makes one version" {
+  set_time_limit(5m)
+  with_server(() => {
+    acme = add_tenant(log_in("owner"), "acme", 500)
+    oslo = acme.add_site("oslo")
+    for kbps in [400, 100] { _ = acme.publish(oslo, policy_json(kbps)) }
+
+    retrying = TestTenant { ..acme, admin: acme.admin.with_header("idempotency-key", "k") }
+    _ = simulate(() => retrying.roll_back(oslo, 1))
+    expect retrying.roll_back(oslo, 1).int_at("version") == 3
+    expect acme.admin.get("{oslo}/versions").int_at("items.size") == 3
+    expect acme.admin.get(oslo).int_at("expedited_kbps") == 400
+  })
+}

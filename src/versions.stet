@@ -1,4 +1,4 @@
-// The routes that publish a site's policy, and read its history.
+// The routes that publish a site's policy, roll it back, and read its history.
 import error
 import format
 import json { Json }
@@ -15,6 +15,7 @@ import ./policy { Draft, Flaw, Policy }
 
 pub fn add_routes(edit router: http.Router<Text>) {
   router.change("POST /tenants/:tenant/sites/:site/versions", publish_draft)
+  router.change("POST /tenants/:tenant/sites/:site/rollback", roll_back)
   router.query("GET /tenants/:tenant/sites/:site/versions", list_versions)
   router.query("GET /tenants/:tenant/sites/:site/versions/:version", show_version)
 }
@@ -25,6 +26,7 @@ data Summary is Json, Row {
   id: Id<Versions>,
   version: Int,
   expedited_kbps: Int,
+  restored_from: Int?,
   published_by: Text,
   published_at: Moment,
 }
@@ -43,15 +45,29 @@ fn refusal(flaw: Flaw) -> error.Error {
   }
 }
 
+data Rollback is Json { version: Int }
+
+// The earlier content has to fit the contract as it is today, like any other new version.
+fn roll_back(admin: Admin, edit tx: Tx, site: Int, to: Rollback) -> Created<Summary> {
+  earlier = find_version(edit tx, admin, site, to.version)
+  Created(publish(edit tx, admin, site, earlier.policy.value, restored_from: to.version))
+}
+
 // Makes `content` the site's current policy, under its next version number.
-fn publish(edit tx: Tx, admin: Admin, site: Int, content: Policy) -> Summary {
+fn publish(
+  edit tx: Tx,
+  admin: Admin,
+  site: Int,
+  content: Policy,
+  restored_from: Int? = none,
+) -> Summary {
   saved = allocation.update(edit tx, admin.allocation_key(), current => {
     current.publish(site, content.expedited_kbps)
   })
 
   row.required(tx.execute_one<Summary>("""
-    insert into {admin.versions()} (site_id, version, policy, published_by)
-    values ({site}, {saved.sites[site].version}, {json.AsText(content)}, {admin.account.id})
+    insert into {admin.versions()} (site_id, version, policy, restored_from, published_by)
+    values ({site}, {saved.sites[site].version}, {json.AsText(content)}, {restored_from}, {admin.account.id})
     returning *
     """))
 }
