@@ -77,5 +77,24 @@ pub Migrations is db.Schema {
         """,
     ),
     db.step("add_restored_from", "alter table policy_version add column restored_from bigint"),
+    // The contract is checked against the sites' rows, so each has to match its current policy.
+    db_rules.always(
+      "site_matches_policy",
+      "site",
+      """
+        (version = 0 and expedited_kbps = 0) or exists (
+          select 1 from policy_version v
+          where v.tenant_id = site.tenant_id and v.site_id = site.id
+            and v.version = site.version and v.expedited_kbps = site.expedited_kbps)
+        """,
+    ),
+    db_rules.on_insert(
+      "new_version_is_current",
+      "policy_version",
+      "new.version = (select version from site where id = new.site_id)",
+    ),
+    db_rules.on_update("site_version_never_falls", "site", "new.version >= old.version"),
+    db_rules.on_update("version_never_changes", "policy_version", "false"),
+    db_rules.on_delete("version_is_kept", "policy_version", "false"),
   ]
 }

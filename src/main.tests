@@ -1,6 +1,7 @@
 // These tests run the real server beside an empty database, on a simulated network and clock.
 import json
 import keys { FakeKeys }
+import sql
 import tasks
 import server/db { Schema }
 import server/scenarios { Reply, TestClient, anonymous, as_user }
@@ -342,5 +343,45 @@ test "whatever fails, a rollback that's retried makes one version" {
     expect retrying.roll_back(oslo, 1).int_at("version") == 3
     expect acme.admin.get("{oslo}/versions").int_at("items.size") == 3
     expect acme.admin.get(oslo).int_at("expedited_kbps") == 400
+  })
+}
+
+// ## Writes that don't come from the server
+
+// Returns why the database refused this statement, or "saved".
+fn outcome_of(statement: Sql) -> Text {
+  with db.Pool = db.new_pool(), db.Db = test_db.of_scene() {
+    db.transaction(tx => tx.execute(db.unchecked(statement))) catch e {
+      return e.operator_message()
+    }
+  }
+
+  "saved"
+}
+
+test "the database itself keeps the contract and the history" {
+  with_server(() => {
+    acme = add_tenant(log_in("owner"), "acme", 500)
+    oslo = acme.add_site("oslo")
+    for kbps in [100, 200] { _ = acme.publish(oslo, policy_json(kbps)) }
+
+    writes: [(Sql, Str)] = [
+      ("update tenant set contract_kbps = 199", "within_contract"),
+      ("update site set expedited_kbps = 0", "site_matches_policy"),
+      ("update site set version = 3", "site_matches_policy"),
+      ("update site set version = 1, expedited_kbps = 100", "site_version_never_falls"),
+      ("update policy_version set published_by = 'nobody'", "version_never_changes"),
+      ("delete from policy_version where version = 1", "version_is_kept"),
+      (
+        """
+          insert into policy_version (tenant_id, site_id, version, policy, published_by)
+          select tenant_id, site_id, 3, policy, published_by from policy_version where version = 1
+          """,
+        "new_version_is_current",
+      ),
+      ("update tenant set contract_kbps = 200", "saved"),
+    ]
+
+    for (statement, expected) in writes { expect outcome_of(statement).contains(expected) }
   })
 }
