@@ -119,6 +119,12 @@ pub fn Admin.check_site(self, edit tx: Tx, site: Int) {
   _ = error.found(tx.one<Int>("select id from {@sites()} where id = {site}"))
 }
 
+// To the library, all of a site's routers are one device, whose id is the site's.
+pub fn Admin.device_id(self, edit tx: Tx, site: Int) -> Text {
+  @check_site(edit tx, site)
+  "{site}"
+}
+
 pub fn Admin.versions(self) -> sql.Writable<Versions> { Versions.writable(@tenant) }
 
 // Staff see every tenant, and an admin only their own.

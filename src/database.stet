@@ -1,4 +1,5 @@
 // The tables, and the rules that the database keeps about them.
+import server/api_keys_sql
 import server/db
 import server/db_group
 import server/db_rules
@@ -96,5 +97,6 @@ pub Migrations is db.Schema {
     db_rules.on_update("site_version_never_falls", "site", "new.version >= old.version"),
     db_rules.on_update("version_never_changes", "policy_version", "false"),
     db_rules.on_delete("version_is_kept", "policy_version", "false"),
+    api_keys_sql.create_table,
   ]
 }

@@ -15,6 +15,7 @@ import ./access
 import ./accounts
 import ./admins
 import ./database
+import ./router_keys
 import ./sites
 import ./tenants
 import ./versions
@@ -25,6 +26,7 @@ fn add_routes(edit router: http.Router<Text>) {
   admins.add_routes(edit router)
   sites.add_routes(edit router)
   versions.add_routes(edit router)
+  router_keys.add_routes(edit router)
   router.health("/healthz", () => true)
 }
 

@@ -385,3 +385,43 @@ test "the database itself keeps the contract and the history" {
     for (statement, expected) in writes { expect outcome_of(statement).contains(expected) }
   })
 }
+
+// ## Routers' keys
+
+fn post_key(admin: TestClient, site: Str, label: Str) -> Reply {
+  form = json.object().put("label", label).put("password", password_of(admin.name))
+  admin.post("{site}/keys", form.finish())
+}
+
+test "an admin who gives their password gets a key, which is shown only once" {
+  with_server(() => {
+    acme = add_tenant(log_in("owner"), "acme", 500)
+    oslo = acme.add_site("oslo")
+    expect acme.admin.post("{oslo}/keys", `{"label":"edge","password":"a guess"}`).status() == 403
+
+    issued = post_key(acme.admin, oslo, "edge")
+    listed = acme.admin.get("{oslo}/keys")
+    expect listed.int_at("items.size") == 1 and listed.text_at("items.0.label") == "edge"
+    expect not listed.contains(issued.text_at("key"))
+
+    expect acme.admin.delete("{oslo}/keys/{issued.text_at("id")}").status() == 204
+    expect acme.admin.get("{oslo}/keys").int_at("items.size") == 0
+  })
+}
+
+test "an admin can't make, list or revoke the keys of another tenant's site" {
+  with_server(() => {
+    staff = log_in("owner")
+    (acme, bolt) = (add_tenant(staff, "acme", 500), add_tenant(staff, "bolt", 500))
+    (oslo, bonn) = (acme.add_site("oslo"), bolt.add_site("bonn"))
+    id = post_key(acme.admin, oslo, "edge").text_at("id")
+    for site in [oslo, oslo.replace(acme.path, bolt.path)] {
+      expect post_key(bolt.admin, site, "spy").status() == 404
+      expect bolt.admin.get("{site}/keys").status() == 404
+      expect bolt.admin.delete("{site}/keys/{id}").status() == 404
+    }
+
+    expect bolt.admin.delete("{bonn}/keys/{id}").status() == 404
+    expect acme.admin.get("{oslo}/keys").int_at("items.size") == 1
+  })
+}
