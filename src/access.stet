@@ -1,7 +1,9 @@
 // Who is calling, and which rows they may reach. A statement takes each table from one of these
 // functions, and the library adds the owner's condition, so a handler can't forget it.
 import error
+import json
 import sql { Row }
+import server/api_keys_sql
 import server/auth
 import server/db { Tx }
 import server/db_group
@@ -12,6 +14,7 @@ import server/row_ids
 import server/tables
 import server/verbs
 import ./database { accounts }
+import ./policy { Policy }
 
 // ## Callers
 
@@ -19,8 +22,11 @@ import ./database { accounts }
 pub const staff_role = 1
 pub const owner_role = 2
 
+// A router's key signs in as the kind "device", which a route refuses unless it lists that kind.
 pub fn sign_in(request: http.SignInRequest) -> auth.SignIn<Text> {
-  members_sql.identify_caller(request, accounts)
+  person = members_sql.identify_caller(request, accounts)
+  if person is not :unknown { return person }
+  api_keys_sql.by_api_key(request.bearer(), members_sql.account_of)
 }
 
 pub check Owner { pub readonly staff: Staff<Text> }
@@ -131,6 +137,16 @@ pub fn Admin.versions(self) -> sql.Writable<Versions> { Versions.writable(@tenan
 pub fn visible_tenants(user: MaybeStaff<Text>) -> sql.Rows<Tenants> {
   if user.staff is some(staff) { return tenants_for_staff(staff).read_only() }
   Tenants.readable_in(Admins.tenants_of(user.caller.owner()))
+}
+
+// ## What routers reach
+
+pub data RouterVersion is Row { id: Text, site_id: Int, version: Int, policy: json.AsText<Policy> }
+
+// The site comes from the key alone, and never from the request.
+pub fn versions_for_router(caller: SignedIn<Text>) -> sql.Rows<RouterVersion> {
+  site = api_keys_sql.device_of(caller).to_int() else panic("a device's id is its site's")
+  Versions.whole().any_owner_read<RouterVersion>("site_id = {site}")
 }
 
 // ## What staff reach

@@ -98,5 +98,9 @@ pub Migrations is db.Schema {
     db_rules.on_update("version_never_changes", "policy_version", "false"),
     db_rules.on_delete("version_is_kept", "policy_version", "false"),
     api_keys_sql.create_table,
+    db.step(
+      "index_version_by_site",
+      "create unique index version_by_site on policy_version (site_id, version)",
+    ),
   ]
 }

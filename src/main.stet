@@ -15,6 +15,7 @@ import ./access
 import ./accounts
 import ./admins
 import ./database
+import ./fetch
 import ./router_keys
 import ./sites
 import ./tenants
@@ -27,6 +28,7 @@ fn add_routes(edit router: http.Router<Text>) {
   sites.add_routes(edit router)
   versions.add_routes(edit router)
   router_keys.add_routes(edit router)
+  fetch.add_routes(edit router)
   router.health("/healthz", () => true)
 }
 

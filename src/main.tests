@@ -425,3 +425,91 @@ test "an admin can't make, list or revoke the keys of another tenant's site" {
     expect acme.admin.get("{oslo}/keys").int_at("items.size") == 1
   })
 }
+
+// ## Fetching
+
+fn router_with(issued: Reply) -> TestClient {
+  as_user(issued.text_at("label")).with_header("authorization", "Bearer {issued.text_at("key")}")
+}
+
+fn TestTenant.add_router(self, site: Str) -> TestClient {
+  router_with(post_key(@admin, site, "edge"))
+}
+
+test "a router gets its own site's current policy, as soon as that's published" {
+  with_server(() => {
+    staff = log_in("owner")
+    (acme, bolt) = (add_tenant(staff, "acme", 500), add_tenant(staff, "bolt", 500))
+    sites = [
+      (acme, acme.add_site("oslo")),
+      (acme, acme.add_site("rome")),
+      (bolt, bolt.add_site("bonn")),
+    ]
+    routers = sites.map(((tenant, site)) => tenant.add_router(site))
+    for at, (tenant, site) in sites {
+      expect routers[at].get("/policy").text_at("code") == "no_policy"
+      _ = tenant.publish(site, policy_json(at))
+    }
+
+    // The second round is answered from the cache.
+    for _ in 0..2 {
+      for at, router in routers {
+        expect router.get("/policy?site=1").json_at("policy") == policy_json(at)
+      }
+    }
+
+    oslo = sites[0].1
+    _ = acme.publish(oslo, policy_json(90))
+    expect routers[0].get("/policy").json_at("policy") == policy_json(90)
+    _ = acme.roll_back(oslo, 1)
+    fetched = routers[0].get("/policy")
+    expect fetched.int_at("version") == 3 and fetched.json_at("policy") == policy_json(0)
+  })
+}
+
+test "a router that has the current version gets 304" {
+  with_server(() => {
+    acme = add_tenant(log_in("owner"), "acme", 500)
+    (oslo, rome) = (acme.add_site("oslo"), acme.add_site("rome"))
+    _ = acme.publish(oslo, policy_json(100))
+    router = acme.add_router(oslo)
+    etag = router.get("/policy").header("etag")
+    polling = router.with_header("if-none-match", etag)
+
+    _ = acme.publish(rome, policy_json(200))
+    unchanged = polling.get("/policy")
+    expect unchanged.status() == 304 and unchanged.header("etag") == etag and unchanged.body == ""
+
+    // A router that's moved to another site can't mistake that site's version 1 for its own.
+    expect acme.add_router(rome).with_header("if-none-match", etag).get("/policy").status() == 200
+
+    _ = acme.roll_back(oslo, 1)
+    expect polling.get("/policy").int_at("version") == 2
+  })
+}
+
+test "a key works for nothing but fetching, and only until it's revoked" {
+  with_server(() => {
+    staff = log_in("owner")
+    acme = add_tenant(staff, "acme", 500)
+    oslo = acme.add_site("oslo")
+    _ = acme.publish(oslo, policy_json(100))
+    issued = post_key(acme.admin, oslo, "edge")
+    (router, spare) = (router_with(issued), acme.add_router(oslo))
+
+    for path in [acme.path, oslo, "{oslo}/versions/1", "{oslo}/keys"] {
+      expect router.get(path).status() == 401
+    }
+
+    expect router.post("{oslo}/versions", policy_json(0)).status() == 401
+    expect acme.admin.get("/policy").status() == 401 and anonymous().get("/policy").status() == 401
+
+    polling = router.with_header("if-none-match", router.get("/policy").header("etag"))
+    _ = acme.admin.delete("{oslo}/keys/{issued.text_at("id")}")
+    expect router.get("/policy").status() == 401 and polling.get("/policy").status() == 401
+
+    // A site's routers go on working when the admin who set them up leaves.
+    expect staff.delete("/accounts/{issued.text_at("created_by")}").status() == 204
+    expect spare.get("/policy").status() == 200
+  })
+}
