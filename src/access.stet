@@ -133,12 +133,6 @@ pub fn Admin.device_id(self, edit tx: Tx, site: Int) -> Text {
 
 pub fn Admin.versions(self) -> sql.Writable<Versions> { Versions.writable(@tenant) }
 
-// Staff see every tenant, and an admin only their own.
-pub fn visible_tenants(user: MaybeStaff<Text>) -> sql.Rows<Tenants> {
-  if user.staff is some(staff) { return tenants_for_staff(staff).read_only() }
-  Tenants.readable_in(Admins.tenants_of(user.caller.owner()))
-}
-
 // ## What routers reach
 
 pub data RouterVersion is Row { id: Text, site_id: Int, version: Int, policy: json.AsText<Policy> }
@@ -175,4 +169,20 @@ pub fn tenant_of_account(edit tx: Tx, staff: Staff<Text>, account: Str) -> Int? 
   tx.one<Int>(
     "select tenant_id from {Admins.whole().for_staff(staff)} where account_id = {account}"
   )
+}
+
+// ## What both staff and admins reach
+
+// Staff see every tenant, and an admin only their own.
+pub fn visible_tenants(user: MaybeStaff<Text>) -> sql.Rows<Tenants> {
+  if user.staff is some(staff) { return tenants_for_staff(staff).read_only() }
+  Tenants.readable_in(Admins.tenants_of(user.caller.owner()))
+}
+
+pub fn visible_sites(edit tx: Tx, user: MaybeStaff<Text>, tenant: Int) -> sql.Rows<Sites> {
+  if user.staff is some(staff) {
+    return Sites.readable(tenant_for_staff(edit tx, staff, tenant))
+  }
+
+  Sites.readable(Admins.admit_in(edit tx, user.caller.owner(), "{tenant}").0)
 }

@@ -267,10 +267,15 @@ test "a tenant's sites can share all of its contract, and no more" {
     expect refused.text_at("code") == "over_contract" and refused.contains("leaves 200 kbps")
     expect acme.publish(rome, policy_json(200)).int_at("version") == 1
 
+    for client in [staff, acme.admin] {
+      expect client.get(acme.path).int_at("reserved_kbps") == 500
+    }
+
     // Only a site's current policy counts.
     expect acme.publish(oslo, policy_json(300, dscp: 40)).status() == 201
     expect set_contract(staff, acme, 499).text_at("code") == "below_reserved"
     expect acme.publish(oslo, policy_json(299)).status() == 201
+    expect staff.get(acme.path).int_at("reserved_kbps") == 499
     expect set_contract(staff, acme, 499).status() == 204
   })
 }

@@ -14,7 +14,7 @@ import ./units { Kbps, Name }
 pub fn add_routes(edit router: http.Router<Text>) {
   router.change("POST /tenants", add_tenant)
   router.read("GET /tenants", list_tenants)
-  router.read("GET /tenants/:tenant", show_tenant)
+  router.query("GET /tenants/:tenant", show_tenant)
   router.change("PUT /tenants/:tenant/contract", set_contract)
 }
 
@@ -35,8 +35,14 @@ fn list_tenants(user: MaybeStaff<Text>, paging: owned.Wanted<100>) -> Page<Tenan
   db.page<Tenant>(access.visible_tenants(user), "id", paging.page())
 }
 
-fn show_tenant(user: MaybeStaff<Text>, tenant: Int) -> Tenant {
-  error.found(db.find<Tenant>(access.visible_tenants(user), tenant))
+data Usage is Json, Row { id: Int, name: Text, contract_kbps: Kbps, reserved_kbps: Kbps }
+
+fn show_tenant(user: MaybeStaff<Text>, edit tx: Tx, tenant: Int) -> Usage {
+  sites = access.visible_sites(edit tx, user, tenant)
+  error.found(tx.one<Usage>("""
+    select *, (select coalesce(sum(expedited_kbps), 0)::bigint from {sites}) as reserved_kbps
+    from {access.visible_tenants(user)} where id = {tenant}
+    """))
 }
 
 data NewContract is Json { contract_kbps: Kbps }
