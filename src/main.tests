@@ -3,7 +3,9 @@ import json
 import keys { FakeKeys }
 import sql
 import tasks
+import server/access_test { Customer }
 import server/db { Schema }
+import server/request_search
 import server/scenarios { Reply, TestClient, anonymous, as_user }
 import server/test_db
 
@@ -139,6 +141,15 @@ test "staff dismiss an admin by removing their account" {
     expect staff.delete("/accounts/{id}").status() == 204
     expect acme.admin.get(acme.path).status() == 401
     expect staff.get("{acme.path}/admins").int_at("items.size") == 0
+  })
+}
+
+test "removing an account ends its invitation" {
+  with_server(() => {
+    staff = log_in("owner")
+    invitation = staff.post("{add_tenant(staff, "acme", 500).path}/admins", named("cy"))
+    expect staff.delete("/accounts/{invitation.text_at("id")}").status() == 204
+    expect try_join(invitation.text_at("code"), password_of("cy")).status() == 403
   })
 }
 
@@ -517,4 +528,109 @@ test "a key works for nothing but fetching, and only until it's revoked" {
     expect staff.delete("/accounts/{issued.text_at("created_by")}").status() == 204
     expect spare.get("/policy").status() == 200
   })
+}
+
+// ## The whole server
+
+type Level = Int where 0 <= it <= 4
+type Change = publish(Level) | roll_back(Level) | set_contract(Level)
+data Step { is_second_site: Bool, change: Change }
+type Steps = List<Step> where it.size <= 16
+
+// The model is the spec's words: a contract, and for each site the list of all that it has
+// published.
+data Published { kbps: Int, body: Text }
+
+test "the server agrees with a plain model" (steps: Steps) {
+  set_time_limit(5m)
+  with_server(() => {
+    staff = log_in("owner")
+    acme = add_tenant(staff, "acme", 4)
+    sites = [acme.add_site("oslo"), acme.add_site("rome")]
+    routers = sites.map(site => acme.add_router(site))
+    var contract = 4, histories: List<List<Published>> = [[], []]
+
+    for number, step in steps {
+      at = if step.is_second_site { 1 } else { 0 }
+      reserved = histories.map(history => history.last()?.kbps else 0)
+      match step.change {
+        :publish(kbps) => {
+          body = policy_json(kbps, dscp: number)
+          fits = kbps + reserved[1 - at] <= contract
+          expect acme.publish(sites[at], body).status() == if fits { 201 } else { 409 }
+          if fits { histories[at].push(Published { kbps, body }) }
+        }
+        :roll_back(version) => {
+          status = acme.roll_back(sites[at], version).status()
+          if histories[at].get(version - 1) is some(earlier) {
+            fits = earlier.kbps + reserved[1 - at] <= contract
+            expect status == if fits { 201 } else { 409 }
+            if fits { histories[at].push(earlier) }
+          } else {
+            expect status == 404
+          }
+        }
+        :set_contract(kbps) => {
+          fits = reserved.sum() <= kbps
+          expect set_contract(staff, acme, kbps).status() == if fits { 204 } else { 409 }
+          if fits { contract = kbps }
+        }
+      }
+
+      for site, history in histories {
+        fetched = routers[site].get("/policy")
+        if history.last() is some(current) {
+          expect fetched.int_at("version") == history.size
+            and fetched.json_at("policy") == current.body
+        } else {
+          expect fetched.status() == 404
+        }
+      }
+    }
+  })
+}
+
+fn set_up_customer(name: Str) -> Customer {
+  staff = log_in("owner")
+  tenant = add_tenant(staff, name, 3)
+  leaving = staff.post("{tenant.path}/admins", named("{name}-leaver"))
+  leaver = accept(leaving)
+  mistake = staff.post("{tenant.path}/admins", named("{name}-typo"))
+  _ = staff.delete("/accounts/{mistake.text_at("id")}")
+
+  (site, _) = (tenant.add_site("{name} one"), tenant.add_site("{name} two"))
+  for kbps in [2, 1] {
+    _ = tenant.publish(site, policy_json(kbps).replace("bulk", "{name} bulk"))
+  }
+
+  _ = tenant.roll_back(site, 1)
+  for list in ["{tenant.path}/sites", "{site}/versions"] {
+    _ = tenant.admin.get("{list}?after={tenant.admin.get("{list}?limit=1").text_at("next")}")
+  }
+
+  router = router_with(post_key(tenant.admin, site, "{name} edge"))
+  _ = post_key(tenant.admin, site, "{name} spare")
+  Customer {
+    people: [tenant.admin, router],
+    staff: [staff],
+    staff_only: [
+      "/staff", "/accounts/*", "POST /tenants", "/tenants/:tenant/contract",
+      "/tenants/:tenant/admins",
+    ],
+    refused: [(router, "/* except /policy /login /join /healthz")],
+    leavers: [(leaver, staff.new_request("DELETE", "/accounts/{leaving.text_at("id")}", ""))],
+  }
+}
+
+// This finds each route by itself, including any that's added later.
+test "each route keeps tenants apart" {
+  set_time_limit(10m)
+
+  // An invitation works for whoever holds its code, and this test passes staff's codes around.
+  access_test.run(with_server, set_up_customer, [:shared_input("POST /join", "code")])
+}
+
+test "no sequence of requests breaks a rule or gets a 500" (seed: request_search.Seed) {
+  set_time_limit(10m)
+  request_search.run(with_server, seed, set_up_customer, requests: 250)
 }
