@@ -77,7 +77,8 @@ Admins is tables.OfTenant {
   Tenant = Customer
   name = "tenant_admin"
   tenant_column = "tenant_id"
-  may_cross = ["account_id"]
+  may_cross = ["account_id", "invited_by"]
+  outlives = ["invited_by"]
 }
 
 Admins is tables.Admits {
@@ -132,6 +133,14 @@ pub fn Admin.device_id(self, edit tx: Tx, site: Int) -> Text {
 }
 
 pub fn Admin.versions(self) -> sql.Writable<Versions> { Versions.writable(@tenant) }
+
+data Inviter is Row { invited_by: Text? }
+
+// Whether this account is an admin's, and the staff member who invited them has since been removed.
+pub fn has_lost_inviter(edit tx: Tx, account: Str) -> Bool {
+  Admins.whole().any_owner_lookup_in<Inviter>(edit tx, "account_id", account) is some(admin)
+    and admin.invited_by is none
+}
 
 // ## What routers reach
 

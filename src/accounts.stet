@@ -34,7 +34,14 @@ pub fn add_routes(edit router: http.Router<Text>) {
 data Joining is Json { code: Text, password: Password }
 
 fn join(_: Anyone<NoLimit>, request: Request, form: Joining) -> Response {
-  password_reset.finish(request, form.code, form.password, accounts, (_, _) => http.empty(204))
+  password_reset.finish(request, form.code, form.password, accounts, (tx, member) => {
+    // Otherwise someone who has left the staff could use a code that they'd kept.
+    if access.has_lost_inviter(edit tx, member.id) {
+      fail error.forbidden("whoever invited you has left, so ask for a new code", code: "bad_code")
+    }
+
+    http.empty(204)
+  })
 }
 
 fn log_in(_: Anyone<NoLimit>, request: Request) -> Response {

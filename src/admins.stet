@@ -34,6 +34,7 @@ fn invite_admin(staff: Staff<Text>, edit tx: Tx, tenant: Int, invitation: Invita
     tx.execute("insert into {admins} (account_id) values ({member.id})")
   }
 
+  tx.must_change("update {admins} set invited_by = {staff.id} where account_id = {member.id}")
   member.to_response(201).with_token("code", code)
 }
 

@@ -102,5 +102,12 @@ pub Migrations is db.Schema {
       "index_version_by_site",
       "create unique index version_by_site on policy_version (site_id, version)",
     ),
+    db.step(
+      "add_invited_by",
+      """
+        alter table tenant_admin add column invited_by text references st_member on delete set null;
+        create index admin_by_inviter on tenant_admin (invited_by)
+        """,
+    ),
   ]
 }

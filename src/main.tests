@@ -153,6 +153,23 @@ test "removing an account ends its invitation" {
   })
 }
 
+test "removing a staff member ends the invitations that they made" {
+  with_server(() => {
+    owner = log_in("owner")
+    hiring = owner.post("/staff", named("sam"))
+    sam = accept(hiring)
+    acme = add_tenant(sam, "acme", 500)
+    kept = sam.post("{acme.path}/admins", named("cy"))
+    expect owner.delete("/accounts/{hiring.text_at("id")}").status() == 204
+    expect try_join(kept.text_at("code"), password_of("cy")).status() == 403
+    expect try_log_in("cy", password_of("cy")).status() == 401
+
+    // An admin who had joined stays, and the other can be invited again.
+    expect acme.admin.get(acme.path).status() == 200
+    expect add_admin(owner, acme.path, "cy").get(acme.path).status() == 200
+  })
+}
+
 test "a name that's invited for one job can't be invited for another" {
   with_server(() => {
     owner = log_in("owner")
