@@ -7,4 +7,15 @@ limits src/main.stet
 
   // One file says which rows a statement can reach.
   only src/access may use server/tables
-  nobody may use db.unchecked
+  only src/access may use owned.Whole.any_owner_lookup_in, owned.Whole.any_owner_read
+  only src/access may use owned.owner_by_row_in, tables.any_owner_references
+  only src/access may use api_keys_sql.by_api_key
+  only src/allocation may use db_group.update, db_group.update_several, db_group.update_each
+
+  only src/accounts, src/admins may use password_reset.invite_by_hand
+  only src/admins may use members_sql.member_names
+  only src/fetch may use cached.any_answer
+  only src/main may use db.all_read_committed
+  only src/router_keys may use api_keys_sql.device_key_rights, api_keys_sql.list_device_keys
+  only src/router_keys may use api_keys_sql.revoke_device_keys
+  nobody may use other opt-outs

@@ -14,12 +14,22 @@ import server/session_sql
 import ./access
 import ./accounts
 import ./admins
+import ./allocation
 import ./database
 import ./fetch
 import ./router_keys
 import ./sites
 import ./tenants
 import ./versions
+
+// Only these functions write to the app's tables. So a site's row, or an existing tenant's
+// contract, is only written by `allocation.update`, and a version only by `versions.publish`.
+claim never uses Db.write except [
+  allocation.update,
+  versions.publish,
+  tenants.add_tenant,
+  admins.invite_admin,
+]
 
 fn add_routes(edit router: http.Router<Text>) {
   accounts.add_routes(edit router)
