@@ -11,3 +11,19 @@
 4. A site's version numbers only increase, and a published version never changes.
 5. Rolling back publishes the earlier content as a new version.
 6. Only the provider's staff set a contract, and only a tenant's own admins reach its sites, policies and keys.
+
+## Other rules
+- Bandwidth is a whole number of kilobits a second, from 0 to 10^12.
+- A policy names no class or queue twice. It may have no markings, classes may share a code, and a weight may be 0.
+- The name of a tenant, site, class or queue, and a key's label, has 1 to 64 printable characters, with no space at either end. Names that differ in case are different.
+- Tenants' names are unique, and so are the names of one tenant's sites.
+- A tenant may have 10,000 sites, a site 1,000 keys, and a request's body 64 KiB.
+- Versions count from 1 at each site. Until the first, the site shows version 0, reserves nothing, and its routers get 404 `no_policy`.
+- Every publish or rollback makes a new version, even if the content is the same as the current one's.
+- A rollback has to fit the contract as it is now.
+- Bandwidth is freed when a smaller policy is published, without waiting for the site's routers to fetch it.
+- Tenants, sites and versions are never deleted, and a site's history has no quota. To retire a site, publish a policy that reserves 0, and revoke its keys.
+- An account is either staff or an admin of one tenant. Staff see a tenant's contract, total reservation and admins, but not its sites or policies.
+- An invitation's code works once, within a week, for whoever holds it. Inviting the name again ends it, and so does removing the invitee or the inviter.
+- Staff can remove admins, and only the owner can remove staff. Someone who forgets their password is removed and invited again. If it's the owner, start the server with a new `OWNER_NAME`.
+- A router's key works until it's revoked, even if the admin who made it is removed.
