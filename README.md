@@ -53,7 +53,7 @@ SITE stands for `/tenants/:tenant/sites/:site`. Everyone sends `Authorization: B
 | Staff | `POST /tenants` | `name`, `contract_kbps` |
 | | `PUT /tenants/:tenant/contract` | `contract_kbps` |
 | | `POST`, `GET /tenants/:tenant/admins` | `name`. Replies with an invitation's `code`, to hand over |
-| | `GET /accounts`, `DELETE /accounts/:id` | Lists and removes accounts |
+| | `GET /accounts`, `DELETE /accounts/:id` | Lists and removes accounts. A `role` is 0 for an admin, 1 for staff and 2 for the owner |
 | The owner | `POST /staff` | `name`. Replies with a `code` |
 | Any person | `POST /password`, `POST /logout` | `old_password`, `new_password`; none |
 | Anyone | `POST /join`, `POST /login`, `GET /healthz` | `code`, `password`; `name`, `password` |

@@ -76,12 +76,20 @@ fn invite_staff(owner: access.Owner, edit tx: Tx, invitation: Invitation) -> Res
   Member { ..member, role: access.staff_role }.to_response(201).with_token("code", code)
 }
 
-data AccountPage is Json { items: List<Member>, next: Text? }
+data Account is Json { id: Text, name: Text, role: Int, invited: Bool }
+data AccountPage is Json { items: List<Account>, next: Text? }
 
 fn list_accounts(_: Staff<Text>, paging: owned.Wanted<100>) -> AccountPage {
   wanted = paging.page()
   page = members_sql.list(wanted.after else "", wanted.limit)
-  AccountPage { items: page.items, next: page.next }
+  items = page.items.map(member => Account {
+    id: member.id,
+    name: member.name,
+    role: member.role,
+    invited: member.invited,
+  })
+
+  AccountPage { items, next: page.next }
 }
 
 // Staff can only remove an account whose role is below their own.
