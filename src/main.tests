@@ -6,7 +6,7 @@ import tasks
 import server/access_test { Customer }
 import server/db { Schema }
 import server/request_search
-import server/scenarios { Reply, TestClient, anonymous, as_user }
+import server/scenarios { Reply, TestClient, anonymous, as_user, kill, start }
 import server/test_db
 
 with scenarios
@@ -550,61 +550,110 @@ test "a key works for nothing but fetching, and only until it's revoked" {
 // ## The whole server
 
 type Level = Int where 0 <= it <= 4
-type Change = publish(Level) | roll_back(Level) | set_contract(Level)
-data Step { is_second_site: Bool, change: Change }
-type Steps = List<Step> where it.size <= 16
+type SiteIndex = Int where 0 <= it <= 2
+type Change = publish(Level) | roll_back(Level) | set_contract(Level) | replace_key | restart
+data Step { site: SiteIndex, change: Change }
+type Steps = List<Step> where it.size <= 24
 
-// The model is the spec's words: a contract, and for each site the list of all that it has
-// published.
+// The model is the spec's words: a contract for each tenant, and for each site the list of all that
+// it has published.
 data Published { kbps: Int, body: Text }
+data ModelSite { tenant: Int, path: Text, key: Reply, history: List<Published> = [] }
+
+// An ETag that some router has been sent, and what came with it.
+data Tagged { etag: Text, site: Int, version: Int }
+
+// Returns the ETag of the site's current policy, if it has one.
+fn check_fetch(site: ModelSite, at: Int, seen: [Tagged]) -> Tagged? {
+  router = router_with(site.key)
+  fetched = router.get("/policy")
+  if site.history.last() is some(current) {
+    expect fetched.int_at("version") == site.history.size
+      and fetched.json_at("policy") == current.body
+      and site.path.ends_with("/{fetched.int_at("site_id")}")
+  } else {
+    expect fetched.status() == 404
+  }
+
+  // Only the current version's ETag gets 304. An older one, or another site's, makes no difference.
+  for tag in seen {
+    polled = router.with_header("if-none-match", tag.etag).get("/policy")
+    if tag.site == at and tag.version == site.history.size {
+      expect polled.status() == 304 and polled.header("etag") == tag.etag
+    } else {
+      expect polled.status() == fetched.status() and polled.body == fetched.body
+    }
+  }
+
+  if site.history.is_empty() { return none }
+  Tagged { etag: fetched.header("etag"), site: at, version: site.history.size }
+}
+
+fn check_against_model(steps: [Step]) {
+  staff = log_in("owner")
+  tenants = [add_tenant(staff, "acme", 4), add_tenant(staff, "bolt", 4)]
+  var contracts = [4, 4], seen = List<Tagged>()
+  var sites = [(0, "oslo"), (0, "rome"), (1, "oslo")].map(((tenant, name)) => {
+    path = tenants[tenant].add_site(name)
+    ModelSite { tenant, path, key: post_key(tenants[tenant].admin, path, "edge") }
+  })
+
+  for number, step in steps {
+    site = sites[step.site]
+    tenant = tenants[site.tenant]
+    reserved =
+      sites.filter(other => other.tenant == site.tenant).sum(own => own.history.last()?.kbps else 0)
+    available = contracts[site.tenant] - reserved + (site.history.last()?.kbps else 0)
+    match step.change {
+      :publish(kbps) => {
+        body = policy_json(kbps, dscp: number)
+        fits = kbps <= available
+        expect tenant.publish(site.path, body).status() == if fits { 201 } else { 409 }
+        if fits { sites[step.site].history.push(Published { kbps, body }) }
+      }
+      :roll_back(version) => {
+        status = tenant.roll_back(site.path, version).status()
+        if site.history.get(version - 1) is some(earlier) {
+          fits = earlier.kbps <= available
+          expect status == if fits { 201 } else { 409 }
+          if fits { sites[step.site].history.push(earlier) }
+        } else {
+          expect status == 404
+        }
+      }
+      :set_contract(kbps) => {
+        fits = reserved <= kbps
+        expect set_contract(staff, tenant, kbps).status() == if fits { 204 } else { 409 }
+        if fits { contracts[site.tenant] = kbps }
+      }
+      :replace_key => {
+        sites[step.site].key = post_key(tenant.admin, site.path, "edge")
+        expect tenant.admin.delete("{site.path}/keys/{site.key.text_at("id")}").status() == 204
+        expect router_with(site.key).get("/policy").status() == 401
+      }
+      :restart => {
+        kill()
+        start([])
+      }
+    }
+
+    for at in 0..sites.size {
+      if check_fetch(sites[at], at, seen) is some(tag) { seen.push_unique(tag) }
+    }
+  }
+}
 
 test "the server agrees with a plain model" (steps: Steps) {
   set_time_limit(5m)
-  with_server(() => {
-    staff = log_in("owner")
-    acme = add_tenant(staff, "acme", 4)
-    sites = [acme.add_site("oslo"), acme.add_site("rome")]
-    routers = sites.map(site => acme.add_router(site))
-    var contract = 4, histories: List<List<Published>> = [[], []]
+  with_server(() => check_against_model(steps))
+}
 
-    for number, step in steps {
-      at = if step.is_second_site { 1 } else { 0 }
-      reserved = histories.map(history => history.last()?.kbps else 0)
-      match step.change {
-        :publish(kbps) => {
-          body = policy_json(kbps, dscp: number)
-          fits = kbps + reserved[1 - at] <= contract
-          expect acme.publish(sites[at], body).status() == if fits { 201 } else { 409 }
-          if fits { histories[at].push(Published { kbps, body }) }
-        }
-        :roll_back(version) => {
-          status = acme.roll_back(sites[at], version).status()
-          if histories[at].get(version - 1) is some(earlier) {
-            fits = earlier.kbps + reserved[1 - at] <= contract
-            expect status == if fits { 201 } else { 409 }
-            if fits { histories[at].push(earlier) }
-          } else {
-            expect status == 404
-          }
-        }
-        :set_contract(kbps) => {
-          fits = reserved.sum() <= kbps
-          expect set_contract(staff, acme, kbps).status() == if fits { 204 } else { 409 }
-          if fits { contract = kbps }
-        }
-      }
-
-      for site, history in histories {
-        fetched = routers[site].get("/policy")
-        if history.last() is some(current) {
-          expect fetched.int_at("version") == history.size
-            and fetched.json_at("policy") == current.body
-        } else {
-          expect fetched.status() == 404
-        }
-      }
-    }
-  })
+// Short random runs seldom get every site to the same version number, where a mix-up would hide.
+test "the server agrees with the model when all sites take each step in turn" {
+  changes: List<Change> = [:publish(2), :publish(1), :replace_key, :roll_back(1), :restart]
+  sites: List<SiteIndex> = [0, 1, 2]
+  steps = changes.flat_map(change => sites.map(site => Step { site, change }))
+  with_server(() => check_against_model(steps))
 }
 
 fn set_up_customer(name: Str) -> Customer {
