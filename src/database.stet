@@ -109,5 +109,28 @@ pub Migrations is db.Schema {
         create index admin_by_inviter on tenant_admin (invited_by)
         """,
     ),
+    // A version never changes, so it's enough to check each as it's added. Numbers are matched as
+    // JSON text, since a cast would accept "46" and round 63.4.
+    db_rules.on_insert(
+      "codes_in_range",
+      "policy_version",
+      """
+        case when jsonb_typeof(new.policy -> 'markings') = 'array' then not exists (
+          select 1 from jsonb_array_elements(new.policy -> 'markings') marking
+          where coalesce((marking.value -> 'dscp')::text, '') !~ '^([1-5]?[0-9]|6[0-3])$')
+        else false end
+        """,
+    ).ignorable(),
+    db_rules.on_insert(
+      "weights_sum_to_100",
+      "policy_version",
+      """
+        case when jsonb_typeof(new.policy -> 'queues') = 'array' then (
+          select count(*) = count(weights.weight) and sum(weights.weight) = 100 from (
+            select substring((queue.value -> 'weight')::text, '^[0-9]+$')::numeric as weight
+            from jsonb_array_elements(new.policy -> 'queues') queue) weights)
+        else false end
+        """,
+    ).ignorable(),
   ]
 }

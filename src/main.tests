@@ -419,6 +419,66 @@ test "the database itself keeps the contract and the history" {
   })
 }
 
+// Gives the site its next version as another program might, with all of its rows in step.
+fn outcome_of_publishing(site_name: Str, policy: Str) -> Text {
+  outcome_of("""
+    with raised as (
+      update site
+      set version = version + 1, expedited_kbps = ({policy}::text::jsonb ->> 'expedited_kbps')::bigint
+      where name = {site_name} returning *)
+    insert into policy_version (tenant_id, site_id, version, policy, published_by)
+    select tenant_id, id, version, {policy}::text::jsonb, 'psql' from raised
+    """)
+}
+
+fn raw_policy(markings: Str, queues: Str = `[{"name":"all","weight":100}]`) -> Text {
+  "\{\"expedited_kbps\":0,\"markings\":{markings},\"queues\":{queues}\}"
+}
+
+// The code comes second, so that a check of the first marking alone would miss it.
+fn policy_with_code(code: Str) -> Text {
+  raw_policy(`[{"class":"a","dscp":1},{"class":"b","dscp":CODE}]`.replace("CODE", code))
+}
+
+test "the database itself refuses a code that isn't 0 to 63" {
+  with_server(() => {
+    _ = add_tenant(log_in("owner"), "acme", 500).add_site("oslo")
+    expect outcome_of_publishing("oslo", raw_policy("[]")) == "saved"
+    for code in 0..=63 {
+      expect outcome_of_publishing("oslo", policy_with_code("{code}")) == "saved"
+    }
+
+    codes = ["-1", "64", "70", "100", "146", "46.5", "46.0", `"46"`, "[46]", "null", "1e30"]
+    shapes = [`[{"class":"a"}]`, "[46]", `{"class":"a","dscp":46}`, "null"]
+    flawed = codes.map(code => policy_with_code(code)) + shapes.map(shape => raw_policy(shape))
+    for policy in flawed + [raw_policy("[]").replace("markings", "marks")] {
+      expect outcome_of_publishing("oslo", policy).contains("codes_in_range")
+    }
+  })
+}
+
+fn policy_with_weights(weights: Str) -> Text {
+  queues = weights.words().list().map(weight => "\{\"name\":\"q\",\"weight\":{weight}\}")
+  raw_policy("[]", "[{queues.join(",")}]")
+}
+
+test "the database itself refuses weights that don't sum to 100" {
+  with_server(() => {
+    _ = add_tenant(log_in("owner"), "acme", 500).add_site("oslo")
+    for weights in ["100", "50 50", "0 1 99"] {
+      expect outcome_of_publishing("oslo", policy_with_weights(weights)) == "saved"
+    }
+
+    lists = ["", "50 49", "50 51", "101 -1", "100 -1", "49.5 50.5", `"100"`, "100 null", "1e30"]
+    shapes = [`[{"name":"a","weight":100},{"name":"b"}]`, "[100]", `{"weight":100}`, "null"]
+    flawed =
+      lists.map(list => policy_with_weights(list)) + shapes.map(shape => raw_policy("[]", shape))
+    for policy in flawed + [raw_policy("[]").replace("queues", "lanes")] {
+      expect outcome_of_publishing("oslo", policy).contains("weights_sum_to_100")
+    }
+  })
+}
+
 // ## Routers' keys
 
 fn post_key(admin: TestClient, site: Str, label: Str) -> Reply {
