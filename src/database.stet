@@ -132,5 +132,15 @@ pub Migrations is db.Schema {
         else false end
         """,
     ).ignorable(),
+    db_rules.on_insert(
+      "rollback_restores_content",
+      "policy_version",
+      """
+        new.restored_from is null or exists (
+          select 1 from policy_version earlier
+          where earlier.site_id = new.site_id and earlier.version = new.restored_from
+            and earlier.version < new.version and earlier.policy = new.policy)
+        """,
+    ).ignorable(),
   ]
 }

@@ -23,13 +23,17 @@ import ./tenants
 import ./versions
 
 // Only these functions write to the app's tables. So a site's row, or an existing tenant's
-// contract, is only written by `allocation.update`, and a version only by `versions.publish`.
+// contract, is only written by `allocation.update`, and a version only by the two routes that
+// publish and roll back, whose claims say what it holds.
 claim never uses Db.write except [
   allocation.update,
-  versions.publish,
+  versions.add_version,
   tenants.add_tenant,
   admins.invite_admin,
 ]
+
+claim never uses versions.add_version except [versions.publish]
+claim never uses versions.publish except [versions.publish_draft, versions.roll_back]
 
 fn add_routes(edit router: http.Router<Text>) {
   accounts.add_routes(edit router)

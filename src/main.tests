@@ -420,14 +420,14 @@ test "the database itself keeps the contract and the history" {
 }
 
 // Gives the site its next version as another program might, with all of its rows in step.
-fn outcome_of_publishing(site_name: Str, policy: Str) -> Text {
+fn outcome_of_publishing(site_name: Str, policy: Str, restored_from: Int? = none) -> Text {
   outcome_of("""
     with raised as (
       update site
       set version = version + 1, expedited_kbps = ({policy}::text::jsonb ->> 'expedited_kbps')::bigint
       where name = {site_name} returning *)
-    insert into policy_version (tenant_id, site_id, version, policy, published_by)
-    select tenant_id, id, version, {policy}::text::jsonb, 'psql' from raised
+    insert into policy_version (tenant_id, site_id, version, policy, restored_from, published_by)
+    select tenant_id, id, version, {policy}::text::jsonb, {restored_from}, 'psql' from raised
     """)
 }
 
@@ -476,6 +476,24 @@ test "the database itself refuses weights that don't sum to 100" {
     for policy in flawed + [raw_policy("[]").replace("queues", "lanes")] {
       expect outcome_of_publishing("oslo", policy).contains("weights_sum_to_100")
     }
+  })
+}
+
+test "the database itself refuses a rollback that isn't the earlier version's content" {
+  with_server(() => {
+    acme = add_tenant(log_in("owner"), "acme", 500)
+    (oslo, rome) = (acme.add_site("oslo"), acme.add_site("rome"))
+    (first, second, romes) = (policy_json(1, dscp: 10), policy_json(1, dscp: 20), policy_json(1))
+    for (site, body) in [(oslo, first), (oslo, second), (rome, romes)] {
+      expect acme.publish(site, body).status() == 201
+    }
+
+    // The new version would be 3, so that one names itself.
+    for (policy, version) in [(second, 1), (romes, 1), (first, 0), (first, 3), (first, 4)] {
+      expect outcome_of_publishing("oslo", policy, version).contains("rollback_restores_content")
+    }
+
+    expect outcome_of_publishing("oslo", first, restored_from: 1) == "saved"
   })
 }
 

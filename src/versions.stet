@@ -32,6 +32,17 @@ data Summary is Json, Row {
 }
 
 fn publish_draft(admin: Admin, edit tx: Tx, site: Int, draft: Draft) -> Created<Summary> {
+  // It publishes what the tenant wrote, once, at the site that they named.
+  claim before publish(_, _, at, content, restored_from) {
+    at == site
+      and restored_from is none
+      and content.expedited_kbps == draft.expedited_kbps
+      and content.markings == draft.markings
+      and content.queues == draft.queues
+  }
+
+  claim if succeeds { publish returned _ and publish.calls.size == 1 }
+
   checked = draft.to_policy() catch flaw { fail refusal(flaw) }
   Created(publish(edit tx, admin, site, checked))
 }
@@ -49,6 +60,16 @@ data Rollback is Json { version: Int }
 
 // The earlier content has to fit the contract as it is today, like any other new version.
 fn roll_back(admin: Admin, edit tx: Tx, site: Int, to: Rollback) -> Created<Summary> {
+  // It publishes the content that it read from that version of the same site, once.
+  claim before publish(_, _, at, content, restored_from) {
+    at == site
+      and restored_from == to.version
+      and last find_version(_, _, site, to.version) returned found
+      and content == found.policy.value
+  }
+
+  claim if succeeds { publish returned _ and publish.calls.size == 1 }
+
   earlier = find_version(edit tx, admin, site, to.version)
   Created(publish(edit tx, admin, site, earlier.policy.value, restored_from: to.version))
 }
@@ -61,13 +82,36 @@ fn publish(
   content: Policy,
   restored_from: Int? = none,
 ) -> Summary {
+  // What's saved is this content, with the number and the bandwidth that its site was just given.
+  claim before add_version(_, _, new) {
+    new.site_id == site
+      and new.policy == content
+      and new.restored_from == restored_from
+      and last allocation.update returned saved
+      and saved.sites.get(site) is some(current)
+      and new.version == current.version
+  }
+
+  claim before allocation.Allocation.publish(_, id, kbps) {
+    id == site and kbps == content.expedited_kbps
+  }
+
+  claim if succeeds { add_version returned _ and add_version.calls.size == 1 }
+
   saved = allocation.update(edit tx, admin.allocation_key(), current => {
     current.publish(site, content.expedited_kbps)
   })
 
+  version = saved.sites[site].version
+  add_version(edit tx, admin, NewVersion { site_id: site, version, policy: content, restored_from })
+}
+
+data NewVersion { site_id: Int, version: Int, policy: Policy, restored_from: Int? }
+
+fn add_version(edit tx: Tx, admin: Admin, new: NewVersion) -> Summary {
   row.required(tx.execute_one<Summary>("""
     insert into {admin.versions()} (site_id, version, policy, restored_from, published_by)
-    values ({site}, {saved.sites[site].version}, {json.AsText(content)}, {restored_from}, {admin.account.id})
+    values ({new.site_id}, {new.version}, {json.AsText(new.policy)}, {new.restored_from}, {admin.account.id})
     returning *
     """))
 }
