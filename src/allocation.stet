@@ -3,7 +3,7 @@
 import error
 import maps
 import sql { Row }
-import server/db { Tx }
+import server/db { Db, Tx }
 import server/db_group
 import ./units { Kbps }
 
@@ -29,7 +29,11 @@ fn Allocation.tables(edit self, edit tables: db_group.Tables) {
 
 fn Allocation.reserved_kbps(self) -> i128 { maps.sum(@sites, site => site.expedited_kbps) }
 
-fn Allocation.is_within_contract(self) -> Bool { @reserved_kbps() <= @contract.contract_kbps }
+fn Allocation.is_within_contract(self) -> Bool {
+  claim result == (maps.sum(@sites, site => site.expedited_kbps) <= @contract.contract_kbps)
+
+  @reserved_kbps() <= @contract.contract_kbps
+}
 
 // Locks the tenant's allocation, and saves what `change` does to it. Returns it as it's now stored.
 pub fn update(
@@ -37,13 +41,26 @@ pub fn update(
   key: db_group.Key,
   change: pure fn(edit Allocation) fails error.Error,
 ) -> Allocation {
+  // It saves in only one way, and only once `keep_rules` has passed.
+  claim never uses Db.write except [db_group.update]
+  claim db_group.update.calls.size <= 1
+  claim if succeeds { keep_rules returned _ }
+
   (_, saved) = db_group.update(
     edit tx,
     key,
     Allocation {},
     Allocation.tables,
     Allocation.is_within_contract,
-    allocation => keep_rules(edit allocation, change),
+    allocation => {
+      // `keep_rules` is given what was loaded, and what it leaves is what's saved.
+      claim before keep_rules(given, _) { identical(given, old allocation) }
+      claim if succeeds {
+        any keep_rules(left, _) returned _ { identical(left, allocation) }
+      }
+
+      keep_rules(edit allocation, change)
+    },
   )
   saved
 }
@@ -63,12 +80,24 @@ fn keep_rules(edit allocation: Allocation, change: pure fn(edit Allocation) fail
     }
   }
 
+  // A new site has no version, and so reserves nothing.
+  claim every id: Int {
+    if succeeds and not (old allocation).sites.has(id) and allocation.sites.get(id) is some(added) {
+      added.version == 0 and added.expedited_kbps == 0
+    }
+  }
+
   // A new table won't compile until it's listed here. Decide what its rules are then.
   Allocation { contract: _, sites: _ } = allocation
   change(edit allocation)
 }
 
 pub fn Allocation.add_site(edit self, name: Str) {
+  // A site is refused only for a name that this tenant has, or at the limit.
+  claim succeeds
+    == ((old @sites).size < 10_000 and every _, site in old @sites { site.name != name })
+  claim if succeeds { @sites.size == (old @sites).size + 1 }
+
   if @sites.any((_, site) => site.name == name) {
     fail error.conflict("another site has that name", code: "name_taken")
   }
