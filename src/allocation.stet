@@ -5,6 +5,8 @@ import maps
 import sql { Row }
 import server/db { Db, Tx }
 import server/db_group
+import server/http { Staff }
+import ./access { Admin }
 import ./units { Kbps }
 
 // Each change loads all of the tenant's sites, so there has to be a limit.
@@ -35,8 +37,27 @@ fn Allocation.is_within_contract(self) -> Bool {
   @reserved_kbps() <= @contract.contract_kbps
 }
 
-// Locks the tenant's allocation, and saves what `change` does to it. Returns it as it's now stored.
-pub fn update(
+// Saves an admin's change to their own tenant's sites. Returns the allocation as it's now stored.
+pub fn update_sites(
+  edit tx: Tx,
+  admin: Admin,
+  change: pure fn(edit Allocation) fails error.Error,
+) -> Allocation {
+  update(edit tx, admin.allocation_key(), allocation => {
+    // No route lets a tenant change its own contract.
+    claim if succeeds { allocation.contract == (old allocation).contract }
+
+    change(edit allocation)
+  })
+}
+
+pub fn update_contract(edit tx: Tx, staff: Staff<Text>, tenant: Int, contract_kbps: Kbps) {
+  key = access.allocation_key_for_staff(edit tx, staff, tenant)
+  _ = update(edit tx, key, allocation => allocation.set_contract(contract_kbps))
+}
+
+// Locks the tenant's allocation, and saves what `change` does to it.
+fn update(
   edit tx: Tx,
   key: db_group.Key,
   change: pure fn(edit Allocation) fails error.Error,
@@ -109,7 +130,7 @@ pub fn Allocation.add_site(edit self, name: Str) {
   maps.add(edit @sites, Site { name })
 }
 
-pub fn Allocation.set_contract(edit self, contract_kbps: Kbps) {
+fn Allocation.set_contract(edit self, contract_kbps: Kbps) {
   claim succeeds == (maps.sum(old @sites, site => site.expedited_kbps) <= contract_kbps)
   claim if succeeds { @contract.contract_kbps == contract_kbps }
   claim identical(@sites, old @sites)

@@ -32,6 +32,7 @@ claim never uses Db.write except [
   admins.invite_admin,
 ]
 
+claim never uses allocation.update except [allocation.update_sites, allocation.update_contract]
 claim never uses versions.add_version except [versions.publish]
 claim never uses versions.publish except [versions.publish_draft, versions.roll_back]
 

@@ -23,7 +23,7 @@ data Site is Json, Row { id: Id<Sites>, name: Text, version: Int, expedited_kbps
 data NewSite is Json { name: Name }
 
 fn add_site(admin: Admin, edit tx: Tx, new: NewSite) -> Created<Site> {
-  saved = allocation.update(edit tx, admin.allocation_key(), current => current.add_site(new.name))
+  saved = allocation.update_sites(edit tx, admin, current => current.add_site(new.name))
   Created(row.required(tx.find<Site>(admin.sites(), maps.last_key(saved.sites))))
 }
 

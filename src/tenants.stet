@@ -48,6 +48,5 @@ fn show_tenant(user: MaybeStaff<Text>, edit tx: Tx, tenant: Int) -> Usage {
 data NewContract is Json { contract_kbps: Kbps }
 
 fn set_contract(staff: Staff<Text>, edit tx: Tx, tenant: Int, new: NewContract) {
-  key = access.allocation_key_for_staff(edit tx, staff, tenant)
-  _ = allocation.update(edit tx, key, current => current.set_contract(new.contract_kbps))
+  allocation.update_contract(edit tx, staff, tenant, new.contract_kbps)
 }

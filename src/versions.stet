@@ -87,7 +87,7 @@ fn publish(
     new.site_id == site
       and new.policy == content
       and new.restored_from == restored_from
-      and last allocation.update returned saved
+      and last allocation.update_sites returned saved
       and saved.sites.get(site) is some(current)
       and new.version == current.version
   }
@@ -98,7 +98,7 @@ fn publish(
 
   claim if succeeds { add_version returned _ and add_version.calls.size == 1 }
 
-  saved = allocation.update(edit tx, admin.allocation_key(), current => {
+  saved = allocation.update_sites(edit tx, admin, current => {
     current.publish(site, content.expedited_kbps)
   })
 
