@@ -146,10 +146,24 @@ pub fn has_lost_inviter(edit tx: Tx, account: Str) -> Bool {
 
 pub data RouterVersion is Row { id: Text, site_id: Int, version: Int, policy: json.AsText<Policy> }
 
-// The site comes from the key alone, and never from the request.
-pub fn versions_for_router(caller: SignedIn<Text>) -> sql.Rows<RouterVersion> {
-  site = api_keys_sql.device_of(caller).to_int() else panic("a device's id is its site's")
-  Versions.whole().any_owner_read<RouterVersion>("site_id = {site}")
+// The site that a router's key belongs to.
+pub check RouterSite { pub readonly id: Int }
+
+pub fn site_of_router(caller: SignedIn<Text>) -> RouterSite {
+  // The site comes from the key alone, and never from the request.
+  claim if succeeds {
+    any api_keys_sql.device_of(asked) returned device {
+      identical(asked, caller) and device.to_int() == result.id
+    }
+  }
+
+  RouterSite {
+    id: api_keys_sql.device_of(caller).to_int() else panic("a device's id is its site's"),
+  }
+}
+
+pub fn RouterSite.versions(self) -> sql.Rows<RouterVersion> {
+  Versions.whole().any_owner_read<RouterVersion>("site_id = {@id}")
 }
 
 // ## What staff reach
