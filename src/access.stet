@@ -128,6 +128,10 @@ pub fn Admin.check_site(self, edit tx: Tx, site: Int) {
 
 // To the library, all of a site's routers are one device, whose id is the site's.
 pub fn Admin.device_id(self, edit tx: Tx, site: Int) -> Text {
+  claim if succeeds {
+    Admin.check_site(self, _, site) returned _ and result.to_int() == site
+  }
+
   @check_site(edit tx, site)
   "{site}"
 }

@@ -5,6 +5,7 @@
 import cores
 import settings
 import system
+import server/api_keys_sql
 import server/config
 import server/db { Db }
 import server/http
@@ -35,6 +36,18 @@ claim never uses Db.write except [
 claim never uses allocation.update except [allocation.update_sites, allocation.update_contract]
 claim never uses versions.add_version except [versions.publish]
 claim never uses versions.publish except [versions.publish_draft, versions.roll_back]
+
+// The library would reach any site's keys. So each request first finds the site among its admin's.
+claim before api_keys_sql.device_key_rights(device) inside http.run_route { is_own_site(device) }
+claim before api_keys_sql.list_device_keys(device) inside http.run_route { is_own_site(device) }
+
+claim before api_keys_sql.revoke_device_keys(_, device, _) inside http.run_route {
+  is_own_site(device)
+}
+
+spec fn is_own_site(device: Str) -> Bool {
+  any access.Admin.device_id(_, _, _) returned found { found == device }
+}
 
 fn add_routes(edit router: http.Router<Text>) {
   accounts.add_routes(edit router)
