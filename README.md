@@ -24,12 +24,12 @@ curl -s 127.0.0.1:8080/join --json '{"code": "'"$code"'", "password": "another l
 
 # The admin adds a site, publishes its policy, and makes a key.
 ann=$(log_in '{"name": "ann", "password": "another long one"}')
-api /tenants/1/sites "$ann" --json '{"name": "Oslo"}'
-api /tenants/1/sites/1/versions "$ann" --json '{
+site=/tenants/1/sites/$(api /tenants/1/sites "$ann" --json '{"name": "Oslo"}' | jq -r .id)
+api "$site/versions" "$ann" --json '{
   "expedited_kbps": 2000,
   "markings": [{"class": "voice", "dscp": 46}, {"class": "backup", "dscp": 8}],
   "queues": [{"name": "realtime", "weight": 30}, {"name": "default", "weight": 70}]}'
-key=$(api /tenants/1/sites/1/keys "$ann" --json '{"label": "edge-1", "password": "another long one"}' | jq -r .key)
+key=$(api "$site/keys" "$ann" --json '{"label": "edge-1", "password": "another long one"}' | jq -r .key)
 
 # The router fetches it. While nothing has changed, its ETag gets a 304.
 api /policy "$key" --etag-save etag

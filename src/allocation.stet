@@ -113,11 +113,13 @@ fn keep_rules(edit allocation: Allocation, change: pure fn(edit Allocation) fail
   change(edit allocation)
 }
 
-pub fn Allocation.add_site(edit self, name: Str) {
-  // A site is refused only for a name that this tenant has, or at the limit.
+pub fn Allocation.add_site(edit self, id: Int, name: Str) {
+  // A site is refused only for an id or a name that this tenant has, or at the limit.
   claim succeeds
-    == ((old @sites).size < 10_000 and every _, site in old @sites { site.name != name })
-  claim if succeeds { @sites.size == (old @sites).size + 1 }
+    == ((old @sites).size < 10_000
+      and not (old @sites).has(id)
+      and every _, site in old @sites { site.name != name })
+  claim if succeeds { @sites.get(id) is some(added) and added.name == name }
 
   if @sites.any((_, site) => site.name == name) {
     fail error.conflict("another site has that name", code: "name_taken")
@@ -127,7 +129,7 @@ pub fn Allocation.add_site(edit self, name: Str) {
     fail error.conflict("a tenant may have up to {max_sites} sites", code: "too_many_sites")
   }
 
-  maps.add(edit @sites, Site { name })
+  maps.insert(edit @sites, id, Site { name })
 }
 
 fn Allocation.set_contract(edit self, contract_kbps: Kbps) {

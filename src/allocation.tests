@@ -16,6 +16,6 @@ test "a contract can fall to what's reserved, and no further" {
 
 test "a tenant may have 10,000 sites" {
   var allocation = with_sites(0, List.filled(9_999, Kbps(0)))
-  allocation.add_site("the last")
-  expect allocation.add_site("one more") fails error.Error { status: 409, .. }
+  allocation.add_site(10_001, "the last")
+  expect allocation.add_site(10_002, "one more") fails error.Error { status: 409, .. }
 }

@@ -142,5 +142,15 @@ pub Migrations is db.Schema {
             and earlier.version < new.version and earlier.policy = new.policy)
         """,
     ).ignorable(),
+    // New sites' ids are random, so this keeps their order. An older build takes the site with the
+    // highest id for the one that it has just added, so it mustn't start.
+    db.step(
+      "add_site_created_at",
+      "alter table site add column created_at timestamptz not null default now()",
+    ).block_rollback(),
+    db.step(
+      "index_site_by_age",
+      "create index concurrently if not exists site_by_age on site (tenant_id, created_at, id)",
+    ),
   ]
 }

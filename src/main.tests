@@ -8,6 +8,7 @@ import server/db { Schema }
 import server/request_search
 import server/scenarios { Reply, TestClient, anonymous, as_user, kill, start }
 import server/test_db
+import server/two_worlds
 
 with scenarios
 
@@ -226,6 +227,26 @@ test "a tenant's sites have different names, and only its admins reach them" {
     expect bolt.admin.get(oslo).status() == 404 and staff.get(oslo).status() == 404
     expect bolt.admin.get(oslo.replace(acme.path, bolt.path)).status() == 404
     expect bolt.admin.post("{acme.path}/sites", named("bonn")).status() == 404
+  })
+}
+
+// Follows a list to its end, two items at a time.
+fn listed(client: TestClient, path: Str, field: Str) -> List<Text> {
+  var values = List<Text>(), page = client.get("{path}?limit=2")
+  loop {
+    for at in 0..page.int_at("items.size") { values.push(page.text_at("items.{at}.{field}")) }
+    next = json.parse(page.body).at("next").opt_text() else return values
+    page = client.get("{path}?limit=2&after={next}")
+  }
+}
+
+const unsorted_names: List<Text> = ["e", "b", "g", "a", "f", "c", "d"]
+
+test "sites are listed oldest first, though their ids are random" {
+  with_server(() => {
+    acme = add_tenant(log_in("owner"), "acme", 500)
+    for name in unsorted_names { _ = acme.add_site(name) }
+    expect listed(acme.admin, "{acme.path}/sites", "name") == unsorted_names
   })
 }
 
@@ -563,9 +584,10 @@ test "a router gets its own site's current policy, as soon as that's published" 
     }
 
     // The second round is answered from the cache.
+    oslo_id = acme.admin.get(sites[0].1).int_at("id")
     for _ in 0..2 {
       for at, router in routers {
-        expect router.get("/policy?site=1").json_at("policy") == policy_json(at)
+        expect router.get("/policy?site={oslo_id}").json_at("policy") == policy_json(at)
       }
     }
 
@@ -777,4 +799,35 @@ test "each route keeps tenants apart" {
 test "no sequence of requests breaks a rule or gets a 500" (seed: request_search.Seed) {
   set_time_limit(10m)
   request_search.run(with_server, seed, set_up_customer, requests: 250)
+}
+
+// ## What one tenant can learn of another
+
+// Returns the site's path, and its router.
+fn TestTenant.set_up_site(self, name: Str, kbps: Int) -> (Text, TestClient) {
+  site = @add_site(name)
+  expect @publish(site, policy_json(kbps)).status() == 201
+  (site, @add_router(site))
+}
+
+// After the scene, this tries every route with each id and word that it has seen. So each one
+// that's added here makes it much slower.
+test "no reply to a tenant depends on another tenant's sites, policies or keys" {
+  set_time_limit(10m)
+  two_worlds.run(with_server, worlds => {
+    staff = log_in("owner")
+    (acme, bolt) = (add_tenant(staff, "acme", 1), add_tenant(staff, "bolt", 1))
+    hidden = worlds.secretly(owner: bolt.admin, outsiders: [acme.admin], () => {
+      bolt.admin.get(bolt.set_up_site("oslo", 1).0)
+    })
+
+    // Acme uses the same name and all of its own contract, and asks for the hidden site by its id.
+    _ = acme.set_up_site("oslo", 1)
+    for tenant in [acme, bolt] {
+      site = "{tenant.path}/sites/{hidden.int_at("id")}"
+      expect acme.publish(site, policy_json(0)).status() == 404
+      expect acme.roll_back(site, 1).status() == 404
+      expect post_key(acme.admin, site, "edge").status() == 404
+    }
+  })
 }

@@ -1,7 +1,12 @@
 // The values that several kinds of request have in common.
+import clock
 
 // Bandwidth in kilobits a second, up to a petabit.
 pub type Kbps = Int where 0 <= it <= 1_000_000_000_000
+
+// An id from a counter would show a tenant how many rows the others have added. These are short
+// enough for a JavaScript client to read exactly.
+pub fn new_id() -> Int { 1 + clock.random_id((1 << 53) - 1) }
 
 // Names are passed on to routers and terminals, so they have no line breaks or escapes.
 pub type Name = Text
