@@ -18,13 +18,13 @@ log_in() { curl -s 127.0.0.1:8080/login --json "$1" | jq -r .token; }
 
 # Staff add a tenant, and invite its admin, who chooses a password.
 staff=$(log_in '{"name": "owner", "password": "choose a long one"}')
-api /tenants "$staff" --json '{"name": "Acme", "contract_kbps": 10000}'
-code=$(api /tenants/1/admins "$staff" --json '{"name": "ann"}' | jq -r .code)
+acme=/tenants/$(api /tenants "$staff" --json '{"name": "Acme", "contract_kbps": 10000}' | jq -r .id)
+code=$(api "$acme/admins" "$staff" --json '{"name": "ann"}' | jq -r .code)
 curl -s 127.0.0.1:8080/join --json '{"code": "'"$code"'", "password": "another long one"}'
 
 # The admin adds a site, publishes its policy, and makes a key.
 ann=$(log_in '{"name": "ann", "password": "another long one"}')
-site=/tenants/1/sites/$(api /tenants/1/sites "$ann" --json '{"name": "Oslo"}' | jq -r .id)
+site=$acme/sites/$(api "$acme/sites" "$ann" --json '{"name": "Oslo"}' | jq -r .id)
 api "$site/versions" "$ann" --json '{
   "expedited_kbps": 2000,
   "markings": [{"class": "voice", "dscp": 46}, {"class": "backup", "dscp": 8}],

@@ -152,5 +152,13 @@ pub Migrations is db.Schema {
       "index_site_by_age",
       "create index concurrently if not exists site_by_age on site (tenant_id, created_at, id)",
     ),
+    db.step(
+      "add_tenant_created_at",
+      "alter table tenant add column created_at timestamptz not null default now()",
+    ),
+    db.step(
+      "index_tenant_by_age",
+      "create index concurrently if not exists tenant_by_age on tenant (created_at, id)",
+    ),
   ]
 }

@@ -17,9 +17,10 @@ with Keys, KeyChecks = FakeKeys.with_keys([("DATABASE_URL", "".bytes)])
 
 fn password_of(name: Str) -> Text { "a password for {name}" }
 
+const owner_settings: [Str] = ["OWNER_NAME=owner", "OWNER_PASSWORD=a password for owner"]
+
 fn with_server(scene: fn()) {
-  owner = ["OWNER_NAME=owner", "OWNER_PASSWORD={password_of("owner")}"]
-  test_db.run(main, database.Migrations.steps, settings: [owner[0], owner[1]], scene)
+  test_db.run(main, database.Migrations.steps, settings: owner_settings, scene)
 }
 
 fn try_log_in(name: Str, password: Str) -> Reply {
@@ -174,8 +175,8 @@ test "removing a staff member ends the invitations that they made" {
 test "a name that's invited for one job can't be invited for another" {
   with_server(() => {
     owner = log_in("owner")
-    for name in ["acme", "bolt"] { _ = post_tenant(owner, name, 1) }
-    jobs: List<Text> = ["/staff", "/tenants/1/admins", "/tenants/2/admins"]
+    ids = ["acme", "bolt"].map(name => post_tenant(owner, name, 1).int_at("id"))
+    jobs: List<Text> = ["/staff", "/tenants/{ids[0]}/admins", "/tenants/{ids[1]}/admins"]
     for at, job in jobs {
       invitation = owner.post(job, named("pat{at}"))
       for other in jobs {
@@ -242,12 +243,48 @@ fn listed(client: TestClient, path: Str, field: Str) -> List<Text> {
 
 const unsorted_names: List<Text> = ["e", "b", "g", "a", "f", "c", "d"]
 
-test "sites are listed oldest first, though their ids are random" {
+test "tenants and sites are listed oldest first, and their ids don't count them" {
   with_server(() => {
-    acme = add_tenant(log_in("owner"), "acme", 500)
-    for name in unsorted_names { _ = acme.add_site(name) }
-    expect listed(acme.admin, "{acme.path}/sites", "name") == unsorted_names
+    staff = log_in("owner")
+    tenants = unsorted_names.map(name => add_tenant(staff, name, 1))
+    for name in unsorted_names { _ = tenants[0].add_site(name) }
+
+    for (client, path) in [(staff, "/tenants"), (tenants[0].admin, "{tenants[0].path}/sites")] {
+      expect listed(client, path, "name") == unsorted_names
+      ids = listed(client, path, "id").filter_map(id => id.to_int())
+      expect ids.size == 7 and not ids.is_sorted() and ids.all(id => 1_000_000 < id < 1 << 53)
+    }
   })
+}
+
+test "a database from before ids were random keeps its ids, its order and its history" {
+  rows: Sql = """
+    insert into tenant (name, contract_kbps) values ('bolt', 5), ('acme', 5);
+    with sites as (
+      insert into site (tenant_id, name, version, expedited_kbps)
+      values (1, 'rome', 0, 0), (1, 'oslo', 1, 2))
+    insert into policy_version (tenant_id, site_id, version, policy, published_by)
+    values (1, 2, 1, '\{"expedited_kbps":2,"markings":[],"queues":[\{"name":"q","weight":100\}]\}', '')
+    """
+
+  test_db.run(
+    main,
+    database.Migrations.steps[..21],
+    settings: owner_settings,
+    inserts: [rows],
+    () => {
+      staff = log_in("owner")
+      bolt = TestTenant { path: "/tenants/1", admin: add_admin(staff, "/tenants/1", "bolt") }
+      _ = post_tenant(staff, "able", 1)
+      _ = bolt.add_site("bonn")
+      expect listed(staff, "/tenants", "name") == ["bolt", "acme", "able"]
+      expect listed(bolt.admin, "/tenants/1/sites", "name") == ["rome", "oslo", "bonn"]
+
+      expect bolt.roll_back("/tenants/1/sites/2", 1).status() == 201
+      fetched = bolt.add_router("/tenants/1/sites/2").get("/policy")
+      expect fetched.int_at("version") == 2 and fetched.int_at("policy.expedited_kbps") == 2
+    },
+  )
 }
 
 // ## Publishing

@@ -18,13 +18,22 @@ pub fn add_routes(edit router: http.Router<Text>) {
   router.change("PUT /tenants/:tenant/contract", set_contract)
 }
 
-data Tenant is Json, Row { id: Id<Tenants>, name: Text, contract_kbps: Kbps }
+data Tenant is Row {
+  id: Id<Tenants>,
+  name: Text,
+  contract_kbps: Kbps,
+  created_at: Moment = Moment.epoch(),
+}
+
+Tenant is Json { skip created_at }  // It only orders the list.
+Tenant is row_ids.Searchable { skip created_at }
+
 data NewTenant is Json { name: Name, contract_kbps: Kbps }
 
 fn add_tenant(staff: Staff<Text>, edit tx: Tx, new: NewTenant) -> Created<Tenant> {
   added = tx.execute_one<Tenant>("""
-    insert into {access.tenants_for_staff(staff)} (name, contract_kbps)
-    values ({new.name}, {new.contract_kbps})
+    insert into {access.tenants_for_staff(staff)} (id, name, contract_kbps)
+    values ({units.new_id()}, {new.name}, {new.contract_kbps})
     on conflict (name) do nothing returning *
     """)
 
@@ -32,7 +41,7 @@ fn add_tenant(staff: Staff<Text>, edit tx: Tx, new: NewTenant) -> Created<Tenant
 }
 
 fn list_tenants(user: MaybeStaff<Text>, paging: owned.Wanted<100>) -> Page<Tenant> {
-  db.page<Tenant>(access.visible_tenants(user), "id", paging.page())
+  db.page<Tenant>(access.visible_tenants(user), "created_at, id", paging.page())
 }
 
 data Usage is Json, Row { id: Int, name: Text, contract_kbps: Kbps, reserved_kbps: Kbps }
