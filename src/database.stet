@@ -160,5 +160,13 @@ pub Migrations is db.Schema {
       "index_tenant_by_age",
       "create index concurrently if not exists tenant_by_age on tenant (created_at, id)",
     ),
+    // A key names its site only by id. If that id passed to another site or tenant, the key would
+    // fetch their policy.
+    db_rules.on_update(
+      "site_never_moves",
+      "site",
+      "new.id = old.id and new.tenant_id = old.tenant_id",
+    ).ignorable(),
+    db_rules.on_delete("site_is_kept", "site", "false").ignorable(),
   ]
 }

@@ -477,6 +477,27 @@ test "the database itself keeps the contract and the history" {
   })
 }
 
+// A site with no version has no row that refers to it, but it may have keys.
+test "the database itself keeps a site with its tenant, and under its id" {
+  with_server(() => {
+    staff = log_in("owner")
+    _ = add_tenant(staff, "acme", 500).add_site("oslo")
+    _ = post_tenant(staff, "bolt", 500)
+
+    writes: [(Sql, Str)] = [
+      (
+        "update site set tenant_id = (select id from tenant where name = 'bolt')",
+        "site_never_moves",
+      ),
+      ("update site set id = id + 1", "site_never_moves"),
+      ("delete from site", "site_is_kept"),
+      ("update site set name = 'rome'", "saved"),
+    ]
+
+    for (statement, expected) in writes { expect outcome_of(statement).contains(expected) }
+  })
+}
+
 // Gives the site its next version as another program might, with all of its rows in step.
 fn outcome_of_publishing(site_name: Str, policy: Str, restored_from: Int? = none) -> Text {
   outcome_of("""
