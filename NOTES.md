@@ -11,12 +11,14 @@
 4. A site's version numbers only increase, and a published version never changes.
 5. Rolling back publishes the earlier content as a new version.
 6. Only the provider's staff set a contract, and only a tenant's own admins reach its sites, policies and keys.
+7. No reply to a tenant depends on other tenants' data.
 
 ## Other rules
 - Bandwidth is a whole number of kilobits a second, from 0 to 10^12.
 - A policy names no class or queue twice. It may have no markings, classes may share a code, and a weight may be 0.
 - The name of a tenant, site, class or queue, and a key's label, has 1 to 64 printable characters, with no space at either end. Names that differ in case are different.
 - Tenants' names are unique, and so are the names of one tenant's sites.
+- A new tenant's or site's id is a random number below 2^53. Those that were added when ids came from a counter keep theirs. Both are listed oldest first.
 - A tenant may have 10,000 sites, a site 1,000 keys, and a request's body 64 KiB.
 - Versions count from 1 at each site. Until the first, the site shows version 0, reserves nothing, and its routers get 404 `no_policy`.
 - Every publish or rollback makes a new version, even if the content is the same as the current one's.

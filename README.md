@@ -10,6 +10,8 @@ An HTTP service on Postgres. Tenants publish a DSCP marking and queue policy for
 
 The owner is the first staff account, and is added on the first start. `HOST` and `PORT` default to 127.0.0.1 and 8080, and `HOSTS` lists the names that the server answers to. It speaks plain HTTP, so put a TLS proxy in front of it, and set `STET_BEHIND_PROXY`.
 
+When upgrading from a build whose ids were 1, 2, 3, stop all of its copies first: once there are random ids, it can answer a new site's request with another of that tenant's sites. It won't start again on the upgraded database.
+
 On a new database, this goes from nothing to a router that has its policy:
 
 ```sh
@@ -62,19 +64,33 @@ A list has `items`, and a `next` to pass as `?after=` if there are more. A refus
 
 ## What's proved, and what isn't
 
-**Proved**
-- No change that the server makes to a tenant's sites or contract takes what the sites have reserved above the contract. The check refuses a site's new reservation, or a new contract, only if it wouldn't fit.
-- No change lowers a site's version number, or alters what it reserves without raising that number. Publishing raises it by one, and leaves the other sites and the contract alone.
-- Every policy's weights sum to exactly 100. An accepted policy has the markings, queues and bandwidth of the request that was read.
+### Proved
+The proofs are about the server's own code. None of them sees what a SQL statement does, and the library's locking, loading, saving and caching are taken on trust. Each item says where its proof stops.
 
-These are proofs about values in memory. Locking, loading and saving them are only tested.
+- **The contract.** If a tenant's sites fit its contract, they still do after any change that the server makes to either. A new reservation or contract is refused only if it wouldn't fit, or the site isn't the tenant's. No admin's change alters the contract.
+- **Version numbers.** No change drops a site, lowers its version number, or alters what it reserves without raising that number. A new site has version 0 and reserves nothing. Publishing raises the number by one, and leaves the other sites and the contract alone.
+- **Nothing goes around those two.** One function saves sites and contracts, and it saves just what passed those rules. Only three others may write to the app's tables: they add a tenant, an admin and a version. That their statements do no more than that is only tested.
+- **Policies.** Every policy's weights sum to exactly 100. Publishing hands the insert just what the request said, once, with the number that its site was just given, and the site reserves that policy's bandwidth. The insert itself is only tested.
+- **Rollback.** It publishes, once and at the same site, the content that it got by looking up the version that was named, and records that version as `restored_from`. The lookup's statement is only tested.
+- **A router's fetch.** The site comes from the key alone. Every 200 or 304 follows a fresh lookup of that site's current version. A 304 needs the router's ETag to match that version's, and a 200 has the cache's entry for that version's id, which is only ever filled from the row that's read for that id. That the statements find the newest version and the right row, and that the cache gives back what was put in, are only tested.
+- **Routers' keys.** A site's keys are made, listed or revoked only after the same request has looked that site up among its admin's. That lookup's statement is only tested.
 
-**Checked at run time**
+### Checked at run time
 - A code has to be 0 to 63 whenever a policy is read, from a request or from the database.
-- At each commit, even another program's, Postgres checks that the sites fit the contract, that what a site has reserved is its current policy's bandwidth, that no version number falls, and that no published version is changed or deleted.
+- Every fetch checks that the version which it found belongs to the key's site, and sends a 500 if not.
+- At each commit, even another program's, Postgres checks that:
+  - the sites fit the contract, and what a site has reserved is its current policy's bandwidth;
+  - no version number falls, and no published version is changed or deleted;
+  - no site is deleted, or changes its id or its tenant;
+  - a new version's codes are 0 to 63, and its weights sum to 100;
+  - a new version with a `restored_from` has the content of that earlier version of its site.
 
-**Only tested**
-- A router's key fetches its own site's current policy and nothing else, and stops when it's revoked.
-- A rollback publishes the earlier content, and a retry after a crash doesn't publish twice.
+The last two don't look back at versions that were saved before those checks were added.
+
+### Only tested
+- From request to reply, the server agrees with a plain model of two tenants, through publishes, rollbacks, new contracts, replaced keys and restarts. After each step, each router polls with every ETag that any of them has seen.
+- A key works for nothing but fetching, and stops when it's revoked.
+- A rollback that's retried after a crash doesn't publish twice.
 - Only staff set contracts, and tenants can't reach each other's data.
+- A tenant's admin gets the same replies, byte for byte, whether or not another tenant has a site, a policy and a key. That's one scene, followed by a call of every route, and it doesn't compare how long replies take. For the number of other tenants, the test is only that new ids aren't from a counter.
 - The rules hold when admins and staff act at once, and across two copies of the server.
