@@ -67,9 +67,9 @@ A list has `items`, and a `next` to pass as `?after=` if there are more. A refus
 ### Proved
 The proofs are about the server's own code. None of them sees what a SQL statement does, and the library's locking, loading, saving and caching are taken on trust. Each item says where its proof stops.
 
-- **The contract.** If a tenant's sites fit its contract, they still do after any change that the server makes to either. A new reservation or contract is refused only if it wouldn't fit, or the site isn't the tenant's. No admin's change alters the contract.
+- **The contract.** If a tenant's sites fit its contract, they still do after any change that the server makes to either. The check refuses a new reservation or contract only if it wouldn't fit, or the site isn't the tenant's. No admin's change alters the contract.
 - **Version numbers.** No change drops a site, lowers its version number, or alters what it reserves without raising that number. A new site has version 0 and reserves nothing. Publishing raises the number by one, and leaves the other sites and the contract alone.
-- **Nothing goes around those two.** One function saves sites and contracts, and it saves just what passed those rules. Only three others may write to the app's tables: they add a tenant, an admin and a version. That their statements do no more than that is only tested.
+- **Nothing goes around those two.** One function saves sites and contracts, and it saves just what passed those rules. Only three others may write to the app's tables directly: they add a tenant, an admin and a version. That their statements do no more than that is only tested.
 - **Policies.** Every policy's weights sum to exactly 100. Publishing hands the insert just what the request said, once, with the number that its site was just given, and the site reserves that policy's bandwidth. The insert itself is only tested.
 - **Rollback.** It publishes, once and at the same site, the content that it got by looking up the version that was named, and records that version as `restored_from`. The lookup's statement is only tested.
 - **A router's fetch.** The site comes from the key alone. Every 200 or 304 follows a fresh lookup of that site's current version. A 304 needs the router's ETag to match that version's, and a 200 has the cache's entry for that version's id, which is only ever filled from the row that's read for that id. That the statements find the newest version and the right row, and that the cache gives back what was put in, are only tested.

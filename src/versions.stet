@@ -96,6 +96,7 @@ fn publish(
     id == site and kbps == content.expedited_kbps
   }
 
+  claim if succeeds { allocation.Allocation.publish returned _ }
   claim if succeeds { add_version returned _ and add_version.calls.size == 1 }
 
   saved = allocation.update_sites(edit tx, admin, current => {
