@@ -6,7 +6,7 @@ import tasks
 import server/access_test { Customer }
 import server/db { Schema }
 import server/request_search
-import server/scenarios { Reply, TestClient, anonymous, as_user, kill, start }
+import server/scenarios { Reply, TestClient, anonymous, as_user, kill, start, wait }
 import server/test_db
 import server/two_worlds
 
@@ -702,6 +702,49 @@ test "a key works for nothing but fetching, and only until it's revoked" {
     // A site's routers go on working when the admin who set them up leaves.
     expect staff.delete("/accounts/{issued.text_at("created_by")}").status() == 204
     expect spare.get("/policy").status() == 200
+  })
+}
+
+// ## A tenant whose writes are held up
+
+// Runs `scene` while another program keeps every site of this name locked for `span`.
+fn while_locked(site_name: Str, span: Duration, scene: fn()) {
+  _ = tasks.all(
+    () => {
+      wait(1s)
+      scene()
+    },
+    () => {
+      var other_program = test_db.of_scene()
+      other_program.idle_transaction_timeout = none
+      with db.Pool = db.new_pool(), db.Db = other_program {
+        db.transaction_no_retry(tx => {
+          _ = tx.one<Int>(db.unchecked("select id from site where name = {site_name} for update"))
+          wait(span)
+        })
+      }
+    },
+  )
+}
+
+test "a tenant can revoke a key while another's publishes wait for a lock" {
+  with_server(() => {
+    staff = log_in("owner")
+    (acme, bolt) = (add_tenant(staff, "acme", 500), add_tenant(staff, "bolt", 500))
+    (oslo, bonn) = (acme.add_site("oslo"), bolt.add_site("bonn"))
+    key = "{bonn}/keys/{post_key(bolt.admin, bonn, "edge").text_at("id")}"
+    while_locked("oslo", 20s, () => {
+      (statuses, revoked) = tasks.all(
+        () => tasks.map_index(20, _ => acme.publish(oslo, policy_json(1)).status()),
+        () => {
+          wait(1s)
+          bolt.admin.with_timeout(2s).delete(key)
+        },
+      )
+
+      expect revoked.end is :status(204)
+      expect statuses == List.filled(20, 201)
+    })
   })
 }
 
