@@ -748,6 +748,57 @@ test "a tenant can revoke a key while another's publishes wait for a lock" {
   })
 }
 
+type Write = add_site | publish | roll_back | add_key | revoke_key | set_contract | invite
+
+// Each of these writes has more callers and more requests than the server has connections.
+test "whichever of a tenant's writes are held up, they wait, and nobody else does" {
+  set_time_limit(2m)
+  with_server(() => {
+    staff = log_in("owner")
+    (acme, bolt) = (add_tenant(staff, "acme", 500), add_tenant(staff, "bolt", 500))
+    (oslo, router) = acme.set_up_site("oslo", 1)
+    admins = List.filled_by(16, at => add_admin(staff, acme.path, "admin{at}"))
+    keys = admins.map(admin => post_key(admin, oslo, "edge").text_at("id"))
+
+    for write in Write.all {
+      while_locked("oslo", 20s, () => {
+        _ = tasks.all(
+          () => { expect acme.publish(oslo, policy_json(1)).status() == 201 },
+          () => {
+            wait(1s)
+            statuses = tasks.map_index(16, at => {
+              tenant = TestTenant { ..acme, admin: admins[at] }
+              reply = match write {
+                :add_site => tenant.admin.post("{acme.path}/sites", named("site{at}"))
+                :publish => tenant.publish(oslo, policy_json(at))
+                :roll_back => tenant.roll_back(oslo, 1)
+                :add_key => post_key(tenant.admin, oslo, "spare")
+                :revoke_key => tenant.admin.delete("{oslo}/keys/{keys[at]}")
+                :set_contract => set_contract(staff, acme, 500 + at)
+                :invite => staff.post("{acme.path}/admins", named("guest{at}"))
+              }
+
+              reply.status()
+            })
+
+            done = if write is :revoke_key | :set_contract { 204 } else { 201 }
+            expect statuses == List.filled(16, done)
+          },
+          () => {
+            wait(5s)
+            began = Clock.monotonic()
+            expect bolt.set_up_site("for {write}", 1).1.get("/policy").status() == 200
+            expect set_contract(staff, bolt, 500).status() == 204
+            expect bolt.admin.post("{oslo}/versions", policy_json(1)).status() == 404
+            expect acme.admin.get(oslo).status() == 200 and router.get("/policy").status() == 200
+            expect Clock.monotonic() - began < 2s
+          },
+        )
+      })
+    }
+  })
+}
+
 // ## The whole server
 
 type Level = Int where 0 <= it <= 4
