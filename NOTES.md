@@ -20,6 +20,7 @@
 - Tenants' names are unique, and so are the names of one tenant's sites.
 - A new tenant's or site's id is a random number below 2^53. Those that were added when ids came from a counter keep theirs. Both are listed oldest first.
 - A tenant may have 10,000 sites, a site 1,000 keys, and a request's body 64 KiB.
+- A tenant's writes take turns, and other tenants don't wait for them. One that gets no turn in 25 seconds is refused with 503 `busy`, and can be sent again.
 - Versions count from 1 at each site. Until the first, the site shows version 0, reserves nothing, and its routers get 404 `no_policy`.
 - Every publish or rollback makes a new version, even if the content is the same as the current one's.
 - A rollback has to fit the contract as it is now.

@@ -93,4 +93,5 @@ The last two don't look back at versions that were saved before those checks wer
 - A rollback that's retried after a crash doesn't publish twice.
 - Only staff set contracts, and tenants can't reach each other's data.
 - A tenant's admin gets the same replies, byte for byte, whether or not another tenant has a site, a policy and a key. That's one scene, followed by a call of every route, and it doesn't compare how long replies take. For the number of other tenants, the test is only that new ids aren't from a counter.
+- While one tenant's writes wait for a lock, its routers, its reads and other tenants are still answered.
 - The rules hold when admins and staff act at once, and across two copies of the server.

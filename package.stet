@@ -7,7 +7,8 @@ limits src/main.stet
 
   // One file says which rows a statement can reach.
   only src/access may use server/tables
-  only src/access may use owned.Whole.any_owner_lookup_in, owned.Whole.any_owner_read
+  only src/access may use owned.Whole.any_owner_lookup, owned.Whole.any_owner_lookup_in
+  only src/access may use owned.Whole.any_owner_read
   only src/access may use owned.owner_by_row_in, tables.any_owner_references
   only src/access may use api_keys_sql.by_api_key
   only src/allocation may use db_group.update, db_group.update_several, db_group.update_each

@@ -146,6 +146,13 @@ pub fn has_lost_inviter(edit tx: Tx, account: Str) -> Bool {
     and admin.invited_by is none
 }
 
+data Employer is Row { tenant_id: Int }
+
+// Returns the id of the tenant that this caller is an admin of. It gives no access to its rows.
+pub fn employer_of(caller: Str) -> Int? {
+  Admins.whole().any_owner_lookup<Employer>("account_id", caller)?.tenant_id
+}
+
 // ## What routers reach
 
 pub data RouterVersion is Row { id: Text, site_id: Int, version: Int, policy: json.AsText<Policy> }

@@ -21,6 +21,7 @@ import ./fetch
 import ./router_keys
 import ./sites
 import ./tenants
+import ./turns
 import ./versions
 
 // Only these functions write to the app's tables. So a site's row, or an existing tenant's
@@ -77,9 +78,10 @@ fn main() {
     members.add_admin_from_env("OWNER_NAME", "OWNER_PASSWORD", database.accounts, access.owner_role)
   }
 
+  turn_order = turns.WritesTakeTurns { max_body: http_config.max_body }
   cores.each(config.core_count(port), _ => {
     with Db = opened, session.Sessions = session_sql.in_db() {
-      http.serve(host, port, http_config, access.sign_in, http.json_errors, add_routes)
+      http.serve(host, port, http_config, access.sign_in, routes: add_routes, order: turn_order)
     }
   })
 }

@@ -790,12 +790,74 @@ test "whichever of a tenant's writes are held up, they wait, and nobody else doe
             expect bolt.set_up_site("for {write}", 1).1.get("/policy").status() == 200
             expect set_contract(staff, bolt, 500).status() == 204
             expect bolt.admin.post("{oslo}/versions", policy_json(1)).status() == 404
+            expect [router, anonymous()].all(
+              client => set_contract(client, acme, 1).status() == 401
+            )
             expect acme.admin.get(oslo).status() == 200 and router.get("/policy").status() == 200
             expect Clock.monotonic() - began < 2s
           },
         )
       })
     }
+  })
+}
+
+// Calls `late` once more of the tenant's publishes are waiting than can reach the database.
+fn behind_a_backlog(tenant: TestTenant, site: Str, late: concurrent fn()) {
+  _ = tasks.all(
+    () => tasks.map_index(4, _ => tenant.publish(site, policy_json(1))),
+    () => {
+      wait(1s)
+      late()
+    },
+  )
+}
+
+test "a write that gets no turn is refused as busy, and isn't done later" {
+  with_server(() => {
+    acme = add_tenant(log_in("owner"), "acme", 500)
+    (oslo, rome) = (acme.add_site("oslo"), acme.add_site("rome"))
+    while_locked("oslo", 29s, () => behind_a_backlog(acme, oslo, () => {
+      refused = acme.publish(rome, policy_json(1))
+      expect refused.status() == 503 and refused.text_at("code") == "busy"
+      expect refused.header("retry-after") != ""
+    }))
+
+    expect acme.publish(rome, policy_json(1)).int_at("version") == 1
+  })
+}
+
+test "an admin who is removed while their write waits for a turn changes nothing" {
+  with_server(() => {
+    staff = log_in("owner")
+    acme = add_tenant(staff, "acme", 500)
+    (oslo, rome) = (acme.add_site("oslo"), acme.add_site("rome"))
+    invitation = staff.post("{acme.path}/admins", named("cy"))
+    leaver = accept(invitation)
+    while_locked("oslo", 20s, () => behind_a_backlog(acme, oslo, () => {
+      _ = tasks.all(
+        () => {
+          expect leaver.post("{rome}/versions", policy_json(1)).status() == 401
+        },
+        () => {
+          wait(1s)
+          expect staff.delete("/accounts/{invitation.text_at("id")}").status() == 204
+        },
+      )
+    }))
+
+    expect acme.admin.get(rome).int_at("version") == 0
+  })
+}
+
+test "slow uploads don't hold up a tenant's other writes" {
+  with_server(() => {
+    acme = add_tenant(log_in("owner"), "acme", 500)
+    oslo = acme.add_site("oslo")
+    slow = TestTenant { ..acme, admin: acme.admin.with_slow_body(20s) }
+    behind_a_backlog(slow, oslo, () => {
+      expect acme.publish(oslo, policy_json(1)).int_at("version") == 1
+    })
   })
 }
 

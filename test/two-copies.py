@@ -112,6 +112,27 @@ def check_other_copy_is_current(staff):
     assert fetch()[0] == 401
 
 
+def check_held_writes_share_turns(staff):
+    """Scenes don't show whether a copy's cores share a tenant's turns."""
+    tenant, admin = add_tenant(staff, "held", 1000)
+    site = add_site(tenant, admin, "held")
+    psql = ["psql", os.environ["DATABASE_URL"], "-qAt"]
+    with ThreadPoolExecutor(24) as pool, subprocess.Popen(
+        psql, stdin=subprocess.PIPE, stdout=subprocess.PIPE, text=True
+    ) as holder:
+        print("begin; select 1 from site where name = 'held' for update;", file=holder.stdin, flush=True)
+        holder.stdout.readline()
+        held = [pool.submit(ok, "POST", f"{site}/versions", admin, policy(1)) for _ in range(24)]
+        waiting = """select count(*) from pg_stat_activity
+            where datname = current_database() and wait_event_type = 'Lock'"""
+        counts = []
+        while counts.count(2) < 10 and len(counts) < 150:
+            counts.append(int(subprocess.check_output([*psql, "-c", waiting])))
+            time.sleep(0.1)
+    assert max(counts) == 2, counts
+    assert sorted(write.result()["version"] for write in held) == list(range(1, 25))
+
+
 def check_largest_inputs(staff):
     tenant, admin = add_tenant(staff, "huge", MAX_KBPS)
 
@@ -142,4 +163,5 @@ with ExitStack() as servers:
     owner = log_in("owner")
     check_races(owner)
     check_other_copy_is_current(owner)
+    check_held_writes_share_turns(owner)
     check_largest_inputs(owner)
