@@ -342,6 +342,21 @@ test "a policy with a bad code, weight or bandwidth isn't published" {
   })
 }
 
+test "an invisible character or an odd space doesn't make a second name" {
+  with_server(() => {
+    staff = log_in("owner")
+    acme = add_tenant(staff, "acme", 500)
+    oslo = acme.add_site("oslo")
+    for unseen in ["\u{200b}", "\u{a0}"] {
+      expect acme.publish(oslo, policy_json(1).replace("bulk", "voice{unseen}")).status() == 400
+      expect acme.publish(oslo, policy_json(1).replace("rest", "voice{unseen}")).status() == 400
+      expect acme.admin.post("{acme.path}/sites", named("oslo{unseen}")).status() == 400
+      expect post_tenant(staff, "acme{unseen}", 1).status() == 400
+      expect post_key(acme.admin, oslo, unseen).status() == 400
+    }
+  })
+}
+
 test "a tenant's sites can share all of its contract, and no more" {
   with_server(() => {
     staff = log_in("owner")
