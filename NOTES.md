@@ -16,7 +16,8 @@
 ## Other rules
 - Bandwidth is a whole number of kilobits a second, from 0 to 10^12.
 - A policy names no class or queue twice. It may have no markings, classes may share a code, and a weight may be 0.
-- The name of a tenant, site, class or queue, and a key's label, has 1 to 64 printable characters, with no space at either end. Names that differ in case are different.
+- The name of a tenant, site, class or queue, and a key's label, has 1 to 64 printable characters, with no space at either end. The only whitespace is the plain space, and nothing invisible is allowed but the joiners inside Persian and Indic words. Saved names that break this rule are still shown, fetched and restored.
+- Names are compared by their exact characters, so those that differ in case, or in how an accent was typed, are different.
 - Tenants' names are unique, and so are the names of one tenant's sites.
 - A new tenant's or site's id is a random number below 2^53. Those that were added when ids came from a counter keep theirs. Both are listed oldest first.
 - A tenant may have 10,000 sites, a site 1,000 keys, and a request's body 64 KiB.

@@ -573,6 +573,20 @@ test "the database itself refuses weights that don't sum to 100" {
   })
 }
 
+test "a policy that was saved with an invisible character can still be fetched and restored" {
+  with_server(() => {
+    acme = add_tenant(log_in("owner"), "acme", 500)
+    oslo = acme.add_site("oslo")
+    saved = policy_json(1).replace("bulk", "bulk\u{200b}").replace("rest", "rest\u{a0}")
+    expect outcome_of_publishing("oslo", saved) == "saved"
+    expect acme.roll_back(oslo, 1).status() == 201
+    for reply in [acme.add_router(oslo).get("/policy"), acme.admin.get("{oslo}/versions/1")] {
+      expect reply.text_at("policy.markings.1.class") == "bulk\u{200b}"
+      expect reply.text_at("policy.queues.1.name") == "rest\u{a0}"
+    }
+  })
+}
+
 test "the database itself refuses a rollback that isn't the earlier version's content" {
   with_server(() => {
     acme = add_tenant(log_in("owner"), "acme", 500)

@@ -1,15 +1,17 @@
 // What a site's policy says, and what makes one valid.
 import json { Json }
-import ./units { Kbps, Name }
+import ./units { Kbps, SavedName }
 
 pub type Dscp = Int where 0 <= it <= 63
 pub type Weight = Int where 0 <= it <= 100
 
-pub data Marking { class: Name, dscp: Dscp }
-pub data Queue { name: Name, weight: Weight }
+pub data Marking { class: SavedName, dscp: Dscp }
+pub data Queue { name: SavedName, weight: Weight }
 
 // A policy as a tenant sends it.
 pub data Draft is Json { expedited_kbps: Kbps, markings: List<Marking>, queues: List<Queue> }
+  where @markings.all(marking => units.is_name(marking.class)), "a class isn't printable",
+    @queues.all(queue => units.is_name(queue.name)), "a queue's name isn't printable"
 
 // A policy that may be published. Only this type is saved, or sent to a router.
 pub type Policy {
@@ -46,13 +48,13 @@ pub fn Draft.to_policy(self) -> Policy {
   Policy { expedited_kbps: @expedited_kbps, markings: @markings, queues: @queues }
 }
 
-spec fn are_distinct(names: [Name]) -> Bool {
+spec fn are_distinct(names: [SavedName]) -> Bool {
   every later in 0..names.size {
     every earlier in 0..later { names[earlier] != names[later] }
   }
 }
 
-fn has_repeat(names: [Name]) -> Bool {
+fn has_repeat(names: [SavedName]) -> Bool {
   claim result == not are_distinct(names)
 
   for at, name in names {

@@ -1,4 +1,4 @@
-fn draft(weights: [Weight], classes: [Name] = []) -> Draft {
+fn draft(weights: [Weight], classes: [SavedName] = []) -> Draft {
   Draft {
     expedited_kbps: 10,
     markings: classes.map(class => Marking { class, dscp: 46 }),
