@@ -3,6 +3,7 @@ import json
 import keys { FakeKeys }
 import sql
 import tasks
+import time
 import server/access_test { Customer }
 import server/db { Schema }
 import server/request_search
@@ -876,6 +877,30 @@ test "an admin who is removed while their write waits for a turn changes nothing
     }))
 
     expect acme.admin.get(rome).int_at("version") == 0
+  })
+}
+
+test "a version or a site that had to wait is dated by when it was saved" {
+  with_server(() => {
+    acme = add_tenant(log_in("owner"), "acme", 500)
+    oslo = acme.add_site("oslo")
+    freed_at = Clock.now() + 20s
+    while_locked("oslo", 20s, () => {
+      _ = tasks.all(
+        () => acme.publish(oslo, policy_json(1)),
+        () => {
+          wait(1s)
+          acme.add_site("rome")
+        },
+      )
+    })
+
+    published_at = acme.admin.get("{oslo}/versions/1").text_at("published_at")
+    expect time.parse(published_at) is some(moment) and moment >= freed_at
+    with db.Pool = db.new_pool(), db.Db = test_db.of_scene() {
+      expect db.all<Text>(db.unchecked("select name from site where created_at >= {freed_at}"))
+        == ["rome"]
+    }
   })
 }
 
