@@ -7,6 +7,7 @@ import subprocess
 import time
 from concurrent.futures import ThreadPoolExecutor
 from contextlib import ExitStack, closing
+from datetime import datetime
 
 PORTS = [int(os.environ["PORT"]), int(os.environ["PORT"]) + 1]
 PASSWORD = "a password for this script"
@@ -92,6 +93,9 @@ def check_races(staff):
     unused = sites[statuses.index(409)]
     numbers = at_once(24, lambda n: publish(unused, 0, n % 2)[1]["version"])
     assert sorted(numbers) == list(range(1, 25)), numbers
+    history = ok("GET", f"{unused}/versions", admin)["items"]
+    times = [datetime.fromisoformat(version["published_at"]) for version in history]
+    assert len(times) == 24 and times == sorted(times, reverse=True), times
 
 
 def check_other_copy_is_current(staff):
