@@ -168,5 +168,13 @@ pub Migrations is db.Schema {
       "new.id = old.id and new.tenant_id = old.tenant_id",
     ).ignorable(),
     db_rules.on_delete("site_is_kept", "site", "false").ignorable(),
+    // `now()` is when the transaction began, which may be long before it got the tenant's lock.
+    db.step(
+      "date_rows_when_saved",
+      """
+        alter table site alter column created_at set default clock_timestamp();
+        alter table policy_version alter column published_at set default clock_timestamp()
+        """,
+    ).ignorable(),
   ]
 }
