@@ -123,6 +123,8 @@ pub fn Admin.sites(self) -> sql.Rows<Sites> { Sites.readable(@tenant) }
 
 // Fails with 404 unless this is one of the tenant's sites.
 pub fn Admin.check_site(self, edit tx: Tx, site: Int) {
+  claim if succeeds { last Tx.one<Int> returned some(_) }
+
   _ = error.found(tx.one<Int>("select id from {@sites()} where id = {site}"))
 }
 

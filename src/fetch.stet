@@ -53,6 +53,11 @@ fn fetch_policy(caller: SignedIn<Text>, request: Request) -> Response {
 data Current is Row { id: Text, site_id: Int }
 
 fn find_current(site: RouterSite) -> Current {
+  // The answer is what the database has just said, and never a remembered one.
+  claim if succeeds {
+    last db.one<Current> returned some(found) and result == found
+  }
+
   current = db.one<Current>(
     "select id, site_id from {site.versions()} order by version desc limit 1"
   ) else fail error.new(404, "this site has no policy yet", code: "no_policy")
@@ -70,14 +75,18 @@ fn cached_body(site: RouterSite, id: Text) -> Text {
     last cached.any_answer<Text, Text> returned body and result == body
   }
 
-  cached.any_answer("policy_version", 1h, id, () => encode_version(site, id))
+  cached.any_answer("policy_version", 1h, id, () => {
+    claim if succeeds { last encode_version returned body and result == body }
+
+    encode_version(site, id)
+  })
 }
 
 data Fetched is Json { site_id: Int, version: Int, policy: Policy }
 
 fn encode_version(site: RouterSite, id: Str) -> Text {
   claim if succeeds {
-    last db.find<RouterVersion> returned some(found)
+    last db.find<RouterVersion, sql.Rows<RouterVersion>, Str>(_, id) returned some(found)
       and result == json.encode(Fetched {
         site_id: found.site_id,
         version: found.version,

@@ -100,6 +100,13 @@ fn publish(
   claim if succeeds { add_version returned _ and add_version.calls.size == 1 }
 
   saved = allocation.update_sites(edit tx, admin, current => {
+    // The reservation is made in the allocation that's saved.
+    claim if succeeds {
+      current.sites.get(site) is some(reserved)
+        and reserved.expedited_kbps == content.expedited_kbps
+        and reserved.version == (old current).sites[site].version + 1
+    }
+
     current.publish(site, content.expedited_kbps)
   })
 
