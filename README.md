@@ -90,6 +90,7 @@ The last two don't look back at versions that were saved before those checks wer
 ### Only tested
 - From request to reply, the server agrees with a plain model of two tenants, through publishes, rollbacks, new contracts, replaced keys and restarts. After each step, each router polls with every ETag that any of them has seen.
 - A key works for nothing but fetching, and stops when it's revoked.
+- While the database is down, a router gets 503, and isn't told that its key or its policy is gone.
 - A rollback that's retried after a crash doesn't publish twice.
 - Only staff set contracts, and tenants can't reach each other's data.
 - A tenant's admin gets the same replies, byte for byte, whether or not another tenant has a site, a policy and a key. That's one scene, followed by a call of every route, and it doesn't compare how long replies take. For the number of other tenants, the test is only that new ids aren't from a counter.

@@ -7,7 +7,9 @@ import time
 import server/access_test { Customer }
 import server/db { Schema }
 import server/request_search
-import server/scenarios { Reply, TestClient, anonymous, as_user, kill, start, wait }
+import server/scenarios {
+  Reply, TestClient, anonymous, as_user, becomes_true, kill, move_clock, set_peer, start, wait,
+}
 import server/test_db
 import server/two_worlds
 
@@ -54,6 +56,17 @@ test "an invitation works once, and inviting again ends the last code" {
     expect post_tenant(accept(second), "acme", 1).status() == 201
     expect try_join(second.text_at("code"), "a thief's password").status() == 403
     expect owner.post("/staff", named("sam")).status() == 409
+  })
+}
+
+test "an invitation lasts a week" {
+  with_server(() => {
+    owner = log_in("owner")
+    (early, late) = (owner.post("/staff", named("sam")), owner.post("/staff", named("sue")))
+    move_clock(167h)
+    expect try_join(early.text_at("code"), password_of("sam")).status() == 204
+    move_clock(2h)
+    expect try_join(late.text_at("code"), password_of("sue")).status() == 403
   })
 }
 
@@ -732,6 +745,18 @@ test "a key works for nothing but fetching, and only until it's revoked" {
     // A site's routers go on working when the admin who set them up leaves.
     expect staff.delete("/accounts/{issued.text_at("created_by")}").status() == 204
     expect spare.get("/policy").status() == 200
+  })
+}
+
+// A router might drop its key at a 401, or its policy at a 404.
+test "while the database is down, a router is told to try again" {
+  with_server(() => {
+    (_, router) = add_tenant(log_in("owner"), "acme", 500).set_up_site("oslo", 1)
+    polling = router.with_header("if-none-match", router.get("/policy").header("etag"))
+    set_peer("sql", :down)
+    expect router.get("/policy").status() == 503 and polling.get("/policy").status() == 503
+    set_peer("sql", :ok)
+    expect becomes_true(1m, () => polling.get("/policy").status() == 304)
   })
 }
 
