@@ -3,6 +3,12 @@
 ## Open questions
 - **May staff lower a contract below what the tenant has reserved?** Here they can't, since that would break the first rule below, and the only cure would be to rewrite a tenant's policies behind its back. So a tenant that won't give bandwidth up blocks the cut.
 - **Does a policy say which queue a class goes in?** The spec lists markings and queue weights, and nothing that joins them. Here they're two separate lists, and a router is taken to know which codes feed which of its queues.
+- **Who may dismiss an owner?** A new `OWNER_NAME` adds a second owner. The first keeps their password, sessions and powers, and neither can remove the other, so it takes SQL (see README.md). The alternative is to let a newer owner remove an older one.
+- **Should a tenant have a say in who its admins are?** Staff can invite a name of their own choosing, use the code themselves, and then read and publish that tenant's policies. That account outlasts their removal from the staff, and the tenant can't list its admins. The alternative is that admins see that list, and that staff invite only the first.
+- **Should a dismissed admin's keys be revoked?** They aren't, so that routers keep working, but an admin who kept a key can go on reading that site's policy. A site's list of keys shows who made each.
+- **Should history have a quota?** It has none, and can't be deleted. One admin who keeps rolling back to a large policy adds about 2 MB a second to the database that all tenants share. A daily limit would stop that, but could refuse an urgent change.
+- **Should freed bandwidth wait for the routers?** Another site can take it at once, so the routers together may apply more than the contract until each has fetched again. Waiting would let one dead router block its tenant.
+- **Will other programs publish policies?** Postgres checks their codes, weights and bandwidth, but not their names. A repeated class reaches the routers, and a queue with no name gives them 500 until the next publish. If so, it should check those too.
 
 ## Rules that always hold
 1. A tenant's expedited bandwidth, summed over its sites' current policies, never exceeds its contract.
@@ -23,11 +29,13 @@
 - A tenant may have 10,000 sites, a site 1,000 keys, and a request's body 64 KiB.
 - A tenant's writes take turns, and other tenants don't wait for them. One that gets no turn in 25 seconds is refused with 503 `busy`, and can be sent again.
 - Versions count from 1 at each site. Until the first, the site shows version 0, reserves nothing, and its routers get 404 `no_policy`.
+- A version's `published_at` is when it was saved, by the database's clock.
+- `/healthz` says that the server is up, even while its database isn't.
 - Every publish or rollback makes a new version, even if the content is the same as the current one's.
 - A rollback has to fit the contract as it is now.
 - Bandwidth is freed when a smaller policy is published, without waiting for the site's routers to fetch it.
 - Tenants, sites and versions are never deleted, and a site's history has no quota. To retire a site, publish a policy that reserves 0, and revoke its keys.
 - An account is either staff or an admin of one tenant. Staff see a tenant's contract, total reservation and admins, but not its sites or policies.
 - An invitation's code works once, within a week, for whoever holds it. Inviting the name again ends it, and so does removing the invitee or the inviter.
-- Staff can remove admins, and only the owner can remove staff. Someone who forgets their password is removed and invited again. If it's the owner, start the server with a new `OWNER_NAME`.
+- Staff can remove admins, and only the owner can remove staff. Someone who forgets their password is removed and invited again. If it's the owner, start the server with a new `OWNER_NAME`, which leaves the old account as it was.
 - A router's key works until it's revoked, even if the admin who made it is removed.

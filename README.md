@@ -10,6 +10,8 @@ An HTTP service on Postgres. Tenants publish a DSCP marking and queue policy for
 
 The owner is the first staff account, and is added on the first start. `HOST` and `PORT` default to 127.0.0.1 and 8080, and `HOSTS` lists the names that the server answers to. It speaks plain HTTP, so put a TLS proxy in front of it, and set `STET_BEHIND_PROXY`.
 
+To replace the owner, start with a new `OWNER_NAME` and `OWNER_PASSWORD`. The old account still works, and no route can remove it, so run `delete from st_member where name = 'OLD NAME'` in Postgres. Then remove any staff whom they had invited and you don't know, since those codes still work.
+
 When upgrading from a build whose ids were 1, 2, 3, stop all of its copies first: once there are random ids, it can answer a new site's request with another of that tenant's sites. It won't start again on the upgraded database.
 
 On a new database, this goes from nothing to a router that has its policy:
@@ -72,8 +74,8 @@ The proofs are about the server's own code. None of them sees what a SQL stateme
 - **Nothing goes around those two.** One function saves sites and contracts, and it saves just what passed those rules. Only three others may write to the app's tables directly: they add a tenant, an admin and a version. That their statements do no more than that is only tested.
 - **Policies.** Every policy's weights sum to exactly 100. Publishing hands the insert just what the request said, once, with the number that its site was just given, and the site reserves that policy's bandwidth. The insert itself is only tested.
 - **Rollback.** It publishes, once and at the same site, the content that it got by looking up the version that was named, and records that version as `restored_from`. The lookup's statement is only tested.
-- **A router's fetch.** The site comes from the key alone. Every 200 or 304 follows a fresh lookup of that site's current version. A 304 needs the router's ETag to match that version's, and a 200 has the cache's entry for that version's id, which is only ever filled from the row that's read for that id. That the statements find the newest version and the right row, and that the cache gives back what was put in, are only tested.
-- **Routers' keys.** A site's keys are made, listed or revoked only after the same request has looked that site up among its admin's. That lookup's statement is only tested.
+- **A router's fetch.** The site comes from the key alone. Every 200 or 304 follows a fresh lookup, in the database, of that site's current version. A 304 needs the router's ETag to match that version's, and a 200 has the cache's entry for that version's id, which is only ever filled from the row that's read for that id. That the statements find the newest version and the right row, and that the cache gives back what was put in, are only tested.
+- **Routers' keys.** A site's keys are made, listed or revoked only after the same request has found that site among its admin's. That lookup's statement is only tested.
 
 ### Checked at run time
 - A code has to be 0 to 63 whenever a policy is read, from a request or from the database.
@@ -85,7 +87,7 @@ The proofs are about the server's own code. None of them sees what a SQL stateme
   - a new version's codes are 0 to 63, and its weights sum to 100;
   - a new version with a `restored_from` has the content of that earlier version of its site.
 
-The last two don't look back at versions that were saved before those checks were added.
+The last two don't look back at versions that were saved before those checks were added. Postgres doesn't check the names in a policy.
 
 ### Only tested
 - From request to reply, the server agrees with a plain model of two tenants, through publishes, rollbacks, new contracts, replaced keys and restarts. After each step, each router polls with every ETag that any of them has seen.
