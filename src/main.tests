@@ -205,6 +205,59 @@ test "a name that's invited for one job can't be invited for another" {
   })
 }
 
+// ## People who have left
+
+fn restart_with_owner(name: Str) {
+  start(["OWNER_NAME={name}", "OWNER_PASSWORD={password_of(name)}"])
+}
+
+fn account_id(name: Str) -> Text {
+  test_db.rows("select id from st_member where name = {name}")[0][0] else panic("an id isn't null")
+}
+
+fn remove(client: TestClient, name: Str) -> Reply { client.delete("/accounts/{account_id(name)}") }
+
+fn is_refused(reply: Reply, code: Str) -> Bool {
+  reply.status() == 403 and reply.text_at("code") == code
+}
+
+fn owners_seen_by(staff: TestClient) -> List<Text> {
+  roles = listed(staff, "/accounts", "role")
+  var owners = List<Text>()
+  for at, name in listed(staff, "/accounts", "name") {
+    if roles[at] == "2" { owners.push(name) }
+  }
+
+  owners
+}
+
+test "an owner is replaced, and whoever has left has no way in" {
+  with_server(() => {
+    owner = log_in("owner")
+    [acme, beta] = ["Acme", "Beta"].map(
+      name => "/tenants/{post_tenant(owner, name, 1).int_at("id")}"
+    ) else panic("there are two")
+    sam = accept(owner.post("/staff", named("sam")))
+    _ = owner.post("/staff", named("spare"))
+    (ann, _) = (add_admin(owner, acme, "ann"), add_admin(owner, beta, "bob"))
+    restart_with_owner("olga")
+    olga = log_in("olga")
+    for (client, name) in [(owner, "olga"), (olga, "olga"), (sam, "owner")] {
+      expect is_refused(remove(client, name), "outranked")
+    }
+
+    // The new owner removes the old one, and those who have joined stay.
+    _ = olga.post("/staff", named("tess"))
+    expect remove(olga, "owner").status() == 204
+    expect owner.get("/tenants").status() == 401
+    expect try_log_in("owner", password_of("owner")).status() == 401
+    expect sam.get("/tenants").status() == 200 and ann.get("/tenants").status() == 200
+    restart_with_owner("owner")
+    expect try_log_in("owner", password_of("owner")).status() == 401
+    expect owners_seen_by(olga) == ["olga"]
+  })
+}
+
 // ## Contracts and sites
 
 fn set_contract(client: TestClient, tenant: TestTenant, kbps: Int) -> Reply {
