@@ -5,6 +5,7 @@ import sql
 import tasks
 import time
 import server/access_test { Customer }
+import server/account
 import server/db { Schema }
 import server/request_search
 import server/scenarios {
@@ -255,6 +256,215 @@ test "an owner is replaced, and whoever has left has no way in" {
     restart_with_owner("owner")
     expect try_log_in("owner", password_of("owner")).status() == 401
     expect owners_seen_by(olga) == ["olga"]
+  })
+}
+
+test "an owner who is added while the clock is behind is still the newest" {
+  with_server(() => {
+    move_clock(-1h)
+    restart_with_owner("olga")
+    expect is_refused(remove(log_in("owner"), "olga"), "outranked")
+    expect remove(log_in("olga"), "owner").status() == 204
+  })
+}
+
+test "owners who all remove each other at once leave the newest" {
+  with_server(() => {
+    names: List<Text> = ["owner", "olga", "otto"]
+    for name in names[1..] { restart_with_owner(name) }
+    (owners, ids) = (names.map(name => log_in(name)), names.map(name => account_id(name)))
+    statuses = tasks.map_index(9, at => owners[at / 3].delete("/accounts/{ids[at % 3]}").status())
+    expect statuses.count(status => status == 204) == 2 and statuses.all(status => status < 500)
+    expect owners_seen_by(owners[2]) == ["otto"]
+  })
+}
+
+// An earlier build saved these rows. It added the owner before Olga, whose row comes first here.
+const earlier_owners: Sql = """
+  insert into st_member (id, name, login_name, role, stamp) values
+    ('m06647cf9f66f77907e56f20391f73bb4', 'olga', 'olga', 2, ''),
+    ('m06647cf9f29343ff6b569d1681789569', 'owner', 'owner', 2, '');
+  insert into st_added_admin select encode(sha256(name::bytea), 'hex') from st_member
+  """
+
+// Starts the server on a database from before it recorded the order of its owners.
+fn with_upgraded_server(rows: [Sql], scene: fn()) {
+  test_db.run(
+    main,
+    database.Migrations.steps[..31],
+    settings: owner_settings,
+    inserts: rows,
+    () => {
+      // A password only matches a hash that was made in the scene.
+      for name in ["owner", "olga"] {
+        hash = account.hash(password_of(name))
+        expect outcome_of("update st_member set stamp = {hash} where name = {name}") == "saved"
+      }
+
+      scene()
+    },
+  )
+}
+
+test "owners whom an earlier build added keep their order, and come before a new one" {
+  with_upgraded_server([earlier_owners], () => {
+    restart_with_owner("otto")
+    (owner, olga) = (log_in("owner"), log_in("olga"))
+    expect is_refused(remove(owner, "olga"), "outranked")
+    expect is_refused(remove(olga, "otto"), "outranked")
+    expect remove(olga, "owner").status() == 204 and owner.get("/tenants").status() == 401
+    expect remove(log_in("otto"), "olga").status() == 204
+  })
+}
+
+// ## A model of who may get in
+
+type TenantIndex = Int where 0 <= it <= 1
+type Job = owner | staff | admin(TenantIndex)
+type Post = staff | admin(TenantIndex)
+
+// Each job has only a few names, so that they're often used again.
+type NameIndex = Int where 0 <= it <= 2
+
+// A place among all the people so far, which wraps around.
+type Who = Int where 0 <= it <= 15
+
+data Inviting { inviter: Who, post: Post, name: NameIndex, joins: Bool }
+type Move = start_as(NameIndex) | invite(Inviting) | remove(Who, Who)
+type Moves = List<Move> where it.size <= 16
+
+data Person { id: Text, name: Text, job: Job, session: TestClient? = none, has_left: Bool = false }
+
+// Everyone who has ever had an account, in the order that they were added.
+data Roster { tenants: List<Text> = [], people: List<Person> = [] }
+
+// Someone who takes over a name has a password of their own.
+fn password_at(place: Int) -> Text { "password number {place}" }
+
+fn Roster.start_as(edit self, name: Text) {
+  place = @people.find_where(person => person.name == name) else @people.size
+  start(["OWNER_NAME={name}", "OWNER_PASSWORD={password_at(place)}"])
+  if place < @people.size { return }
+  login = try_log_in(name, password_at(place))
+  session = as_user(name).with_login(login)
+  @people.push(Person { id: login.text_at("id"), name, job: :owner, session })
+}
+
+fn Roster.invite(edit self, inviting: Inviting) {
+  inviter = @people[inviting.inviter % @people.size]
+  (path, name, job, may) = match inviting.post {
+    :staff => (Text("/staff"), "staff{inviting.name}", Job.staff, inviter.job is :owner)
+    :admin(tenant) => (
+      "{@tenants[tenant]}/admins",
+      "admin{tenant}{inviting.name}",
+      Job.admin(tenant),
+      inviter.job is :owner | :staff,
+    )
+  }
+
+  reply = (inviter.session else return).post(path, named(name))
+  place =
+    @people.find_where(person => person.name == name and not person.has_left) else @people.size
+  is_taken = @people.get(place)?.session is not none
+  expect reply.status()
+    == if inviter.has_left { 401 } else if not may { 403 } else if is_taken { 409 } else { 201 }
+  if reply.status() != 201 { return }
+
+  if place == @people.size { @people.push(Person { id: reply.text_at("id"), name, job }) }
+  if inviting.joins {
+    expect try_join(reply.text_at("code"), password_at(place)).status() == 204
+    @people[place].session = as_user(name).with_login(try_log_in(name, password_at(place)))
+  }
+}
+
+fn Roster.remove(edit self, remover: Int, leaver: Int) {
+  may = match (@people[remover].job, @people[leaver].job) {
+    (:owner, :owner) => leaver < remover
+    (:owner, _) | (:staff, :admin(_)) => true
+    else => false
+  }
+
+  status = (@people[remover].session else return).delete("/accounts/{@people[leaver].id}").status()
+  expect status
+    == if @people[remover].has_left {
+      401
+    } else if @people[leaver].has_left and @people[remover].job is :owner | :staff {
+      404
+    } else if may {
+      204
+    } else {
+      403
+    }
+
+  if status == 204 { @people[leaver].has_left = true }
+}
+
+// Those who have left can't get in, everyone else can, and the newest owner is among them.
+fn Roster.check(self) {
+  newest = @people.last_where(person => person.job is :owner) else panic("there's an owner")
+  accounts = (newest.session else panic("an owner has joined")).get("/accounts")
+  expect List.filled_by(accounts.int_at("items.size"), at => accounts.text_at("items.{at}.id"))
+    == @people.filter(person => not person.has_left).map(person => person.id)
+
+  for place, person in @people {
+    session = person.session else continue
+    expect session.get("/tenants").status() == if person.has_left { 401 } else { 200 }
+    if person.has_left {
+      expect try_log_in(person.name, password_at(place)).status() == 401
+    }
+  }
+}
+
+fn Roster.make(edit self, move: Move) {
+  match move {
+    :start_as(name) => @start_as("owner{name}")
+    :invite(inviting) => @invite(inviting)
+    :remove(remover, leaver) => @remove(remover % @people.size, leaver % @people.size)
+  }
+}
+
+// Two owners, who have each added a member of staff, who have each added an admin.
+const opening_moves: List<Move> = [
+  :start_as(1),
+  :invite(Inviting { inviter: 0, post: :staff, name: 0, joins: true }),
+  :invite(Inviting { inviter: 1, post: :staff, name: 1, joins: true }),
+  :invite(Inviting { inviter: 2, post: :admin(0), name: 0, joins: true }),
+  :invite(Inviting { inviter: 3, post: :admin(1), name: 0, joins: true }),
+]
+
+fn with_roster(scene: fn(edit Roster)) {
+  first_owner: List<Text> = ["OWNER_NAME=owner0", "OWNER_PASSWORD={password_at(0)}"]
+  test_db.run(main, database.Migrations.steps, settings: first_owner, () => {
+    var roster = Roster {}
+    roster.start_as("owner0")
+    owner = roster.people[0].session else panic("an owner has joined")
+    for name in ["acme", "bolt"] {
+      roster.tenants.push("/tenants/{post_tenant(owner, name, 1).int_at("id")}")
+    }
+
+    for move in opening_moves { roster.make(move) }
+    scene(edit roster)
+  })
+}
+
+test "the server agrees with a plain roster of who may get in" (moves: Moves) {
+  set_time_limit(5m)
+  with_roster(
+    roster => for move in moves {
+      roster.make(move)
+      roster.check()
+    }
+  )
+}
+
+test "the server agrees with the roster when anyone tries to remove everyone" {
+  set_time_limit(2m)
+  remover = each(0..7)
+  with_roster(roster => {
+    roster.start_as("owner2")
+    for leaver in 0..7 { roster.remove(remover, leaver) }
+    for name in ["owner0", "owner1"] { roster.start_as(name) }
+    roster.check()
   })
 }
 
