@@ -3,7 +3,6 @@
 ## Open questions
 - **May staff lower a contract below what the tenant has reserved?** Here they can't, since that would break the first rule below, and the only cure would be to rewrite a tenant's policies behind its back. So a tenant that won't give bandwidth up blocks the cut.
 - **Does a policy say which queue a class goes in?** The spec lists markings and queue weights, and nothing that joins them. Here they're two separate lists, and a router is taken to know which codes feed which of its queues.
-- **Who may dismiss an owner?** A new `OWNER_NAME` adds a second owner. The first keeps their password, sessions and powers, and neither can remove the other, so it takes SQL (see README.md). The alternative is to let a newer owner remove an older one.
 - **Should a tenant have a say in who its admins are?** Staff can invite a name of their own choosing, use the code themselves, and then read and publish that tenant's policies. That account outlasts their removal from the staff, and the tenant can't list its admins. The alternative is that admins see that list, and that staff invite only the first.
 - **Should a dismissed admin's keys be revoked?** They aren't, so that routers keep working, but an admin who kept a key can go on reading that site's policy. A site's list of keys shows who made each.
 - **Should history have a quota?** It has none, and can't be deleted. One admin who keeps rolling back to a large policy adds about 2 MB a second to the database that all tenants share. A daily limit would stop that, but could refuse an urgent change.
@@ -18,6 +17,7 @@
 5. Rolling back publishes the earlier content as a new version.
 6. Only the provider's staff set a contract, and only a tenant's own admins reach its sites, policies and keys.
 7. No reply to a tenant depends on other tenants' data.
+8. The newest owner can't be removed, so there is always an owner.
 
 ## Other rules
 - Bandwidth is a whole number of kilobits a second, from 0 to 10^12.
@@ -37,5 +37,8 @@
 - Tenants, sites and versions are never deleted, and a site's history has no quota. To retire a site, publish a policy that reserves 0, and revoke its keys.
 - An account is either staff or an admin of one tenant. Staff see a tenant's contract, total reservation and admins, but not its sites or policies.
 - An invitation's code works once, within a week, for whoever holds it. Inviting the name again ends it, and so does removing the invitee or the inviter.
-- Staff can remove admins, and only the owner can remove staff. Someone who forgets their password is removed and invited again. If it's the owner, start the server with a new `OWNER_NAME`, which leaves the old account as it was.
+- Staff can remove admins, and an owner can also remove staff and any owner who was added before them. Anything else that staff try, including removing themselves, gets 403 `outranked`.
+- Owners whom an earlier build added are in the order of `GET /accounts`, and before any that are added now.
+- A name that has been an `OWNER_NAME`, or that an account has, adds no owner. So a removed owner doesn't come back.
+- Someone who forgets their password is removed and invited again. If it's an owner, start the server with a new `OWNER_NAME`.
 - A router's key works until it's revoked, even if the admin who made it is removed.

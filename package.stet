@@ -14,6 +14,7 @@ limits src/main.stet
   only src/allocation may use db_group.update, db_group.update_several, db_group.update_each
 
   only src/accounts, src/admins may use password_reset.invite_by_hand
+  only src/accounts may use members.allowed_by_app
   only src/admins may use members_sql.member_names
   only src/fetch may use cached.any_answer
   only src/main may use db.all_read_committed

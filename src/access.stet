@@ -8,6 +8,7 @@ import server/auth
 import server/db { Tx }
 import server/db_group
 import server/http { MaybeStaff, SignedIn, Staff }
+import server/members
 import server/members_sql
 import server/owned
 import server/row_ids
@@ -18,7 +19,7 @@ import ./policy { Policy }
 
 // ## Callers
 
-// An account's role. Staff work for the provider, and the owner is the first of them.
+// An account's role. Staff work for the provider, and an owner is one whom the server added.
 pub const staff_role = 1
 pub const owner_role = 2
 
@@ -111,8 +112,23 @@ pub Versions is row_ids.Table {
   fn column() -> row_ids.Column { Versions.whole().ids_in("id") }
 }
 
+// Every owner that there has been, oldest first. A removed one's row stays, with no id.
+type Succession {}
+Succession is tables.Shared { name = "succession" }
+
 fn allocation_key(tenant: owned.TenantOf<Customer>) -> db_group.Key {
   db_group.owned_tables(Tenants.writable(tenant)).with_table(Sites.writable(tenant)).key([])
+}
+
+// ## The owners
+
+pub fn add_owner(edit tx: Tx, owner: members.NewMember) {
+  tx.execute("insert into {Succession.rows()} (owner_id) values ({owner.id})")
+}
+
+// A later owner has a higher place, and any other account has none.
+pub fn place_of_owner(edit tx: Tx, account: Str) -> Int? {
+  tx.one<Int>("select place from {Succession.rows()} where owner_id = {account}")
 }
 
 // ## What admins reach

@@ -92,7 +92,21 @@ fn list_accounts(_: Staff<Text>, paging: owned.Wanted<100>) -> AccountPage {
   AccountPage { items, next: page.next }
 }
 
-// Staff can only remove an account whose role is below their own.
+// Staff can remove an account whose role is below their own, and an owner an earlier owner too.
 fn remove_account(staff: Staff<Text>, edit tx: Tx, id: Str) {
-  members.remove_account(edit tx, id, members.as_staff(staff), accounts)
+  claim before members.remove_account(_, removed, _, _) { removed == id }
+  claim before members.allowed_by_app() {
+    any access.place_of_owner(_, remover) returned some(later) {
+      any access.place_of_owner(_, removed) returned some(earlier) {
+        remover == staff.id and removed == id and earlier < later
+      }
+    }
+  }
+
+  is_predecessor = access.place_of_owner(edit tx, id) is some(theirs)
+    and access.place_of_owner(edit tx, staff.id) is some(own)
+    and theirs < own
+
+  permission = if is_predecessor { members.allowed_by_app() } else { members.as_staff(staff) }
+  members.remove_account(edit tx, id, permission, accounts)
 }

@@ -176,5 +176,17 @@ pub Migrations is db.Schema {
         alter table policy_version alter column published_at set default clock_timestamp()
         """,
     ).ignorable(),
+    // The owners, in the order that they were added. An account's id begins with the time, which
+    // is all that an older build recorded, but a clock can be wrong. That build would add an owner
+    // who has no place here, so it mustn't start.
+    db.step(
+      "create_succession",
+      """
+        create table succession (
+          place bigserial primary key,
+          owner_id text unique references st_member on delete set null);
+        insert into succession (owner_id) select id from st_member where role = 2 order by id
+        """,
+    ).block_rollback(),
   ]
 }

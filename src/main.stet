@@ -32,11 +32,15 @@ claim never uses Db.write except [
   versions.add_version,
   tenants.add_tenant,
   admins.invite_admin,
+  access.add_owner,
 ]
 
 claim never uses allocation.update except [allocation.update_sites, allocation.update_contract]
 claim never uses versions.add_version except [versions.publish]
 claim never uses versions.publish except [versions.publish_draft, versions.roll_back]
+
+// Everywhere else, the library only lets a role act on a lower one.
+claim never uses members.allowed_by_app except [accounts.remove_account]
 
 // The library would reach any site's keys. So each request first finds the site among its admin's.
 claim before api_keys_sql.device_key_rights(device) inside http.run_route { is_own_site(device) }
@@ -75,7 +79,13 @@ fn main() {
   var opened = db.open_from_settings(db.all_read_committed())
   opened.migrate<database.Migrations>()
   with Db = opened {
-    members.add_admin_from_env("OWNER_NAME", "OWNER_PASSWORD", database.accounts, access.owner_role)
+    members.add_admin_from_env_with(
+      "OWNER_NAME",
+      "OWNER_PASSWORD",
+      database.accounts,
+      access.owner_role,
+      (tx, owner) => access.add_owner(edit tx, owner),
+    )
   }
 
   turn_order = turns.WritesTakeTurns { max_body: http_config.max_body }
