@@ -222,6 +222,10 @@ fn is_refused(reply: Reply, code: Str) -> Bool {
   reply.status() == 403 and reply.text_at("code") == code
 }
 
+fn has_ended(invitation: Reply) -> Bool {
+  is_refused(try_join(invitation.text_at("code"), "a leaver's password"), "bad_code")
+}
+
 fn owners_seen_by(staff: TestClient) -> List<Text> {
   roles = listed(staff, "/accounts", "role")
   var owners = List<Text>()
@@ -239,7 +243,7 @@ test "an owner is replaced, and whoever has left has no way in" {
       name => "/tenants/{post_tenant(owner, name, 1).int_at("id")}"
     ) else panic("there are two")
     sam = accept(owner.post("/staff", named("sam")))
-    _ = owner.post("/staff", named("spare"))
+    spare = owner.post("/staff", named("spare"))
     (ann, _) = (add_admin(owner, acme, "ann"), add_admin(owner, beta, "bob"))
     restart_with_owner("olga")
     olga = log_in("olga")
@@ -248,7 +252,7 @@ test "an owner is replaced, and whoever has left has no way in" {
     }
 
     // The new owner removes the old one, and those who have joined stay.
-    _ = olga.post("/staff", named("tess"))
+    tess = olga.post("/staff", named("tess"))
     expect remove(olga, "owner").status() == 204
     expect owner.get("/tenants").status() == 401
     expect try_log_in("owner", password_of("owner")).status() == 401
@@ -256,6 +260,19 @@ test "an owner is replaced, and whoever has left has no way in" {
     restart_with_owner("owner")
     expect try_log_in("owner", password_of("owner")).status() == 401
     expect owners_seen_by(olga) == ["olga"]
+
+    // The old owner's invitation has ended, and the new one's hasn't.
+    expect has_ended(spare)
+    _ = accept(tess)
+    expect accept(olga.post("/staff", named("spare"))).get("/tenants").int_at("items.size") == 2
+  })
+}
+
+test "a staff invitation ends even if its inviter is deleted by hand" {
+  with_server(() => {
+    kept = log_in("owner").post("/staff", named("spare"))
+    expect outcome_of("delete from st_member where name = 'owner'") == "saved"
+    expect has_ended(kept)
   })
 }
 
