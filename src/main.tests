@@ -222,8 +222,8 @@ fn is_refused(reply: Reply, code: Str) -> Bool {
   reply.status() == 403 and reply.text_at("code") == code
 }
 
-fn has_ended(invitation: Reply) -> Bool {
-  is_refused(try_join(invitation.text_at("code"), "a leaver's password"), "bad_code")
+fn has_ended(code: Str) -> Bool {
+  is_refused(try_join(code, "a leaver's password"), "bad_code")
 }
 
 fn owners_seen_by(staff: TestClient) -> List<Text> {
@@ -262,7 +262,7 @@ test "an owner is replaced, and whoever has left has no way in" {
     expect owners_seen_by(olga) == ["olga"]
 
     // The old owner's invitation has ended, and the new one's hasn't.
-    expect has_ended(spare)
+    expect has_ended(spare.text_at("code"))
     _ = accept(tess)
     expect accept(olga.post("/staff", named("spare"))).get("/tenants").int_at("items.size") == 2
   })
@@ -272,7 +272,7 @@ test "a staff invitation ends even if its inviter is deleted by hand" {
   with_server(() => {
     kept = log_in("owner").post("/staff", named("spare"))
     expect outcome_of("delete from st_member where name = 'owner'") == "saved"
-    expect has_ended(kept)
+    expect has_ended(kept.text_at("code"))
   })
 }
 
@@ -334,6 +334,71 @@ test "owners whom an earlier build added keep their order, and come before a new
   })
 }
 
+// An earlier build invited Spare and Sue as staff, and didn't record who had asked it to.
+const spare_code = "d6f083f34b0fdc57dce505f516e9ca77"
+const sue_code = "9ab81895bf92d7ce812614c608349cfb"
+
+const earlier_staff: Sql = """
+  insert into st_member (id, name, login_name, role, login, stamp) values
+    ('m06647cf9f484b99b92ba3ebca05879cb', 'spare', 'spare', 1, 'invited',
+      '2672192ab69bc77f52401105bc261d9382ee4b428f631ab55ab6a5deb0aa2f29'),
+    ('m06647cf9f4a38b9833741eb7aa5896d5', 'sue', 'sue', 1, 'invited',
+      '3777f7106582e5f66669d7364404c5675c2d2dd7391ed6985f41cbfe51368e8f');
+  insert into st_reset_code (member_id, hash, stamp, created_at, expires_at) values
+    ('m06647cf9f484b99b92ba3ebca05879cb',
+      '7cedbe188a05ac274f703d9348e9417f1791c67c8a3dc5a86f89ccccae3325e4',
+      '483d3d4d45af79b5397eb4b3d86e074af1edc3b087257eb1e3b55a0e4eda83e1', now(), now() + '7 days'),
+    ('m06647cf9f4a38b9833741eb7aa5896d5',
+      'c1138c2ca2971e020fab3ecd8844be1cf39a39a1e5d5d3b08f936d5b4b0a7309',
+      '30748f0e5ecdbbef5f0644d45ec6675b767070758b37204534391431e99b4962', now(), now() + '7 days')
+  """
+
+test "a staff invitation from an earlier build works until any owner is removed" {
+  leaver = each("owner", "olga", "otto")
+
+  // That build was once started with Sue's name, which added no owner.
+  tried: Sql = "insert into st_added_admin values (encode(sha256('sue'), 'hex'))"
+  with_upgraded_server([earlier_owners, earlier_staff, tried], () => {
+    for name in ["otto", "orla"] { restart_with_owner(name) }
+    orla = log_in("orla")
+    _ = accept(orla.post("/staff", named("sam")))
+    expect remove(orla, "sam").status() == 204
+    expect try_join(sue_code, password_of("sue")).status() == 204
+
+    expect remove(orla, leaver).status() == 204
+    expect has_ended(spare_code)
+    for staff in [log_in("sue"), accept(orla.post("/staff", named("spare")))] {
+      expect staff.get("/accounts").status() == 200
+    }
+  })
+}
+
+test "a staff invitation from an earlier build ends if an owner was deleted before the upgrade" {
+  deletion: Sql = "delete from st_member where name = 'owner'"
+  with_upgraded_server([earlier_owners, earlier_staff, deletion], () => {
+    expect has_ended(spare_code)
+    expect accept(log_in("olga").post("/staff", named("spare"))).get("/accounts").status() == 200
+  })
+}
+
+test "an invitation that's made while its inviter is being removed lets nobody in" {
+  with_server(() => {
+    owner = log_in("owner")
+    jobs: List<Text> = ["/staff", "/tenants/{post_tenant(owner, "acme", 1).int_at("id")}/admins"]
+    restart_with_owner("olga")
+    (olga, leaver) = (log_in("olga"), "/accounts/{account_id("owner")}")
+    (invitations, removal) = tasks.all(
+      () => tasks.map_index(8, at => owner.post(jobs[at % 2], named("pat{at}"))),
+      () => olga.delete(leaver),
+    )
+
+    expect removal.status() == 204
+    for invitation in invitations {
+      expect invitation.status() == 401 or has_ended(invitation.text_at("code"))
+    }
+  })
+}
+
 // ## A model of who may get in
 
 type TenantIndex = Int where 0 <= it <= 1
@@ -347,10 +412,20 @@ type NameIndex = Int where 0 <= it <= 2
 type Who = Int where 0 <= it <= 15
 
 data Inviting { inviter: Who, post: Post, name: NameIndex, joins: Bool }
-type Move = start_as(NameIndex) | invite(Inviting) | remove(Who, Who)
+type Move = start_as(NameIndex) | invite(Inviting) | join(Who) | remove(Who, Who)
 type Moves = List<Move> where it.size <= 16
 
-data Person { id: Text, name: Text, job: Job, session: TestClient? = none, has_left: Bool = false }
+data Invited { inviter: Int, code: Text }
+
+// They have a session once they've joined. An owner was never invited.
+data Person {
+  id: Text,
+  name: Text,
+  job: Job,
+  invited: Invited? = none,
+  session: TestClient? = none,
+  has_left: Bool = false,
+}
 
 // Everyone who has ever had an account, in the order that they were added.
 data Roster { tenants: List<Text> = [], people: List<Person> = [] }
@@ -368,7 +443,8 @@ fn Roster.start_as(edit self, name: Text) {
 }
 
 fn Roster.invite(edit self, inviting: Inviting) {
-  inviter = @people[inviting.inviter % @people.size]
+  inviter_place = inviting.inviter % @people.size
+  inviter = @people[inviter_place]
   (path, name, job, may) = match inviting.post {
     :staff => (Text("/staff"), "staff{inviting.name}", Job.staff, inviter.job is :owner)
     :admin(tenant) => (
@@ -388,10 +464,29 @@ fn Roster.invite(edit self, inviting: Inviting) {
   if reply.status() != 201 { return }
 
   if place == @people.size { @people.push(Person { id: reply.text_at("id"), name, job }) }
-  if inviting.joins {
-    expect try_join(reply.text_at("code"), password_at(place)).status() == 204
-    @people[place].session = as_user(name).with_login(try_log_in(name, password_at(place)))
+  if @people[place].invited is some(earlier) { expect has_ended(earlier.code) }
+  @people[place].invited = Invited { inviter: inviter_place, code: reply.text_at("code") }
+  if inviting.joins { @join(place) }
+}
+
+fn Roster.may_join(self, person: Person) -> Bool {
+  person.invited is some(invited)
+    and person.session is none
+    and not person.has_left
+    and not @people[invited.inviter].has_left
+}
+
+fn Roster.join(edit self, place: Int) {
+  person = @people[place]
+  code = person.invited?.code else return
+  if not @may_join(person) {
+    expect has_ended(code)
+    return
   }
+
+  expect try_join(code, password_at(place)).status() == 204
+  login = try_log_in(person.name, password_at(place))
+  @people[place].session = as_user(person.name).with_login(login)
 }
 
 fn Roster.remove(edit self, remover: Int, leaver: Int) {
@@ -424,6 +519,7 @@ fn Roster.check(self) {
     == @people.filter(person => not person.has_left).map(person => person.id)
 
   for place, person in @people {
+    if person.invited is some(invited) and not @may_join(person) { expect has_ended(invited.code) }
     session = person.session else continue
     expect session.get("/tenants").status() == if person.has_left { 401 } else { 200 }
     if person.has_left {
@@ -436,17 +532,24 @@ fn Roster.make(edit self, move: Move) {
   match move {
     :start_as(name) => @start_as("owner{name}")
     :invite(inviting) => @invite(inviting)
+    :join(who) => @join(who % @people.size)
     :remove(remover, leaver) => @remove(remover % @people.size, leaver % @people.size)
   }
 }
 
-// Two owners, who have each added a member of staff, who have each added an admin.
+// Two owners each add a member of staff, who each add an admin, and then there's a third owner. The
+// first four also leave invitations unused.
 const opening_moves: List<Move> = [
   :start_as(1),
   :invite(Inviting { inviter: 0, post: :staff, name: 0, joins: true }),
   :invite(Inviting { inviter: 1, post: :staff, name: 1, joins: true }),
   :invite(Inviting { inviter: 2, post: :admin(0), name: 0, joins: true }),
   :invite(Inviting { inviter: 3, post: :admin(1), name: 0, joins: true }),
+  :start_as(2),
+  :invite(Inviting { inviter: 0, post: :staff, name: 2, joins: false }),
+  :invite(Inviting { inviter: 1, post: :admin(0), name: 1, joins: false }),
+  :invite(Inviting { inviter: 2, post: :admin(0), name: 2, joins: false }),
+  :invite(Inviting { inviter: 3, post: :admin(1), name: 1, joins: false }),
 ]
 
 fn with_roster(scene: fn(edit Roster)) {
@@ -478,9 +581,23 @@ test "the server agrees with the roster when anyone tries to remove everyone" {
   set_time_limit(2m)
   remover = each(0..7)
   with_roster(roster => {
-    roster.start_as("owner2")
     for leaver in 0..7 { roster.remove(remover, leaver) }
     for name in ["owner0", "owner1"] { roster.start_as(name) }
+    for invitee in 7..11 { roster.join(invitee) }
+    roster.check()
+  })
+}
+
+test "the server agrees with the roster when a name is invited twice, and either inviter leaves" {
+  set_time_limit(2m)
+  (post, leaver) = (each(Post.staff, Post.admin(1)), each(0, 1))
+  with_roster(roster => {
+    for inviter in [0, 1] {
+      roster.invite(Inviting { inviter, post, name: 2, joins: false })
+    }
+
+    roster.remove(6, leaver)
+    for invitee in 0..roster.people.size { roster.join(invitee) }
     roster.check()
   })
 }
