@@ -18,6 +18,7 @@
 6. Only the provider's staff set a contract, and only a tenant's own admins reach its sites, policies and keys.
 7. No reply to a tenant depends on other tenants' data.
 8. The newest owner can't be removed, so there is always an owner.
+9. A removed person's password, sessions and unused invitations let nobody in.
 
 ## Other rules
 - Bandwidth is a whole number of kilobits a second, from 0 to 10^12.
@@ -36,9 +37,10 @@
 - Bandwidth is freed when a smaller policy is published, without waiting for the site's routers to fetch it.
 - Tenants, sites and versions are never deleted, and a site's history has no quota. To retire a site, publish a policy that reserves 0, and revoke its keys.
 - An account is either staff or an admin of one tenant. Staff see a tenant's contract, total reservation and admins, but not its sites or policies.
-- An invitation's code works once, within a week, for whoever holds it. Inviting the name again ends it, and so does removing the invitee or the inviter.
+- An invitation's code works once, within a week, for whoever holds it. Inviting the name again ends it, and so does removing the invitee or whoever last invited them. It then gets 403 `bad_code`.
+- An unused staff invitation from an earlier build has no recorded inviter, so it ends when any owner is removed. If one was deleted by SQL before the upgrade, it ends at the upgrade.
 - Staff can remove admins, and an owner can also remove staff and any owner who was added before them. Anything else that staff try, including removing themselves, gets 403 `outranked`.
 - Owners whom an earlier build added are in the order of `GET /accounts`, and before any that are added now.
-- A name that has been an `OWNER_NAME`, or that an account has, adds no owner. So a removed owner doesn't come back.
+- A name that has been an `OWNER_NAME`, or that an account has, adds no owner. So a removed owner doesn't come back. Only the case of A to Z is ignored in that, so `åse` is a new owner once `Åse` is removed.
 - Someone who forgets their password is removed and invited again. If it's an owner, start the server with a new `OWNER_NAME`.
 - A router's key works until it's revoked, even if the admin who made it is removed.

@@ -10,7 +10,7 @@ An HTTP service on Postgres. Tenants publish a DSCP marking and queue policy for
 
 The owner is the first staff account, and is added on the first start. `HOST` and `PORT` default to 127.0.0.1 and 8080, and `HOSTS` lists the names that the server answers to. It speaks plain HTTP, so put a TLS proxy in front of it, and set `STET_BEHIND_PROXY`.
 
-To replace the owner, start with a new `OWNER_NAME` and `OWNER_PASSWORD`. The old account works until the new owner finds it in `GET /accounts`, and removes it with `DELETE /accounts/:id`. Then remove any staff whom they had invited and you don't know, since those codes still work.
+To replace the owner, start with a new `OWNER_NAME` and `OWNER_PASSWORD`. The old account works until the new owner finds it in `GET /accounts`, and removes it with `DELETE /accounts/:id`. That ends its sessions and its unused invitations. Staff and admins who have already joined stay.
 
 When upgrading from a build whose ids were 1, 2, 3, stop all of its copies first: once there are random ids, it can answer a new site's request with another of that tenant's sites. It won't start again on the upgraded database.
 

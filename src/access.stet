@@ -112,9 +112,13 @@ pub Versions is row_ids.Table {
   fn column() -> row_ids.Column { Versions.whole().ids_in("id") }
 }
 
-// Every owner that there has been, oldest first. A removed one's row stays, with no id.
+// The owners, oldest first. A removed one leaves a row with no id.
 type Succession {}
 Succession is tables.Shared { name = "succession" }
+
+// Which owner last invited each member of staff. An admin's inviter is in `Admins`.
+type StaffInvitations {}
+StaffInvitations is tables.Shared { name = "staff_invitation" }
 
 fn allocation_key(tenant: owned.TenantOf<Customer>) -> db_group.Key {
   db_group.owned_tables(Tenants.writable(tenant)).with_table(Sites.writable(tenant)).key([])
@@ -129,6 +133,27 @@ pub fn add_owner(edit tx: Tx, owner: members.NewMember) {
 // A later owner has a higher place, and any other account has none.
 pub fn place_of_owner(edit tx: Tx, account: Str) -> Int? {
   tx.one<Int>("select place from {Succession.rows()} where owner_id = {account}")
+}
+
+// ## Invitations
+
+pub fn Owner.record_invitation(self, edit tx: Tx, account: Str) {
+  tx.execute("""
+    insert into {StaffInvitations.rows()} (account_id, invited_by) values ({account}, {@staff.id})
+    on conflict (account_id) do update set invited_by = excluded.invited_by
+    """)
+}
+
+data Inviter is Row { invited_by: Text? }
+
+// Whether whoever last invited this account has since been removed.
+pub fn has_lost_inviter(edit tx: Tx, account: Str) -> Bool {
+  recorded = Admins.whole().any_owner_lookup_in<Inviter>(edit tx, "account_id", account)
+    else tx.one<Inviter>("select * from {StaffInvitations.rows()} where account_id = {account}")
+  if recorded is some(inviter) { return inviter.invited_by is none }
+
+  // An earlier build didn't record who invited staff, so it may have been any owner.
+  tx.one<Int>("select place from {Succession.rows()} where owner_id is null limit 1") is not none
 }
 
 // ## What admins reach
@@ -155,14 +180,6 @@ pub fn Admin.device_id(self, edit tx: Tx, site: Int) -> Text {
 }
 
 pub fn Admin.versions(self) -> sql.Writable<Versions> { Versions.writable(@tenant) }
-
-data Inviter is Row { invited_by: Text? }
-
-// Whether this account is an admin's, and the staff member who invited them has since been removed.
-pub fn has_lost_inviter(edit tx: Tx, account: Str) -> Bool {
-  Admins.whole().any_owner_lookup_in<Inviter>(edit tx, "account_id", account) is some(admin)
-    and admin.invited_by is none
-}
 
 data Employer is Row { tenant_id: Int }
 

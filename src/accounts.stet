@@ -73,6 +73,7 @@ fn invite_staff(owner: access.Owner, edit tx: Tx, invitation: Invitation) -> Res
   // A name that's invited again keeps its account, so that mustn't have been meant for a tenant.
   if access.tenant_of_account(edit tx, owner.staff, member.id) is not none { fail name_taken() }
   members.set_role(edit tx, member.id, access.staff_role, permission, accounts)
+  owner.record_invitation(edit tx, member.id)
   Member { ..member, role: access.staff_role }.to_response(201).with_token("code", code)
 }
 

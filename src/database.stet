@@ -188,5 +188,24 @@ pub Migrations is db.Schema {
         insert into succession (owner_id) select id from st_member where role = 2 order by id
         """,
     ).block_rollback(),
+    // An older build would accept a code whose inviter has gone.
+    db.step(
+      "create_staff_invitation",
+      """
+        create table staff_invitation (
+          account_id text primary key references st_member on delete cascade,
+          invited_by text references st_member on delete set null);
+        create index staff_by_inviter on staff_invitation (invited_by)
+        """,
+    ).block_rollback(),
+    // Owners used to be deleted by hand. The library keeps a hash of each name that OWNER_NAME has
+    // had, with only its ASCII letters lowered. One that matches no account is the only trace.
+    db.step(
+      "record_deleted_owners",
+      """
+        insert into succession (owner_id) select null from st_added_admin where name_hash not in (
+          select encode(sha256(convert_to(lower(name collate "C"), 'UTF8')), 'hex') from st_member)
+        """,
+    ).ignorable(),
   ]
 }

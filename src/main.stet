@@ -33,6 +33,7 @@ claim never uses Db.write except [
   tenants.add_tenant,
   admins.invite_admin,
   access.add_owner,
+  access.Owner.record_invitation,
 ]
 
 claim never uses allocation.update except [allocation.update_sites, allocation.update_contract]

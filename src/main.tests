@@ -356,9 +356,14 @@ const earlier_staff: Sql = """
 test "a staff invitation from an earlier build works until any owner is removed" {
   leaver = each("owner", "olga", "otto")
 
-  // That build was once started with Sue's name, which added no owner.
-  tried: Sql = "insert into st_added_admin values (encode(sha256('sue'), 'hex'))"
-  with_upgraded_server([earlier_owners, earlier_staff, tried], () => {
+  // Neither of these is a removed owner: one with capitals in her name, and a start with Sue's
+  // name, which added nobody.
+  other_starts: Sql = """
+    insert into st_member (id, name, login_name, role, stamp) values ('m0', 'Åse B', 'åse b', 2, '');
+    insert into st_added_admin values (encode(sha256('Åse b'), 'hex')), (encode(sha256('sue'), 'hex'))
+    """
+
+  with_upgraded_server([earlier_owners, earlier_staff, other_starts], () => {
     for name in ["otto", "orla"] { restart_with_owner(name) }
     orla = log_in("orla")
     _ = accept(orla.post("/staff", named("sam")))
