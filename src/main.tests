@@ -236,6 +236,15 @@ fn owners_seen_by(staff: TestClient) -> List<Text> {
   owners
 }
 
+data ListedAdmin is json.Json { name: Text, invited: Bool, invited_by: Text?, inviter_left: Bool }
+
+// Returns each item's fields in a line, with a dash for one that's left out.
+fn admins_in(page: Reply) -> List<Text> {
+  expect page.status() == 200 and not page.body.contains(`"invited_by":null`)
+  json.decode<List<ListedAdmin>>(page.json_at("items"))
+    .map(admin => "{admin.name} {admin.invited} {admin.invited_by else "-"} {admin.inviter_left}")
+}
+
 test "an owner is replaced, and whoever has left has no way in" {
   with_server(() => {
     owner = log_in("owner")
@@ -244,7 +253,7 @@ test "an owner is replaced, and whoever has left has no way in" {
     ) else panic("there are two")
     sam = accept(owner.post("/staff", named("sam")))
     spare = owner.post("/staff", named("spare"))
-    (ann, _) = (add_admin(owner, acme, "ann"), add_admin(owner, beta, "bob"))
+    (ann, bob) = (add_admin(owner, acme, "ann"), add_admin(owner, beta, "bob"))
     restart_with_owner("olga")
     olga = log_in("olga")
     for (client, name) in [(owner, "olga"), (olga, "olga"), (sam, "owner")] {
@@ -252,7 +261,7 @@ test "an owner is replaced, and whoever has left has no way in" {
     }
 
     // The new owner removes the old one, and those who have joined stay.
-    tess = olga.post("/staff", named("tess"))
+    hiring = olga.post("/staff", named("tess"))
     expect remove(olga, "owner").status() == 204
     expect owner.get("/tenants").status() == 401
     expect try_log_in("owner", password_of("owner")).status() == 401
@@ -263,8 +272,32 @@ test "an owner is replaced, and whoever has left has no way in" {
 
     // The old owner's invitation has ended, and the new one's hasn't.
     expect has_ended(spare.text_at("code"))
-    _ = accept(tess)
+    tess = accept(hiring)
     expect accept(olga.post("/staff", named("spare"))).get("/tenants").int_at("items.size") == 2
+
+    // An admin sees what staff do about who may publish, and who let them in.
+    admins = "{acme}/admins"
+    (alias, carl) = (add_admin(sam, acme, "alias"), sam.post(admins, named("carl")))
+    expect admins_in(ann.get(admins))
+      == ["alias false sam false", "ann false owner true", "carl true sam false"]
+    expect ann.get(admins).body == olga.get(admins).body
+
+    // A new Sam doesn't stand in for the one who left.
+    expect remove(olga, "sam").status() == 204
+    _ = accept(olga.post("/staff", named("sam")))
+    expect admins_in(ann.get(admins))
+      == ["alias false sam true", "ann false owner true", "carl true sam true"]
+    expect has_ended(carl.text_at("code"))
+    expect tess.post(admins, named("carl")).status() == 201
+    expect admins_in(ann.get(admins))[2] == "carl true tess false"
+
+    // Other tenants learn nothing, and only staff change the list.
+    expect bob.get(admins).status() == 404
+    expect bob.get(admins).body == bob.get("/tenants/99/admins").body
+    expect ann.post(admins, named("dee")).status() == 403 and remove(ann, "alias").status() == 403
+    expect remove(tess, "alias").status() == 204
+    expect listed(ann, admins, "name") == ["ann", "carl"]
+    expect alias.get("/tenants").status() == 401
   })
 }
 
