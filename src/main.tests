@@ -437,6 +437,46 @@ test "an invitation that's made while its inviter is being removed lets nobody i
   })
 }
 
+test "an admin pages through the list of admins by name, as staff do" {
+  with_server(() => {
+    staff = log_in("owner")
+    acme = add_tenant(staff, "acme", 1)
+    admins = "{acme.path}/admins"
+    for name in unsorted_names { _ = staff.post(admins, named(name)) }
+    for client in [staff, acme.admin] {
+      expect listed(client, admins, "name") == ["a", "acme", "b", "c", "d", "e", "f", "g"]
+    }
+
+    expect acme.admin.get("{admins}?limit=3").body == staff.get("{admins}?limit=3").body
+  })
+}
+
+test "admins from an earlier build show their inviter, unless that was already gone" {
+  earlier_admins: Sql = """
+    insert into tenant (name, contract_kbps) values ('acme', 1);
+    insert into st_member (id, name, login_name, login, stamp) values
+      ('m1', 'ann', 'ann', 'password', ''), ('m2', 'carl', 'carl', 'invited', ''),
+      ('m3', 'dee', 'dee', 'password', ''), ('m4', 'eve', 'eve', 'invited', '');
+    insert into tenant_admin (account_id, tenant_id) select id, 1 from st_member where role = 0;
+    update tenant_admin set invited_by = (select id from st_member where name = 'owner')
+    where account_id in ('m1', 'm2')
+    """
+
+  with_upgraded_server([earlier_owners, earlier_admins], () => {
+    (olga, admins) = (log_in("olga"), "/tenants/1/admins")
+    expect admins_in(olga.get(admins))
+      == ["ann false owner false", "carl true owner false", "dee false - true", "eve true - true"]
+
+    expect remove(olga, "owner").status() == 204
+    expect admins_in(add_admin(olga, "/tenants/1", "eve").get(admins)) == [
+      "ann false owner true",
+      "carl true owner true",
+      "dee false - true",
+      "eve false olga false",
+    ]
+  })
+}
+
 // ## A model of who may get in
 
 type TenantIndex = Int where 0 <= it <= 1
@@ -466,7 +506,7 @@ data Person {
 }
 
 // Everyone who has ever had an account, in the order that they were added.
-data Roster { tenants: List<Text> = [], people: List<Person> = [] }
+data Roster { tenants: List<Text> = [], sites: List<Text> = [], people: List<Person> = [] }
 
 // Someone who takes over a name has a password of their own.
 fn password_at(place: Int) -> Text { "password number {place}" }
@@ -552,7 +592,8 @@ fn Roster.remove(edit self, remover: Int, leaver: Int) {
 // Those who have left can't get in, everyone else can, and the newest owner is among them.
 fn Roster.check(self) {
   newest = @people.last_where(person => person.job is :owner) else panic("there's an owner")
-  accounts = (newest.session else panic("an owner has joined")).get("/accounts")
+  owner = newest.session else panic("an owner has joined")
+  accounts = owner.get("/accounts")
   expect List.filled_by(accounts.int_at("items.size"), at => accounts.text_at("items.{at}.id"))
     == @people.filter(person => not person.has_left).map(person => person.id)
 
@@ -563,6 +604,31 @@ fn Roster.check(self) {
     if person.has_left {
       expect try_log_in(person.name, password_at(place)).status() == 401
     }
+  }
+
+  for tenant in [0, 1] { @check_admins(tenant, owner) }
+}
+
+fn Roster.check_admins(self, tenant: TenantIndex, staff: TestClient) {
+  path = "{@tenants[tenant]}/admins"
+  list = staff.get(path)
+  admins = @people.filter(person => person.job == :admin(tenant) and not person.has_left)
+  expect admins_in(list) == admins.sorted_by(admin => admin.name).map(admin => {
+    inviter = @people[admin.invited?.inviter else panic("an admin was invited")]
+    "{admin.name} {admin.session is none} {inviter.name} {inviter.has_left}"
+  })
+
+  for person in @people {
+    session = person.session else continue
+    can_publish = session.post("{@sites[tenant]}/versions", policy_json(0)).status() == 201
+    expect can_publish == list.contains(person.id)
+    if person.has_left { continue }
+
+    is_outsider = person.job is :admin(own) and own != tenant
+    (seen, expected) =
+      (session.get(path), if is_outsider { session.get("/tenants/99/admins") } else { list })
+    expect seen.status() == if is_outsider { 404 } else { 200 }
+    expect seen.body == expected.body
   }
 }
 
@@ -601,6 +667,11 @@ fn with_roster(scene: fn(edit Roster)) {
     }
 
     for move in opening_moves { roster.make(move) }
+    for at, path in roster.tenants {
+      admin = roster.people[4 + at].session else panic("the first admins have joined")
+      roster.sites.push(TestTenant { path, admin }.add_site("oslo"))
+    }
+
     scene(edit roster)
   })
 }
@@ -1508,8 +1579,11 @@ fn set_up_customer(name: Str) -> Customer {
     people: [tenant.admin, router],
     staff: [staff],
     staff_only: [
-      "/staff", "/accounts/*", "POST /tenants", "/tenants/:tenant/contract",
-      "/tenants/:tenant/admins",
+      "/staff",
+      "/accounts/*",
+      "POST /tenants",
+      "/tenants/:tenant/contract",
+      "POST /tenants/:tenant/admins",
     ],
     refused: [(router, "/* except /policy /login /join /healthz")],
     leavers: [(leaver, staff.new_request("DELETE", "/accounts/{leaving.text_at("id")}", ""))],
