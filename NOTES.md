@@ -3,7 +3,6 @@
 ## Open questions
 - **May staff lower a contract below what the tenant has reserved?** Here they can't, since that would break the first rule below, and the only cure would be to rewrite a tenant's policies behind its back. So a tenant that won't give bandwidth up blocks the cut.
 - **Does a policy say which queue a class goes in?** The spec lists markings and queue weights, and nothing that joins them. Here they're two separate lists, and a router is taken to know which codes feed which of its queues.
-- **Should a tenant have a say in who its admins are?** Staff can invite a name of their own choosing, use the code themselves, and then read and publish that tenant's policies. That account outlasts their removal from the staff, and the tenant can't list its admins. The alternative is that admins see that list, and that staff invite only the first.
 - **Should a dismissed admin's keys be revoked?** They aren't, so that routers keep working, but an admin who kept a key can go on reading that site's policy. A site's list of keys shows who made each.
 - **Should history have a quota?** It has none, and can't be deleted. One admin who keeps rolling back to a large policy adds about 2 MB a second to the database that all tenants share. A daily limit would stop that, but could refuse an urgent change.
 - **Should freed bandwidth wait for the routers?** Another site can take it at once, so the routers together may apply more than the contract until each has fetched again. Waiting would let one dead router block its tenant.
@@ -19,6 +18,7 @@
 7. No reply to a tenant depends on other tenants' data.
 8. The newest owner can't be removed, so there is always an owner.
 9. A removed person's password, sessions and unused invitations let nobody in.
+10. A tenant's admins see every account that can publish for it, and no other tenant's admins.
 
 ## Other rules
 - Bandwidth is a whole number of kilobits a second, from 0 to 10^12.
@@ -37,6 +37,9 @@
 - Bandwidth is freed when a smaller policy is published, without waiting for the site's routers to fetch it.
 - Tenants, sites and versions are never deleted, and a site's history has no quota. To retire a site, publish a policy that reserves 0, and revoke its keys.
 - An account is either staff or an admin of one tenant. Staff see a tenant's contract, total reservation and admins, but not its sites or policies.
+- Only staff invite and remove admins. Whoever has joined keeps working until they're removed, even if their inviter is.
+- A tenant's admins get the same list of its admins as staff do, by name. Another tenant's admin gets 404, as for a tenant that doesn't exist.
+- In that list, `invited_by` stays after the inviter is removed, and `inviter_left` is then true even if someone else takes the name. For an admin from an earlier build whose inviter was already gone, `invited_by` is left out and `inviter_left` is true.
 - An invitation's code works once, within a week, for whoever holds it. Inviting the name again ends it, and so does removing the invitee or whoever last invited them. It then gets 403 `bad_code`.
 - An unused staff invitation from an earlier build has no recorded inviter, so it ends when any owner is removed. If one was deleted by SQL before the upgrade, it ends at the upgrade.
 - Staff can remove admins, and an owner can also remove staff and any owner who was added before them. Anything else that staff try, including removing themselves, gets 403 `outranked`.

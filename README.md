@@ -54,9 +54,10 @@ SITE stands for `/tenants/:tenant/sites/:site`. Everyone sends `Authorization: B
 | | `POST SITE/rollback` | `version` |
 | | `POST`, `GET SITE/keys`, `DELETE SITE/keys/:id` | `label`, `password`. The key is shown once |
 | Staff, or its admin | `GET /tenants`, `GET /tenants/:tenant` | The contract. The second adds `reserved_kbps` |
+| | `GET /tenants/:tenant/admins` | Each admin's `id` and `name`, whether they're still only `invited`, the name that they were last `invited_by`, and whether that `inviter_left` |
 | Staff | `POST /tenants` | `name`, `contract_kbps` |
 | | `PUT /tenants/:tenant/contract` | `contract_kbps` |
-| | `POST`, `GET /tenants/:tenant/admins` | `name`. Replies with an invitation's `code`, to hand over |
+| | `POST /tenants/:tenant/admins` | `name`. Replies with an invitation's `code`, to hand over |
 | | `GET /accounts`, `DELETE /accounts/:id` | Lists and removes accounts. A `role` is 0 for an admin, 1 for staff and 2 for the owner |
 | The owner | `POST /staff` | `name`. Replies with a `code` |
 | Any person | `POST /password`, `POST /logout` | `old_password`, `new_password`; none |

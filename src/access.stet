@@ -156,6 +156,14 @@ pub fn has_lost_inviter(edit tx: Tx, account: Str) -> Bool {
   tx.one<Int>("select place from {Succession.rows()} where owner_id is null limit 1") is not none
 }
 
+// The library doesn't let a statement read whether an account has joined, so an admin's row says.
+pub fn record_joining(edit tx: Tx, account: Str) {
+  tenant = owned.owner_by_row_in(edit tx, Admins.whole(), "account_id", account) else return
+  tx.must_change(
+    "update {Admins.writable(tenant)} set has_joined = true where account_id = {account}"
+  )
+}
+
 // ## What admins reach
 
 pub fn Admin.allocation_key(self) -> db_group.Key { allocation_key(@tenant) }
@@ -248,10 +256,16 @@ pub fn visible_tenants(user: MaybeStaff<Text>) -> sql.Rows<Tenants> {
   Tenants.readable_in(Admins.tenants_of(user.caller.owner()))
 }
 
-pub fn visible_sites(edit tx: Tx, user: MaybeStaff<Text>, tenant: Int) -> sql.Rows<Sites> {
-  if user.staff is some(staff) {
-    return Sites.readable(tenant_for_staff(edit tx, staff, tenant))
-  }
+// Fails with 404 if there's no such tenant, or the caller is another's admin.
+fn visible_tenant(edit tx: Tx, user: MaybeStaff<Text>, id: Int) -> owned.TenantOf<Customer> {
+  if user.staff is some(staff) { return tenant_for_staff(edit tx, staff, id) }
+  Admins.admit_in(edit tx, user.caller.owner(), "{id}").0
+}
 
-  Sites.readable(Admins.admit_in(edit tx, user.caller.owner(), "{tenant}").0)
+pub fn visible_sites(edit tx: Tx, user: MaybeStaff<Text>, tenant: Int) -> sql.Rows<Sites> {
+  Sites.readable(visible_tenant(edit tx, user, tenant))
+}
+
+pub fn visible_admins(edit tx: Tx, user: MaybeStaff<Text>, tenant: Int) -> sql.Rows<Admins> {
+  Admins.readable(visible_tenant(edit tx, user, tenant))
 }

@@ -40,6 +40,7 @@ fn join(_: Anyone<NoLimit>, request: Request, form: Joining) -> Response {
       fail error.forbidden("whoever invited you has left, so ask for a new code", code: "bad_code")
     }
 
+    access.record_joining(edit tx, member.id)
     http.empty(204)
   })
 }

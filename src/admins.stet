@@ -1,9 +1,10 @@
-// Staff decide who each tenant's admins are. To dismiss one, they remove the account.
+// Staff decide who each tenant's admins are, and its admins can see them all. To dismiss one, staff
+// remove the account.
 import json { Json }
 import sql { Row }
 import server/auth
 import server/db { Page, Tx }
-import server/http { Response, Staff }
+import server/http { MaybeStaff, Response, Staff }
 import server/members
 import server/members_sql
 import server/owned
@@ -34,21 +35,34 @@ fn invite_admin(staff: Staff<Text>, edit tx: Tx, tenant: Int, invitation: Invita
     tx.execute("insert into {admins} (account_id) values ({member.id})")
   }
 
-  tx.must_change("update {admins} set invited_by = {staff.id} where account_id = {member.id}")
+  tx.must_change("""
+    update {admins} set invited_by = {staff.id},
+      inviter_name = (select person.name from {members_sql.member_names()} person where person.id = {staff.id})
+    where account_id = {member.id}
+    """)
+
   member.to_response(201).with_token("code", code)
 }
 
-data Admin is Json, Row { id: Text, name: Text }
+data Admin is Json, Row {
+  id: Text,
+  name: Text,
+  invited: Bool,
+  invited_by: Text?,
+  inviter_left: Bool,
+}
 
 fn list_admins(
-  staff: Staff<Text>,
+  user: MaybeStaff<Text>,
   edit tx: Tx,
   tenant: Int,
   paging: owned.Wanted<100>,
 ) -> Page<Admin> {
-  admins = access.admins_for_staff(edit tx, staff, tenant)
+  admins = access.visible_admins(edit tx, user, tenant)
   rows: sql.Rows<Admin> = """
-    select person.id, person.name from {admins}
+    select person.id, person.name, not has_joined as invited, inviter_name as invited_by,
+      tenant_admin.invited_by is null as inviter_left
+    from {admins}
     join {members_sql.member_names()} person on person.id = tenant_admin.account_id
     """
 

@@ -207,5 +207,17 @@ pub Migrations is db.Schema {
           select encode(sha256(convert_to(lower(name collate "C"), 'UTF8')), 'hex') from st_member)
         """,
     ).ignorable(),
+    // `invited_by` is cleared when the inviter is removed, and their name stays. An older build
+    // wouldn't keep these up to date.
+    db.step(
+      "add_inviter_name_and_has_joined",
+      """
+        alter table tenant_admin
+          add column inviter_name text, add column has_joined boolean not null default false;
+        update tenant_admin set
+          inviter_name = (select name from st_member where id = invited_by),
+          has_joined = (select login <> 'invited' from st_member where id = account_id)
+        """,
+    ).block_rollback(),
   ]
 }

@@ -34,6 +34,7 @@ claim never uses Db.write except [
   admins.invite_admin,
   access.add_owner,
   access.Owner.record_invitation,
+  access.record_joining,
 ]
 
 claim never uses allocation.update except [allocation.update_sites, allocation.update_contract]
