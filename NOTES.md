@@ -1,13 +1,5 @@
 # Notes
 
-## Open questions
-- **May staff lower a contract below what the tenant has reserved?** Here they can't, since that would break the first rule below, and the only cure would be to rewrite a tenant's policies behind its back. So a tenant that won't give bandwidth up blocks the cut.
-- **Does a policy say which queue a class goes in?** The spec lists markings and queue weights, and nothing that joins them. Here they're two separate lists, and a router is taken to know which codes feed which of its queues.
-- **Should a dismissed admin's keys be revoked?** They aren't, so that routers keep working, but an admin who kept a key can go on reading that site's policy. A site's list of keys shows who made each.
-- **Should history have a quota?** It has none, and can't be deleted. One admin who keeps rolling back to a large policy adds about 2 MB a second to the database that all tenants share. A daily limit would stop that, but could refuse an urgent change.
-- **Should freed bandwidth wait for the routers?** Another site can take it at once, so the routers together may apply more than the contract until each has fetched again. Waiting would let one dead router block its tenant.
-- **Will other programs publish policies?** Postgres checks their codes, weights and bandwidth, but not their names. A repeated class reaches the routers, and a queue with no name gives them 500 until the next publish. If so, it should check those too.
-
 ## Rules that always hold
 1. A tenant's expedited bandwidth, summed over its sites' current policies, never exceeds its contract.
 2. Every marking uses a code from 0 to 63, and each policy's queue weights sum to exactly 100.
@@ -22,6 +14,8 @@
 
 ## Other rules
 - Bandwidth is a whole number of kilobits a second, from 0 to 10^12.
+- Staff can't lower a contract below what the tenant has reserved.
+- A policy's markings and queues are separate lists, and nothing says which queue a class goes in.
 - A policy names no class or queue twice. It may have no markings, classes may share a code, and a weight may be 0.
 - The name of a tenant, site, class or queue, and a key's label, has 1 to 64 printable characters, with no space at either end. The only whitespace is the plain space, and nothing invisible is allowed but the joiners inside Persian and Indic words. Saved names that break this rule are still shown, fetched and restored.
 - Names are compared by their exact characters, so those that differ in case, or in how an accent was typed, are different.
@@ -29,6 +23,7 @@
 - A new tenant's or site's id is a random number below 2^53. Those that were added when ids came from a counter keep theirs. Both are listed oldest first.
 - A tenant may have 10,000 sites, a site 1,000 keys, and a request's body 64 KiB.
 - A tenant's writes take turns, and other tenants don't wait for them. One that gets no turn in 25 seconds is refused with 503 `busy`, and can be sent again.
+- Only this server publishes policies, and no other program may write to its tables.
 - Versions count from 1 at each site. Until the first, the site shows version 0, reserves nothing, and its routers get 404 `no_policy`.
 - A version's `published_at` is when it was saved, by the database's clock.
 - `/healthz` says that the server is up, even while its database isn't.

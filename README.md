@@ -4,15 +4,19 @@ An HTTP service on Postgres. Tenants publish a DSCP marking and queue policy for
 
 ## Running it
 
-`stet build` writes the program to tmp/main, beside a stet-tls helper that has to stay in the same folder. It needs Postgres 14 or later, and creates its own tables. Any number of copies can share a database.
+`stet build` writes the program to tmp/main, beside a stet-tls helper that has to stay in the same folder. It needs Postgres 14 or later, and creates its own tables. Any number of copies can share a database, but no other program may write to its tables.
 
     DATABASE_URL=postgres://… OWNER_NAME=owner OWNER_PASSWORD='choose a long one' tmp/main
 
 The owner is the first staff account, and is added on the first start. `HOST` and `PORT` default to 127.0.0.1 and 8080, and `HOSTS` lists the names that the server answers to. It speaks plain HTTP, so put a TLS proxy in front of it, and set `STET_BEHIND_PROXY`.
 
-To replace the owner, start with a new `OWNER_NAME` and `OWNER_PASSWORD`. The old account works until the new owner finds it in `GET /accounts`, and removes it with `DELETE /accounts/:id`. That ends its sessions and its unused invitations. Staff and admins who have already joined stay.
+To replace the owner, start with a new `OWNER_PASSWORD`, and an `OWNER_NAME` that no account has and no owner has had. The old account works until the new owner finds it in `GET /accounts`, and removes it with `DELETE /accounts/:id`. That ends its sessions and its unused invitations. Staff and admins who have already joined stay.
 
-When upgrading from a build whose ids were 1, 2, 3, stop all of its copies first: once there are random ids, it can answer a new site's request with another of that tenant's sites. It won't start again on the upgraded database.
+After someone leaves the staff, look for `inviter_left` in each tenant's list of admins, and remove any whom the tenant doesn't know.
+
+A dismissed admin's keys keep working, so that routers do. To find them, list each site's keys: their `created_by` is no longer an `id` in the tenant's list of admins. Give those routers new keys, and then revoke the old ones.
+
+When upgrading from a build that couldn't remove an owner, stop all of its copies first. It accepts staff codes that have ended, and doesn't record who invited or who joined. If its ids were 1, 2, 3, it can also answer a new site's request with another of that tenant's sites. It won't start again on the upgraded database.
 
 On a new database, this goes from nothing to a router that has its policy:
 
@@ -58,8 +62,8 @@ SITE stands for `/tenants/:tenant/sites/:site`. Everyone sends `Authorization: B
 | Staff | `POST /tenants` | `name`, `contract_kbps` |
 | | `PUT /tenants/:tenant/contract` | `contract_kbps` |
 | | `POST /tenants/:tenant/admins` | `name`. Replies with an invitation's `code`, to hand over |
-| | `GET /accounts`, `DELETE /accounts/:id` | Lists and removes accounts. A `role` is 0 for an admin, 1 for staff and 2 for the owner |
-| The owner | `POST /staff` | `name`. Replies with a `code` |
+| | `GET /accounts`, `DELETE /accounts/:id` | Lists and removes accounts. A `role` is 0 for an admin, 1 for staff and 2 for an owner. Staff remove admins, and an owner also removes staff and earlier owners |
+| An owner | `POST /staff` | `name`. Replies with a `code` |
 | Any person | `POST /password`, `POST /logout` | `old_password`, `new_password`; none |
 | Anyone | `POST /join`, `POST /login`, `GET /healthz` | `code`, `password`; `name`, `password` |
 

@@ -1165,6 +1165,26 @@ test "an admin can't make, list or revoke the keys of another tenant's site" {
   })
 }
 
+test "a dismissed admin's keys are those whose maker isn't in the list of admins" {
+  with_server(() => {
+    staff = log_in("owner")
+    acme = add_tenant(staff, "acme", 500)
+    oslo = acme.add_site("oslo")
+    _ = post_key(acme.admin, oslo, "kept")
+    _ = post_key(add_admin(staff, acme.path, "cy"), oslo, "left behind")
+    expect remove(staff, "cy").status() == 204
+
+    // Someone else who takes the name has another id.
+    _ = add_admin(staff, acme.path, "cy")
+    (admins, keys) = (listed(acme.admin, "{acme.path}/admins", "id"), acme.admin.get("{oslo}/keys"))
+    expect keys.int_at("items.size") == 2
+    for at in 0..2 {
+      expect admins.has(keys.text_at("items.{at}.created_by"))
+        == (keys.text_at("items.{at}.label") == "kept")
+    }
+  })
+}
+
 // ## Fetching
 
 fn router_with(issued: Reply) -> TestClient {
