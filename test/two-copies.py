@@ -32,8 +32,8 @@ def ok(*args, **options):
     return body
 
 
-def start(stack, copy):
-    settings = {"PORT": str(PORTS[copy]), "OWNER_NAME": "owner", "OWNER_PASSWORD": PASSWORD}
+def start(stack, copy, owner_name):
+    settings = {"PORT": str(PORTS[copy]), "OWNER_NAME": owner_name, "OWNER_PASSWORD": PASSWORD}
     server = stack.enter_context(subprocess.Popen([os.environ["PROGRAM"]], env=os.environ | settings))
     stack.callback(server.terminate)
     for _ in range(600):
@@ -161,11 +161,33 @@ def check_largest_inputs(staff):
     assert ok("GET", tenant, admin)["reserved_kbps"] == MAX_KBPS
 
 
+def check_replacing_owner(owner, successor):
+    """The first copy has to learn of a removal at the second. The leaver has invited 1,000 admins."""
+    tenant, admin = add_tenant(owner, "many", 1)
+    names = [f"{n:064}" for n in range(999)]
+    invitations = [ok("POST", f"{tenant}/admins", owner, {"name": name}) for name in names]
+    invitations.append(ok("POST", "/staff", owner, {"name": "spare"}))
+
+    ok("DELETE", f"/accounts/{ok('GET', '/accounts', owner)['items'][0]['id']}", successor, copy=1)
+    assert call("GET", "/tenants", owner)[0] == 401
+    for invitation in invitations[-2:]:
+        status, refusal, _ = call("POST", "/join", body={"code": invitation["code"], "password": PASSWORD})
+        assert (status, refusal["code"]) == (403, "bad_code")
+
+    pages = [ok("GET", f"{tenant}/admins", admin)]
+    while pages[-1].get("next"):
+        pages.append(ok("GET", f"{tenant}/admins?after={pages[-1]['next']}", admin))
+    listed = [item for page in pages for item in page["items"]]
+    assert [item["name"] for item in listed] == [*names, "many"]
+    assert all(item["invited_by"] == "owner" and item["inviter_left"] for item in listed)
+
+
 with ExitStack() as servers:
-    start(servers, 0)
-    start(servers, 1)
+    start(servers, 0, "owner")
+    start(servers, 1, "olga")
     owner = log_in("owner")
     check_races(owner)
     check_other_copy_is_current(owner)
     check_held_writes_share_turns(owner)
     check_largest_inputs(owner)
+    check_replacing_owner(owner, log_in("olga"))
