@@ -76,11 +76,12 @@ The proofs are about the server's own code. None of them sees what a SQL stateme
 
 - **The contract.** If a tenant's sites fit its contract, they still do after any change that the server makes to either. The check refuses a new reservation or contract only if it wouldn't fit, or the site isn't the tenant's. No admin's change alters the contract.
 - **Version numbers.** No change drops a site, lowers its version number, or alters what it reserves without raising that number. A new site has version 0 and reserves nothing. Publishing raises the number by one, and leaves the other sites and the contract alone.
-- **Nothing goes around those two.** One function saves sites and contracts, and it saves just what passed those rules. Only three others may write to the app's tables directly: they add a tenant, an admin and a version. That their statements do no more than that is only tested.
+- **Nothing goes around those two.** One function saves sites and contracts, and it saves just what passed those rules. Only six others may write to the app's tables directly: they add a tenant, an admin, a version and an owner's place, and record who invited staff and that an admin has joined. That their statements do no more than that is only tested.
 - **Policies.** Every policy's weights sum to exactly 100. Publishing hands the insert just what the request said, once, with the number that its site was just given, and the site reserves that policy's bandwidth. The insert itself is only tested.
 - **Rollback.** It publishes, once and at the same site, the content that it got by looking up the version that was named, and records that version as `restored_from`. The lookup's statement is only tested.
 - **A router's fetch.** The site comes from the key alone. Every 200 or 304 follows a fresh lookup, in the database, of that site's current version. A 304 needs the router's ETag to match that version's, and a 200 has the cache's entry for that version's id, which is only ever filled from the row that's read for that id. That the statements find the newest version and the right row, and that the cache gives back what was put in, are only tested.
 - **Routers' keys.** A site's keys are made, listed or revoked only after the same request has found that site among its admin's. That lookup's statement is only tested.
+- **Removing an owner.** The library's rule that a role only acts on a lower one is only skipped by the route that removes an account, and only after it has found that the named account's place among the owners is before the caller's. It removes no other account. That the places are looked up correctly, that they're in the order that the owners were added, and that the removal then succeeds, are only tested.
 
 ### Checked at run time
 - A code has to be 0 to 63 whenever a policy is read, from a request or from the database.
@@ -96,6 +97,8 @@ The last two don't look back at versions that were saved before those checks wer
 
 ### Only tested
 - From request to reply, the server agrees with a plain model of two tenants, through publishes, rollbacks, new contracts, replaced keys and restarts. After each step, each router polls with every ETag that any of them has seen.
+- The server agrees with a plain roster of owners, staff and two tenants' admins, through new owners, invitations, joins and removals. After each step, the newest owner is still there, and no removed person's password, session or unused invitation works. Each tenant's list of admins has everyone who can publish for it, and other tenants' admins can't read it.
+- Owners, invitations and admins that an earlier build saved follow the rules in NOTES.md.
 - A key works for nothing but fetching, and stops when it's revoked.
 - While the database is down, a router gets 503, and isn't told that its key or its policy is gone.
 - A rollback that's retried after a crash doesn't publish twice.
