@@ -6,11 +6,15 @@
 3. A router's key fetches only the current policy of its own site.
 4. A site's version numbers only increase, and a published version never changes.
 5. Rolling back publishes the earlier content as a new version.
-6. Only the provider's staff set a contract, and only a tenant's own admins reach its sites, policies and keys.
+6. Only the provider's staff set a contract, and only a tenant's own admins reach its sites, policies, rollouts and keys.
 7. No reply to a tenant depends on other tenants' data.
 8. The newest owner can't be removed, so there is always an owner.
 9. A removed person's password, sessions and unused invitations let nobody in.
 10. A tenant's admins see every account that can publish for it, and no other tenant's admins.
+11. A rollout gives every one of its sites exactly one new version, at one instant, or changes nothing, even in a crash or a race.
+12. A rollout never replaces a version other than the one that `if_version` names, and an undo never replaces later work.
+13. No rollout or undo takes a tenant over its contract. Only the total afterwards counts.
+14. A tenant's rollouts are numbered from 1 without gaps, and never change. A dry run saves nothing.
 
 ## Other rules
 - Bandwidth is a whole number of kilobits a second, from 0 to 10^12.
@@ -21,16 +25,20 @@
 - Names are compared by their exact characters, so those that differ in case, or in how an accent was typed, are different.
 - Tenants' names are unique, and so are the names of one tenant's sites.
 - A new tenant's or site's id is a random number below 2^53. Those that were added when ids came from a counter keep theirs. Both are listed oldest first.
-- A tenant may have 10,000 sites, a site 1,000 keys, and a request's body 64 KiB.
+- A tenant may have 10,000 sites, a site 1,000 keys, and a request's body 64 KiB. A new rollout's may be 1 MiB, but not an undo's.
 - A tenant's writes take turns, and other tenants don't wait for them. One that gets no turn in 25 seconds is refused with 503 `busy`, and can be sent again.
 - Only this server publishes policies, and no other program may write to its tables.
 - Versions count from 1 at each site. Until the first, the site shows version 0, reserves nothing, and its routers get 404 `no_policy`.
-- A version's `published_at` is when it was saved, by the database's clock.
+- A version's `published_at` is when it was saved, by the database's clock. A rollout's versions all have the rollout's.
 - `/healthz` says that the server is up, even while its database isn't.
 - Every publish or rollback makes a new version, even if the content is the same as the current one's.
 - A rollback has to fit the contract as it is now.
+- A rollout's `comment` follows the rule for names, with 1 to 200 characters.
+- A policy of over 64 KiB gets its rollout a 413 before any 400. Spaces between its values, and escapes that JSON doesn't need, aren't counted.
+- In a rollout, a null `comment`, `if_version`, `policy`, `restore` or `expedited_kbps` counts as left out. A number that can't be a version is `stale` in `if_version`, and gets 404 in `restore`.
+- A dry run doesn't use up its `Idempotency-Key`, so the real request may have the same one. It holds no bandwidth, and takes its turn like a write.
 - Bandwidth is freed when a smaller policy is published, without waiting for the site's routers to fetch it.
-- Tenants, sites and versions are never deleted, and a site's history has no quota. To retire a site, publish a policy that reserves 0, and revoke its keys.
+- Tenants, sites, versions and rollouts are never deleted, and a site's history has no quota. To retire a site, publish a policy that reserves 0, and revoke its keys.
 - An account is either staff or an admin of one tenant. Staff see a tenant's contract, total reservation and admins, but not its sites or policies.
 - Only staff invite and remove admins. Whoever has joined keeps working until they're removed, even if their inviter is.
 - A tenant's admins get the same list of its admins as staff do, by name. Another tenant's admin gets 404, as for a tenant that doesn't exist.
