@@ -172,3 +172,18 @@ pub fn Allocation.publish(edit self, id: Int, expedited_kbps: Kbps) {
   site.version += 1
   site.expedited_kbps = expedited_kbps
 }
+
+// Gives each of these sites its next version, which reserves this much. Only the total afterwards
+// has to fit. A failure may leave some of them changed, but `update` then saves nothing.
+pub fn Allocation.publish_all(edit self, reservations: Map<Int, Kbps>) {
+  for id, expedited_kbps in reservations {
+    edit site = @sites.get(id) else fail error.not_found()
+    site.version += 1
+    site.expedited_kbps = expedited_kbps
+  }
+
+  excess = @reserved_kbps() - @contract.contract_kbps
+  if excess > 0 {
+    fail error.conflict("the sites would be {excess} kbps over the contract", code: "over_contract")
+  }
+}
