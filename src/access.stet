@@ -112,6 +112,14 @@ pub Versions is row_ids.Table {
   fn column() -> row_ids.Column { Versions.whole().ids_in("id") }
 }
 
+pub type Rollouts {}
+
+Rollouts is tables.OfTenant {
+  Tenant = Customer
+  name = "rollout"
+  tenant_column = "tenant_id"
+}
+
 // The owners, oldest first. A removed one leaves a row with no id.
 type Succession {}
 Succession is tables.Shared { name = "succession" }
@@ -188,6 +196,8 @@ pub fn Admin.device_id(self, edit tx: Tx, site: Int) -> Text {
 }
 
 pub fn Admin.versions(self) -> sql.Writable<Versions> { Versions.writable(@tenant) }
+
+pub fn Admin.rollouts(self) -> sql.Writable<Rollouts> { Rollouts.writable(@tenant) }
 
 data Employer is Row { tenant_id: Int }
 

@@ -29,7 +29,7 @@ fn Allocation.tables(edit self, edit tables: db_group.Tables) {
   tables.rows("site (tenant_id, id)", edit @sites)
 }
 
-fn Allocation.reserved_kbps(self) -> i128 { maps.sum(@sites, site => site.expedited_kbps) }
+pub fn Allocation.reserved_kbps(self) -> i128 { maps.sum(@sites, site => site.expedited_kbps) }
 
 fn Allocation.is_within_contract(self) -> Bool {
   claim result == (maps.sum(@sites, site => site.expedited_kbps) <= @contract.contract_kbps)

@@ -1,13 +1,62 @@
 // The changes that a rollout makes to its sites, and when one can't be made.
 import error
+import json { Json }
 import ./allocation { Allocation }
-import ./policy { Policy }
+import ./policy { Draft, Policy }
 import ./units { Kbps }
+import ./versions
 
 // What a site's next version is to say. `bandwidth` keeps its current markings and queues.
 pub type Content = policy(Policy) | restore(Int) | bandwidth(Kbps)
 
 pub data Change { site_id: Int, if_version: Int?, content: Content }
+
+// ## Reading a request
+
+// A change as a tenant sends it.
+pub data Asked is Json {
+  site_id: Int,
+  if_version: Int?,
+  policy: Draft?,
+  restore: Int?,
+  expedited_kbps: Kbps?,
+}
+
+// Fails with 400 at the first change that's malformed.
+pub fn from_request(asked: [Asked]) -> List<Change> {
+  var changes = List<Change>(), sites = Set<Int>()
+  for place, change in asked {
+    content = change.content() catch refusal { fail at_place(refusal, place) }
+    if sites.has(change.site_id) {
+      fail at_place(error.bad_request("the site is named twice", code: "repeated_site"), place)
+    }
+
+    sites.add(change.site_id)
+    changes.push(Change { site_id: change.site_id, if_version: change.if_version, content })
+  }
+
+  changes
+}
+
+fn Asked.content(self) -> Content {
+  match (@policy, @restore, @expedited_kbps) {
+    (some(draft), none, none) =>
+      :policy(draft.to_policy() catch flaw { fail versions.refusal(flaw) })
+    (none, some(version), none) => :restore(version)
+    (none, none, some(kbps)) => :bandwidth(kbps)
+    else => fail error.bad_request("needs exactly one of policy, restore and expedited_kbps")
+  }
+}
+
+// ## Making the changes
+
+pub fn Change.new_policy(self) -> Policy? {
+  if @content is :policy(content) { content } else { none }
+}
+
+pub fn Change.restored_from(self) -> Int? {
+  if @content is :restore(version) { version } else { none }
+}
 
 // The bandwidth of each version that's to be restored and exists, by its site and its number.
 pub type Restorable = Map<(Int, Int), Kbps>

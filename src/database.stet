@@ -219,5 +219,38 @@ pub Migrations is db.Schema {
           has_joined = (select login <> 'invited' from st_member where id = account_id)
         """,
     ).block_rollback(),
+    db.step(
+      "create_rollout",
+      """
+        create table rollout (
+          tenant_id bigint not null references tenant,
+          number bigint not null check (number >= 1),
+          comment text,
+          undoes bigint check (undoes < number),
+          site_count bigint not null check (site_count >= 1),
+          reserved_kbps bigint not null,
+          published_by text not null,
+          published_at timestamptz not null default clock_timestamp(),
+          primary key (tenant_id, number),
+          foreign key (tenant_id, undoes) references rollout)
+        """,
+    ).ignorable(),
+    // A rollout's changes are its versions, in the order of their places. The rows so far have no
+    // rollout, so the constraint needn't read them.
+    db.step(
+      "add_version_rollout",
+      """
+        alter table policy_version
+          add column rollout bigint, add column rollout_place bigint,
+          add foreign key (tenant_id, rollout) references rollout not valid
+        """,
+    ).ignorable(),
+    db.step(
+      "index_version_by_rollout",
+      """
+        create unique index concurrently if not exists version_by_rollout
+        on policy_version (tenant_id, rollout, rollout_place) where rollout is not null
+        """,
+    ),
   ]
 }

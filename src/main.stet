@@ -18,6 +18,7 @@ import ./admins
 import ./allocation
 import ./database
 import ./fetch
+import ./rollouts
 import ./router_keys
 import ./sites
 import ./tenants
@@ -25,11 +26,12 @@ import ./turns
 import ./versions
 
 // Only these functions write to the app's tables. So a site's row, or an existing tenant's
-// contract, is only written by `allocation.update`, and a version only by the two routes that
-// publish and roll back, whose claims say what it holds.
+// contract, is only written by `allocation.update`, and a version only by the routes that
+// publish, roll back and roll out, whose claims say what it holds.
 claim never uses Db.write except [
   allocation.update,
   versions.add_version,
+  rollouts.add_rollout,
   tenants.add_tenant,
   admins.invite_admin,
   access.add_owner,
@@ -62,6 +64,7 @@ fn add_routes(edit router: http.Router<Text>) {
   admins.add_routes(edit router)
   sites.add_routes(edit router)
   versions.add_routes(edit router)
+  rollouts.add_routes(edit router)
   router_keys.add_routes(edit router)
   fetch.add_routes(edit router)
   router.health("/healthz", () => true)

@@ -972,6 +972,148 @@ test "whatever fails, a rollback that's retried makes one version" {
   })
 }
 
+// ## Rollouts
+
+// P and Q are the two policies of the ticket that asked for rollouts.
+fn p(kbps: Int) -> Text {
+  queues = `[{"name":"realtime","weight":30},{"name":"default","weight":70}]`
+  `{"expedited_kbps":KBPS,"markings":[{"class":"voice","dscp":46}],"queues":QUEUES}`
+    .replace("KBPS", "{kbps}")
+    .replace("QUEUES", queues)
+}
+
+fn q(kbps: Int) -> Text {
+  `{"expedited_kbps":KBPS,"markings":[{"class":"voice","dscp":40}],"queues":QUEUES}`
+    .replace("KBPS", "{kbps}")
+    .replace("QUEUES", `[{"name":"default","weight":100}]`)
+}
+
+fn id_in(site: Str) -> Int {
+  site.cut_last('/').1?.to_int() else panic("a path ends with an id")
+}
+
+fn change_of(site: Str, if_version: Int?) -> json.Writer {
+  change = json.object().put("site_id", id_in(site))
+  if if_version is some(version) { change.put("if_version", version) } else { change }
+}
+
+fn to_policy(site: Str, policy: Str, if_version: Int? = none) -> Text {
+  change_of(site, if_version).raw("policy", policy).finish()
+}
+
+fn to_version(site: Str, version: Int, if_version: Int? = none) -> Text {
+  change_of(site, if_version).put("restore", version).finish()
+}
+
+fn to_kbps(site: Str, kbps: Int, if_version: Int? = none) -> Text {
+  change_of(site, if_version).put("expedited_kbps", kbps).finish()
+}
+
+fn TestTenant.roll_out(self, changes: [Text], take more: json.Writer = json.object()) -> Reply {
+  @admin.post("{@path}/rollouts", more.raw_list("changes", changes).finish())
+}
+
+fn commented(comment: Str) -> json.Writer { json.object().put("comment", comment) }
+
+// Returns a refusal's status, and its code and its field if it has them.
+fn refusal_in(reply: Reply) -> Text {
+  body = json.parse(reply.body)
+  (["{reply.status()}"] + ["code", "field"].filter_map(name => body.at(name).opt_text())).join(" ")
+}
+
+// Returns a change as a reply shows it.
+fn made(site: Str, version: Int, kbps: Int, restored_from: Int? = none) -> Text {
+  change = change_of(site, none).put("version", version).put("expedited_kbps", kbps)
+  (if restored_from is some(from) { change.put("restored_from", from) } else { change }).finish()
+}
+
+fn has_changes(reply: Reply, reserved_kbps: Int, changes: [Text]) -> Bool {
+  reply.int_at("reserved_kbps") == reserved_kbps
+    and reply.json_at("changes") == json.raw_list(changes)
+}
+
+// Acme has a contract of 1000, and a router at each site. Oslo has P(600), and Rome P(400).
+data Network {
+  staff: TestClient,
+  acme: TestTenant,
+  oslo: Text,
+  rome: Text,
+  lima: Text,
+  routers: Map<Text, TestClient>,
+}
+
+fn with_network(scene: fn(Network)) {
+  with_server(() => {
+    staff = log_in("owner")
+    acme = add_tenant(staff, "ann", 1000)
+    (oslo, rome, lima) = (acme.add_site("Oslo"), acme.add_site("Rome"), acme.add_site("Lima"))
+    routers = Map.of([oslo, rome, lima], site => (site, acme.add_router(site)))
+    for (site, kbps) in [(oslo, 600), (rome, 400)] {
+      expect acme.publish(site, p(kbps)).status() == 201
+    }
+
+    scene(Network { staff, acme, oslo, rome, lima, routers })
+  })
+}
+
+// Whether the site's router gets this version and this policy.
+fn Network.serves(self, site: Str, version: Int, policy: Str) -> Bool {
+  fetched = @routers[site].get("/policy")
+  fetched.int_at("version") == version and fetched.json_at("policy") == policy
+}
+
+test "a rollout gives each site a new policy, an earlier one or a new bandwidth" {
+  with_network(net => {
+    Network { acme, oslo, rome, lima, .. } = net
+    first = acme.roll_out([to_kbps(oslo, 900), to_policy(rome, q(100))], commented("move"))
+    expect first.status() == 201 and first.int_at("number") == 1
+    expect first.text_at("comment") == "move" and first.text_at("published_by") == account_id("ann")
+    expect has_changes(first, 1000, [made(oslo, 2, 900), made(rome, 2, 100)])
+    expect net.serves(oslo, 2, p(900)) and net.serves(rome, 2, q(100))
+
+    history = acme.admin.get("{oslo}/versions")
+    expect history.int_at("items.0.rollout") == 1
+    expect not history.json_at("items.1").contains("rollout")
+    for field in ["published_by", "published_at"] {
+      expect history.text_at("items.0.{field}") == first.text_at(field)
+    }
+
+    second = acme.roll_out([to_policy(lima, p(0)), to_version(rome, 1), to_kbps(oslo, 7)])
+    expect second.int_at("number") == 2 and not second.contains("comment")
+    expect has_changes(second, 407, [made(lima, 1, 0), made(rome, 3, 400, 1), made(oslo, 3, 7)])
+    expect net.serves(lima, 1, p(0)) and net.serves(rome, 3, p(400)) and net.serves(oslo, 3, p(7))
+    expect acme.admin.get(acme.path).int_at("reserved_kbps") == 407
+  })
+}
+
+test "a malformed rollout gets 400, before any change is looked at" {
+  with_network(net => {
+    Network { acme, oslo, rome, .. } = net
+    stale = to_kbps(oslo, 1, if_version: 9)
+    malformed: [(Text, Str)] = [
+      (to_kbps(oslo, 2), "repeated_site changes[1]"),
+      (to_policy(rome, p(1).replace("70", "69")), "bad_weights changes[1]"),
+      (to_policy(rome, p(1).replace("realtime", "default")), "repeated_queue changes[1]"),
+      (to_policy(rome, policy_json(1).replace("bulk", "voice")), "repeated_class changes[1]"),
+      (to_policy(rome, p(1).replace("46", "64")), "changes[1].policy.markings[0].dscp"),
+      (to_policy(rome, p(1).replace("voice", "voice\u{200b}")), "changes[1].policy"),
+      (to_kbps(rome, -1), "changes[1].expedited_kbps"),
+      (change_of(rome, 1).finish(), "changes[1]"),
+      (change_of(rome, 1).put("restore", 1).put("expedited_kbps", 1).finish(), "changes[1]"),
+      (change_of(rome, 1).put("restore", 1).raw("policy", p(1)).finish(), "changes[1]"),
+      (change_of(rome, 1).put("expedited_kbps", 1).raw("policy", p(1)).finish(), "changes[1]"),
+      (`{"restore":1}`, "changes[1].site_id"),
+    ]
+
+    for (change, expected) in malformed {
+      expect refusal_in(acme.roll_out([stale, change])) == "400 {expected}"
+    }
+
+    expect refusal_in(acme.roll_out([])) == "400 changes"
+    expect refusal_in(acme.roll_out([stale], commented("a".repeat(201)))) == "400 comment"
+  })
+}
+
 // ## Writes that don't come from the server
 
 // Returns why the database refused this statement, or "saved".
@@ -1589,6 +1731,7 @@ fn set_up_customer(name: Str) -> Customer {
   }
 
   _ = tenant.roll_back(site, 1)
+  _ = tenant.roll_out([to_kbps(site, 1)], commented("{name} cut"))
   for list in ["{tenant.path}/sites", "{site}/versions"] {
     _ = tenant.admin.get("{list}?after={tenant.admin.get("{list}?limit=1").text_at("next")}")
   }

@@ -14,9 +14,14 @@ pub fn new_id() -> Int { 1 + clock.random_id((1 << 53) - 1) }
 pub type Name = Text
   where is_name(it), "must have 1 to 64 printable characters, and no space at either end"
 
-pub fn is_name(text: Str) -> Bool {
-  is_saved_name(text)
-    and account.is_visible_name(text)
+pub fn is_name(text: Str) -> Bool { is_saved_name(text) and is_visible(text) }
+
+pub type Comment = Text
+  where 1 <= it.char_count() <= 200 and is_visible(it),
+    "must have 1 to 200 printable characters, and no space at either end"
+
+fn is_visible(text: Str) -> Bool {
+  account.is_visible_name(text)
     and text.chars.all(char => unicode.is_printable(char) or is_joiner(char))
 }
 

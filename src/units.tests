@@ -32,3 +32,16 @@ test "a name may have any script's letters and digits" {
   // Persian is written with a non-joiner inside some words.
   expect Name.of(each("می\u{200c}خواهم", "हिन्दी", "Zu\u{308}rich", "af41 (video) #2/b")) is not none
 }
+
+test "a comment is written like a name, but may have 200 characters" {
+  expect Comment.of(each("a", "é".repeat(200))) is not none
+  expect Comment.of(each("", "a".repeat(201))) is none
+}
+
+test "a comment may have just the characters that a name may" {
+  for char in every_char() {
+    for text in ["{char}", "a{char}b"] {
+      expect (Comment.of(text) is none) == (Name.of(text) is none)
+    }
+  }
+}

@@ -27,6 +27,7 @@ data Summary is Json, Row {
   version: Int,
   expedited_kbps: Int,
   restored_from: Int?,
+  rollout: Int?,
   published_by: Text,
   published_at: Moment,
 }
@@ -47,7 +48,7 @@ fn publish_draft(admin: Admin, edit tx: Tx, site: Int, draft: Draft) -> Created<
   Created(publish(edit tx, admin, site, checked))
 }
 
-fn refusal(flaw: Flaw) -> error.Error {
+pub fn refusal(flaw: Flaw) -> error.Error {
   match flaw {
     :weights_sum_to(total) =>
       error.bad_request("the weights sum to {total}, not 100", code: "bad_weights")

@@ -1,0 +1,109 @@
+// The routes that change many of a tenant's sites in one transaction.
+import error
+import format
+import json { Json }
+import sql { Row }
+import server/db { Tx }
+import server/http { Created }
+import server/row
+import server/row_ids
+import server/verbs { Verbs }
+import ./access { Admin }
+import ./allocation { Allocation }
+import ./changes { Asked, Change, Restorable }
+import ./units { Comment, Kbps }
+
+pub fn add_routes(edit router: http.Router<Text>) {
+  router.change("POST /tenants/:tenant/rollouts", publish_rollout)
+}
+
+data Heading is Json, Row {
+  number: Int,
+  comment: Text?,
+  published_by: Text,
+  published_at: Moment,
+  reserved_kbps: Int,
+}
+
+// A rollout is never deleted, so a repeat may always show its text.
+Heading is row_ids.Searchable { skip comment, published_by }
+
+// What a change left at its site.
+data Made is Json, Row { site_id: Int, version: Int, expedited_kbps: Int, restored_from: Int? }
+
+data Rollout is Json { heading: format.Flat<Heading>, changes: List<Made> }
+
+// ## Publishing
+
+type AskedChanges = List<Asked> where 1 <= it.size <= 1_000, "must have 1 to 1,000 changes"
+data NewRollout is Json { changes: AskedChanges, comment: Comment? }
+
+fn publish_rollout(admin: Admin, edit tx: Tx, new: NewRollout) -> Created<Rollout> {
+  wanted = changes.from_request(new.changes)
+  restorable = find_restorable(edit tx, admin, wanted)
+  saved = allocation.update_sites(edit tx, admin, current => {
+    changes.reserve(edit current, wanted, restorable)
+  })
+
+  number = add_rollout(edit tx, admin, wanted, new.comment, saved)
+  Created(find_rollout(edit tx, admin, number))
+}
+
+data Earlier is Row { site_id: Int, version: Int, expedited_kbps: Kbps }
+
+fn find_restorable(edit tx: Tx, admin: Admin, wanted: [Change]) -> Restorable {
+  sites = wanted.map(change => change.site_id)
+  numbers = wanted.map(change => change.restored_from())
+  found = tx.all<Earlier>("""
+    select site_id, version, expedited_kbps from {admin.versions()}
+    where (site_id, version) in (select * from unnest({sites}::bigint[], {numbers}::bigint[]))
+    """)
+
+  Map.of(found, earlier => ((earlier.site_id, earlier.version), earlier.expedited_kbps))
+}
+
+// Saves the rollout, and the version that each of its sites has in `saved`. Returns its number,
+// which nobody else can take meanwhile, since an admin's change holds the tenant's lock.
+fn add_rollout(
+  edit tx: Tx,
+  admin: Admin,
+  wanted: [Change],
+  comment: Comment?,
+  saved: Allocation,
+) -> Int {
+  added = row.required(tx.execute_one<Heading>("""
+    insert into {admin.rollouts()} (number, comment, site_count, reserved_kbps, published_by)
+    values (
+      (select coalesce(max(number), 0) + 1 from {admin.rollouts()}),
+      {comment}, {wanted.size}, {Int(saved.reserved_kbps())}, {admin.account.id})
+    returning *
+    """))
+
+  // The database copies a policy that it already has, since 1,000 of them may come to 64 MiB.
+  for place, change in wanted {
+    site = saved.sites[change.site_id]
+    tx.execute("""
+      insert into {admin.versions()}
+        (site_id, version, restored_from, rollout, rollout_place, published_by, published_at, policy)
+      values (
+        {change.site_id}, {site.version}, {change.restored_from()},
+        {added.number}, {place}, {added.published_by}, {added.published_at},
+        coalesce({json.as_text(change.new_policy())}::jsonb, (
+          select policy || jsonb_build_object('expedited_kbps', {site.expedited_kbps}::bigint)
+          from {admin.versions()}
+          where site_id = {change.site_id} and version = {change.restored_from() else (site.version - 1)})))
+      """)
+  }
+
+  added.number
+}
+
+fn find_rollout(edit tx: Tx, admin: Admin, number: Int) -> Rollout {
+  heading = error.found(tx.one<Heading>("select * from {admin.rollouts()} where number = {number}"))
+  made = tx.all<Made>("""
+    select site_id, version, expedited_kbps, restored_from from {admin.versions()}
+    where rollout = {number} order by rollout_place
+    """)
+
+  Rollout { heading: format.Flat(heading), changes: made }
+}
