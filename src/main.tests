@@ -1114,6 +1114,32 @@ test "a malformed rollout gets 400, before any change is looked at" {
   })
 }
 
+test "a tenant's rollouts are listed newest first, and each reads as it did when it was published" {
+  with_network(net => {
+    Network { acme, oslo, rome, .. } = net
+    rollouts = "{acme.path}/rollouts"
+    replies = [
+      acme.roll_out([to_kbps(rome, 1), to_kbps(oslo, 2)], commented("cut")),
+      acme.roll_out([to_version(oslo, 1)]),
+      acme.roll_out([to_kbps(oslo, 3), to_kbps(rome, 4)]),
+    ]
+
+    _ = acme.publish(oslo, p(9))
+    for at, reply in replies {
+      expect acme.admin.get("{rollouts}/{at + 1}").body == reply.body
+    }
+
+    for missing in ["0", "4", "x"] {
+      expect acme.admin.get("{rollouts}/{missing}").status() == 404
+    }
+
+    expect listed(acme.admin, rollouts, "number") == ["3", "2", "1"]
+    expect listed(acme.admin, rollouts, "site_count") == ["2", "1", "2"]
+    expect acme.admin.get(rollouts).json_at("items.2")
+      == replies[0].body.cut_text(`"changes"`).0 + `"site_count":2}`
+  })
+}
+
 // ## Writes that don't come from the server
 
 // Returns why the database refused this statement, or "saved".
@@ -1732,7 +1758,8 @@ fn set_up_customer(name: Str) -> Customer {
 
   _ = tenant.roll_back(site, 1)
   _ = tenant.roll_out([to_kbps(site, 1)], commented("{name} cut"))
-  for list in ["{tenant.path}/sites", "{site}/versions"] {
+  _ = tenant.roll_out([to_policy(site, p(2).replace("voice", "{name} voice"), if_version: 4)])
+  for list in ["{tenant.path}/sites", "{tenant.path}/rollouts", "{site}/versions"] {
     _ = tenant.admin.get("{list}?after={tenant.admin.get("{list}?limit=1").text_at("next")}")
   }
 

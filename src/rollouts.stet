@@ -3,8 +3,9 @@ import error
 import format
 import json { Json }
 import sql { Row }
-import server/db { Tx }
+import server/db { Page, Tx }
 import server/http { Created }
+import server/owned
 import server/row
 import server/row_ids
 import server/verbs { Verbs }
@@ -15,6 +16,8 @@ import ./units { Comment, Kbps }
 
 pub fn add_routes(edit router: http.Router<Text>) {
   router.change("POST /tenants/:tenant/rollouts", publish_rollout)
+  router.query("GET /tenants/:tenant/rollouts", list_rollouts)
+  router.query("GET /tenants/:tenant/rollouts/:number", find_rollout)
 }
 
 data Heading is Json, Row {
@@ -46,7 +49,7 @@ fn publish_rollout(admin: Admin, edit tx: Tx, new: NewRollout) -> Created<Rollou
   })
 
   number = add_rollout(edit tx, admin, wanted, new.comment, saved)
-  Created(find_rollout(edit tx, admin, number))
+  Created(find_rollout(admin, edit tx, number))
 }
 
 data Earlier is Row { site_id: Int, version: Int, expedited_kbps: Kbps }
@@ -98,7 +101,15 @@ fn add_rollout(
   added.number
 }
 
-fn find_rollout(edit tx: Tx, admin: Admin, number: Int) -> Rollout {
+// ## History
+
+data Summary is Json, Row { heading: format.Flat<Heading>, site_count: Int }
+
+fn list_rollouts(admin: Admin, edit tx: Tx, paging: owned.Wanted<100>) -> Page<Summary> {
+  tx.page<Summary>(admin.rollouts(), "number desc", paging.page())
+}
+
+fn find_rollout(admin: Admin, edit tx: Tx, number: Int) -> Rollout {
   heading = error.found(tx.one<Heading>("select * from {admin.rollouts()} where number = {number}"))
   made = tx.all<Made>("""
     select site_id, version, expedited_kbps, restored_from from {admin.versions()}
