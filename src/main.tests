@@ -1140,6 +1140,42 @@ test "a tenant's rollouts are listed newest first, and each reads as it did when
   })
 }
 
+fn as_dry_run() -> json.Writer { json.object().put("dry_run", true) }
+
+fn TestTenant.with_key(self, key: Str) -> TestTenant {
+  TestTenant { ..self, admin: @admin.with_header("idempotency-key", key) }
+}
+
+// All that a rollout could change.
+fn Network.state(self) -> List<Text> {
+  lists: List<Text> = ["{@acme.path}/sites", "{@acme.path}/rollouts"]
+  (lists + [@oslo, @rome, @lima].map(site => "{site}/versions")).map(
+    list => copy @acme.admin.get(list).body
+  )
+}
+
+test "a dry run of a rollout says what would result, and uses up no number and no key" {
+  with_network(net => {
+    Network { acme, oslo, rome, .. } = net
+    (before, keyed) = (net.state(), acme.with_key("k"))
+    changes = [to_kbps(rome, 300), to_version(oslo, 1)]
+    tried = keyed.roll_out(changes, as_dry_run().put("comment", "cut"))
+    expected = json.object()
+      .put("reserved_kbps", 900)
+      .raw_list("changes", [made(rome, 2, 300), made(oslo, 2, 600, 1)])
+    expect tried.status() == 200 and tried.body == expected.finish()
+    expect net.state() == before
+
+    real = keyed.roll_out(changes, json.object().put("dry_run", false))
+    expect real.status() == 201 and real.int_at("number") == 1
+    expect real.json_at("changes") == tried.json_at("changes")
+    expect keyed.roll_out(changes, json.object().put("dry_run", false)).body == real.body
+    expect refusal_in(keyed.roll_out(changes[..1])) == "409 key_reused"
+    expect refusal_in(keyed.roll_out(changes[..1], as_dry_run())) == "409 key_reused"
+    expect net.serves(rome, 2, p(300))
+  })
+}
+
 // ## Writes that don't come from the server
 
 // Returns why the database refused this statement, or "saved".

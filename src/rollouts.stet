@@ -36,20 +36,50 @@ data Made is Json, Row { site_id: Int, version: Int, expedited_kbps: Int, restor
 
 data Rollout is Json { heading: format.Flat<Heading>, changes: List<Made> }
 
+data Trial is Json { reserved_kbps: Int, changes: List<Made> }
+
+type Answer = published(Rollout) | tried(Trial)
+
+Answer is http.Reply {
+  fn respond(take self) -> http.Response {
+    match take self {
+      :published(rollout) => Created(rollout).respond()
+      :tried(trial) => http.json(200, json.encode(trial))
+    }
+  }
+}
+
 // ## Publishing
 
 type AskedChanges = List<Asked> where 1 <= it.size <= 1_000, "must have 1 to 1,000 changes"
-data NewRollout is Json { changes: AskedChanges, comment: Comment? }
+data NewRollout is Json { changes: AskedChanges, comment: Comment?, dry_run: Bool = false }
 
-fn publish_rollout(admin: Admin, edit tx: Tx, new: NewRollout) -> Created<Rollout> {
+fn publish_rollout(admin: Admin, edit tx: Tx, new: NewRollout) -> Answer {
   wanted = changes.from_request(new.changes)
   restorable = find_restorable(edit tx, admin, wanted)
   saved = allocation.update_sites(edit tx, admin, current => {
     changes.reserve(edit current, wanted, restorable)
   })
 
+  // Rolling back also leaves the request's idempotency key free for the real one.
+  if new.dry_run {
+    tx.rollback()
+    return :tried(trial_of(wanted, saved))
+  }
+
   number = add_rollout(edit tx, admin, wanted, new.comment, saved)
-  Created(find_rollout(admin, edit tx, number))
+  :published(find_rollout(admin, edit tx, number))
+}
+
+fn trial_of(wanted: [Change], saved: Allocation) -> Trial {
+  made = wanted.map(change => Made {
+    site_id: change.site_id,
+    version: saved.sites[change.site_id].version,
+    expedited_kbps: saved.sites[change.site_id].expedited_kbps,
+    restored_from: change.restored_from(),
+  })
+
+  Trial { reserved_kbps: Int(saved.reserved_kbps()), changes: made }
 }
 
 data Earlier is Row { site_id: Int, version: Int, expedited_kbps: Kbps }
