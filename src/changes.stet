@@ -7,11 +7,12 @@ import ./units { Kbps }
 import ./versions
 
 // What a site's next version is to say. `bandwidth` keeps its current markings and queues.
-pub type Content = policy(Policy) | restore(Int) | bandwidth(Kbps)
+// `no_policy` is what undoing a site's first version would take, and is always refused.
+pub type Content = policy(Policy) | restore(Int) | bandwidth(Kbps) | no_policy
 
 pub data Change { site_id: Int, if_version: Int?, content: Content }
 
-// ## Reading a request
+// ## Asking for changes
 
 // A change as a tenant sends it.
 pub data Asked is Json {
@@ -46,6 +47,12 @@ fn Asked.content(self) -> Content {
     (none, none, some(kbps)) => :bandwidth(kbps)
     else => fail error.bad_request("needs exactly one of policy, restore and expedited_kbps")
   }
+}
+
+// Returns the change that takes a site back to what it had just before this version.
+pub fn undoing(site_id: Int, version: Int) -> Change {
+  content: Content = if version > 1 { :restore(version - 1) } else { :no_policy }
+  Change { site_id, if_version: version, content }
 }
 
 // ## Making the changes
@@ -91,6 +98,7 @@ fn Change.bandwidth(self, current: Allocation, restorable: Restorable) -> Kbps {
 
       kbps
     }
+    :no_policy => fail error.conflict("the site had no policy before", code: "no_policy")
   }
 }
 

@@ -60,3 +60,10 @@ test "the first change that can't be made is the one refused, even after one tha
   changes = [change(oslo, :bandwidth(5000)), change(lima, :bandwidth(0)), change(9, :restore(1))]
   expect result_of(changes) == "409 changes[1]: the site has no policy"
 }
+
+test "an undo is stale if there's a later version, and only then needs an earlier one" {
+  expect result_of([undoing(oslo, 2)]) == "3:100 1:400 0:0"
+  expect result_of([undoing(oslo, 1)]) == "409 changes[0]: the site is at version 2"
+  expect result_of([undoing(rome, 1), undoing(oslo, 1)])
+    == "409 changes[0]: the site had no policy before"
+}

@@ -1176,6 +1176,41 @@ test "a dry run of a rollout says what would result, and uses up no number and n
   })
 }
 
+fn TestTenant.undo(self, number: Int, take body: json.Writer = json.object()) -> Reply {
+  @admin.post("{@path}/rollouts/{number}/undo", body.finish())
+}
+
+test "undoing a rollout can be tried first, has a comment of its own, and is safe to retry" {
+  with_network(net => {
+    Network { acme, oslo, rome, .. } = net
+    _ = acme.roll_out([to_policy(rome, q(1)), to_kbps(oslo, 2)], commented("cut"))
+    (before, keyed) = (net.state(), acme.with_key("k"))
+    restored = [made(rome, 3, 400, 1), made(oslo, 3, 600, 1)]
+    tried = keyed.undo(1, as_dry_run())
+    expect tried.status() == 200 and has_changes(tried, 1000, restored)
+    expect refusal_in(acme.undo(99, commented(""))) == "400 comment"
+    expect net.state() == before
+
+    undo = keyed.undo(1, commented("oops"))
+    expect undo.status() == 201 and has_changes(undo, 1000, restored)
+    expect undo.int_at("undoes") == 1 and undo.text_at("comment") == "oops"
+    expect keyed.undo(1, commented("oops")).body == undo.body
+    expect acme.admin.get("{acme.path}/rollouts").int_at("items.0.undoes") == 1
+    expect not acme.undo(2).contains("comment")
+  })
+}
+
+test "a rollout keeps names that were saved with an invisible character" {
+  with_network(net => {
+    saved = p(0).replace("voice", "voice\u{200b}")
+    expect outcome_of_publishing("Lima", saved) == "saved"
+    expect net.acme.roll_out([to_kbps(net.lima, 0)]).status() == 201
+    expect net.acme.undo(1).status() == 201
+    expect net.routers[net.lima].get("/policy").text_at("policy.markings.0.class")
+      == "voice\u{200b}"
+  })
+}
+
 // ## Writes that don't come from the server
 
 // Returns why the database refused this statement, or "saved".
@@ -1793,8 +1828,9 @@ fn set_up_customer(name: Str) -> Customer {
   }
 
   _ = tenant.roll_back(site, 1)
+  _ = tenant.roll_out([to_policy(site, p(2).replace("voice", "{name} voice"), if_version: 3)])
+  _ = tenant.undo(1, commented("{name} undo"))
   _ = tenant.roll_out([to_kbps(site, 1)], commented("{name} cut"))
-  _ = tenant.roll_out([to_policy(site, p(2).replace("voice", "{name} voice"), if_version: 4)])
   for list in ["{tenant.path}/sites", "{tenant.path}/rollouts", "{site}/versions"] {
     _ = tenant.admin.get("{list}?after={tenant.admin.get("{list}?limit=1").text_at("next")}")
   }

@@ -16,6 +16,7 @@ import ./units { Comment, Kbps }
 
 pub fn add_routes(edit router: http.Router<Text>) {
   router.change("POST /tenants/:tenant/rollouts", publish_rollout)
+  router.change("POST /tenants/:tenant/rollouts/:number/undo", undo_rollout)
   router.query("GET /tenants/:tenant/rollouts", list_rollouts)
   router.query("GET /tenants/:tenant/rollouts/:number", find_rollout)
 }
@@ -23,6 +24,7 @@ pub fn add_routes(edit router: http.Router<Text>) {
 data Heading is Json, Row {
   number: Int,
   comment: Text?,
+  undoes: Int?,
   published_by: Text,
   published_at: Moment,
   reserved_kbps: Int,
@@ -55,19 +57,34 @@ type AskedChanges = List<Asked> where 1 <= it.size <= 1_000, "must have 1 to 1,0
 data NewRollout is Json { changes: AskedChanges, comment: Comment?, dry_run: Bool = false }
 
 fn publish_rollout(admin: Admin, edit tx: Tx, new: NewRollout) -> Answer {
-  wanted = changes.from_request(new.changes)
-  restorable = find_restorable(edit tx, admin, wanted)
+  plan = Plan { changes: changes.from_request(new.changes), comment: new.comment, undoes: none }
+  roll_out(edit tx, admin, plan, new.dry_run)
+}
+
+data Undo is Json { comment: Comment?, dry_run: Bool = false }
+
+fn undo_rollout(admin: Admin, edit tx: Tx, number: Int, undo: Undo) -> Answer {
+  undone = find_rollout(admin, edit tx, number)
+  reverse_changes = undone.changes.map(made => changes.undoing(made.site_id, made.version))
+  plan = Plan { changes: reverse_changes, comment: undo.comment, undoes: number }
+  roll_out(edit tx, admin, plan, undo.dry_run)
+}
+
+data Plan { changes: List<Change>, comment: Comment?, undoes: Int? }
+
+fn roll_out(edit tx: Tx, admin: Admin, plan: Plan, dry_run: Bool) -> Answer {
+  restorable = find_restorable(edit tx, admin, plan.changes)
   saved = allocation.update_sites(edit tx, admin, current => {
-    changes.reserve(edit current, wanted, restorable)
+    changes.reserve(edit current, plan.changes, restorable)
   })
 
   // Rolling back also leaves the request's idempotency key free for the real one.
-  if new.dry_run {
+  if dry_run {
     tx.rollback()
-    return :tried(trial_of(wanted, saved))
+    return :tried(trial_of(plan.changes, saved))
   }
 
-  number = add_rollout(edit tx, admin, wanted, new.comment, saved)
+  number = add_rollout(edit tx, admin, plan, saved)
   :published(find_rollout(admin, edit tx, number))
 }
 
@@ -97,23 +114,17 @@ fn find_restorable(edit tx: Tx, admin: Admin, wanted: [Change]) -> Restorable {
 
 // Saves the rollout, and the version that each of its sites has in `saved`. Returns its number,
 // which nobody else can take meanwhile, since an admin's change holds the tenant's lock.
-fn add_rollout(
-  edit tx: Tx,
-  admin: Admin,
-  wanted: [Change],
-  comment: Comment?,
-  saved: Allocation,
-) -> Int {
+fn add_rollout(edit tx: Tx, admin: Admin, plan: Plan, saved: Allocation) -> Int {
   added = row.required(tx.execute_one<Heading>("""
-    insert into {admin.rollouts()} (number, comment, site_count, reserved_kbps, published_by)
+    insert into {admin.rollouts()} (number, comment, undoes, site_count, reserved_kbps, published_by)
     values (
       (select coalesce(max(number), 0) + 1 from {admin.rollouts()}),
-      {comment}, {wanted.size}, {Int(saved.reserved_kbps())}, {admin.account.id})
+      {plan.comment}, {plan.undoes}, {plan.changes.size}, {Int(saved.reserved_kbps())}, {admin.account.id})
     returning *
     """))
 
   // The database copies a policy that it already has, since 1,000 of them may come to 64 MiB.
-  for place, change in wanted {
+  for place, change in plan.changes {
     site = saved.sites[change.site_id]
     tx.execute("""
       insert into {admin.versions()}
