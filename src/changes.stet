@@ -102,6 +102,6 @@ fn Change.bandwidth(self, current: Allocation, restorable: Restorable) -> Kbps {
   }
 }
 
-fn at_place(take refusal: error.Error, place: Int) -> error.Error {
+pub fn at_place(take refusal: error.Error, place: Int) -> error.Error {
   error.with_field(refusal, "changes[{place}]")
 }

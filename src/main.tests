@@ -1211,6 +1211,44 @@ test "a rollout keeps names that were saved with an invisible character" {
   })
 }
 
+// Returns a policy of exactly this many bytes, some of which are in two-byte characters.
+fn policy_of_size(size: Int) -> Text {
+  marking = `{"class":"NAME","dscp":1}`
+  names = List.filled_by(569, at => "{"é".repeat(45)}{at.zero_pad(3)}")
+  markings = names.map(name => marking.replace("NAME", name))
+  short = raw_policy(json.raw_list([marking] + markings))
+  short.replace("NAME", "x".repeat(size - short.size + 4))
+}
+
+fn padded(body: Str, size: Int) -> Text { " ".repeat(size - body.size) + body }
+
+test "a rollout's body may be 1 MiB, a policy in it 64 KiB, and any other body 64 KiB" {
+  with_network(net => {
+    Network { acme, oslo, rome, .. } = net
+    rollouts = "{acme.path}/rollouts"
+    largest = policy_of_size(65_536)
+    expect largest.size == 65_536
+    spelled_out = largest.replace(",", ", ").replace("é", `\u00e9`)
+    body = json.object().raw_list("changes", [to_policy(oslo, spelled_out)]).finish()
+    expect acme.admin.post(rollouts, padded(body, 1_048_577)).status() == 413
+    expect acme.admin.post(rollouts, padded(body, 1_048_576)).status() == 201
+    expect net.serves(oslo, 2, largest)
+
+    for policy in [policy_of_size(65_537), p(1).replace("voice", "x".repeat(65_536))] {
+      refused = acme.roll_out([to_kbps(oslo, -1), to_policy(rome, policy)])
+      expect refusal_in(refused) == "413 changes[1]"
+    }
+
+    others: [(Text, Text)] = [("{rollouts}/1/undo", "\{\}"), ("{oslo}/versions", p(1))]
+    for (path, small) in others {
+      expect acme.admin.post(path, padded(small, 65_537)).status() == 413
+      expect acme.admin.post(path, padded(small, 65_536)).status() == 201
+    }
+
+    expect anonymous().post("/login", padded("\{\}", 65_537)).status() == 413
+  })
+}
+
 // ## Writes that don't come from the server
 
 // Returns why the database refused this statement, or "saved".
@@ -1638,6 +1676,8 @@ test "a write that gets no turn is refused as busy, and isn't done later" {
     acme = add_tenant(log_in("owner"), "acme", 500)
     (oslo, rome) = (acme.add_site("oslo"), acme.add_site("rome"))
     while_locked("oslo", 29s, () => behind_a_backlog(acme, oslo, () => {
+      // One that's too large doesn't wait to be told so.
+      expect acme.publish(rome, padded(policy_json(1), 65_537)).status() == 413
       refused = acme.publish(rome, policy_json(1))
       expect refused.status() == 503 and refused.text_at("code") == "busy"
       expect refused.header("retry-after") != ""
@@ -1702,6 +1742,24 @@ test "slow uploads don't hold up a tenant's other writes" {
     behind_a_backlog(slow, oslo, () => {
       expect acme.publish(oslo, policy_json(1)).int_at("version") == 1
     })
+  })
+}
+
+test "slow uploads of rollouts don't hold up a tenant's other writes" {
+  with_server(() => {
+    acme = add_tenant(log_in("owner"), "acme", 500)
+    oslo = acme.add_site("oslo")
+    body = json.object().raw_list("changes", [to_policy(oslo, p(1))]).finish()
+    (slow, sent) = (acme.admin.with_slow_body(20s), padded(body, each(1_000, 100_000)))
+    (statuses, version) = tasks.all(
+      () => tasks.map_index(4, _ => slow.post("{acme.path}/rollouts", sent).status()),
+      () => {
+        wait(1s)
+        acme.publish(oslo, p(1)).int_at("version")
+      },
+    )
+
+    expect version == 1 and statuses == List.filled(4, 201)
   })
 }
 

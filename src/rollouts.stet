@@ -4,7 +4,7 @@ import format
 import json { Json }
 import sql { Row }
 import server/db { Page, Tx }
-import server/http { Created }
+import server/http { Created, Later }
 import server/owned
 import server/row
 import server/row_ids
@@ -14,8 +14,15 @@ import ./allocation { Allocation }
 import ./changes { Asked, Change, Restorable }
 import ./units { Comment, Kbps }
 
-pub fn add_routes(edit router: http.Router<Text>) {
+pub const max_body = 1 << 20
+const max_policy_bytes = 65_536
+
+// This route's body may be as large as `max_body`.
+pub fn add_large_route(edit router: http.Router<Text>) {
   router.change("POST /tenants/:tenant/rollouts", publish_rollout)
+}
+
+pub fn add_routes(edit router: http.Router<Text>) {
   router.change("POST /tenants/:tenant/rollouts/:number/undo", undo_rollout)
   router.query("GET /tenants/:tenant/rollouts", list_rollouts)
   router.query("GET /tenants/:tenant/rollouts/:number", find_rollout)
@@ -56,9 +63,20 @@ Answer is http.Reply {
 type AskedChanges = List<Asked> where 1 <= it.size <= 1_000, "must have 1 to 1,000 changes"
 data NewRollout is Json { changes: AskedChanges, comment: Comment?, dry_run: Bool = false }
 
-fn publish_rollout(admin: Admin, edit tx: Tx, new: NewRollout) -> Answer {
+fn publish_rollout(admin: Admin, edit tx: Tx, sent: json.Doc, body: Later<NewRollout>) -> Answer {
+  check_policy_sizes(sent)
+  new = body.read()
   plan = Plan { changes: changes.from_request(new.changes), comment: new.comment, undoes: none }
   roll_out(edit tx, admin, plan, new.dry_run)
+}
+
+// As for a publish, a policy that's too large is refused whatever it says.
+fn check_policy_sizes(sent: json.Doc) {
+  for place, change in sent.at("changes").as_list() else return {
+    if change.at("policy").json().size > max_policy_bytes {
+      fail changes.at_place(error.new(413, "a policy may have up to 64 KiB"), place)
+    }
+  }
 }
 
 data Undo is Json { comment: Comment?, dry_run: Bool = false }
