@@ -1249,6 +1249,148 @@ test "a rollout's body may be 1 MiB, a policy in it 64 KiB, and any other body 6
   })
 }
 
+// The ticket's first seven cases, which go on in order. test/two-copies.py has the eighth.
+test "a tenant moves bandwidth by rollouts, tries them first and undoes them" {
+  with_network(net => {
+    beta = add_tenant(net.staff, "bob", 1)
+    bonn = beta.add_site("Bonn")
+    first = net.check_first_rollout()
+    net.check_refusals(bonn)
+    net.check_undoing()
+    net.check_retry_and_history(first)
+    net.check_outsiders(beta, bonn)
+    net.check_race()
+  })
+}
+
+fn Network.check_first_rollout(self) -> Reply {
+  Network { acme, oslo, rome, .. } = self
+  polling = [oslo, rome].map(site => {
+    @routers[site].with_header("if-none-match", @routers[site].get("/policy").header("etag"))
+  })
+
+  changes = [to_kbps(oslo, 900, if_version: 1), to_policy(rome, q(100), if_version: 1)]
+  figures = [made(oslo, 2, 900), made(rome, 2, 100)]
+  tried = acme.roll_out(changes, as_dry_run().put("comment", "move"))
+  expect tried.status() == 200 and has_changes(tried, 1000, figures)
+  expect polling.all(router => router.get("/policy").status() == 304)
+  expect acme.admin.get("{acme.path}/rollouts").int_at("items.size") == 0
+
+  first = acme.roll_out(changes, commented("move"))
+  expect is_rollout(first, 1) and has_changes(first, 1000, figures)
+  expect polling.all(router => router.get("/policy").status() == 200)
+  expect @serves(oslo, 2, p(900)) and @serves(rome, 2, q(100))
+  expect acme.admin.get("{oslo}/versions/2").int_at("rollout") == 1
+  expect not acme.admin.get("{oslo}/versions/1").contains("rollout")
+  first
+}
+
+fn is_rollout(reply: Reply, number: Int) -> Bool {
+  reply.status() == 201 and reply.int_at("number") == number
+}
+
+fn is_over_by(reply: Reply, kbps: Int) -> Bool {
+  refusal_in(reply) == "409 over_contract" and reply.contains(" {kbps} kbps over")
+}
+
+fn Network.check_refusals(self, others_site: Str) {
+  Network { acme, oslo, rome, lima, .. } = self
+  before = @state()
+  light = p(1).replace("70", "69")
+  refused: [(List<Text>, Str)] = [
+    ([to_kbps(oslo, 5000), to_kbps(rome, 50, if_version: 1)], "409 stale changes[1]"),
+    ([to_kbps(lima, 5), to_version(oslo, 9)], "409 no_policy changes[0]"),
+    ([to_version(oslo, 9), to_kbps(lima, 5)], "404 changes[0]"),
+    ([to_kbps(oslo, 800), to_kbps(oslo, 700)], "400 repeated_site changes[1]"),
+    ([to_kbps(oslo, 800, if_version: 1), to_policy(rome, light)], "400 bad_weights changes[1]"),
+    ([to_kbps(others_site, 0)], "404 changes[0]"),
+    ([], "400 changes"),
+    ([change_of(oslo, none).finish()], "400 changes[0]"),
+    ([change_of(oslo, none).put("restore", 1).put("expedited_kbps", 1).finish()], "400 changes[0]"),
+  ]
+
+  for more in [json.object(), as_dry_run()] {
+    expect is_over_by(acme.roll_out([to_kbps(oslo, 800), to_policy(lima, p(101))], more), 1)
+    for (changes, expected) in refused {
+      expect refusal_in(acme.roll_out(changes, more)) == expected
+    }
+
+    expect acme.roll_out([to_kbps(others_site, 0)], more).body
+      == acme.roll_out([to_kbps("/99", 0)], more).body
+    expect @state() == before
+  }
+}
+
+fn Network.check_undoing(self) {
+  Network { staff, acme, oslo, rome, .. } = self
+  second = acme.undo(1)
+  expect is_rollout(second, 2) and second.int_at("undoes") == 1
+  expect @serves(oslo, 3, p(600)) and @serves(rome, 3, p(400))
+  for site in [oslo, rome] {
+    version = acme.admin.get("{site}/versions/3")
+    expect version.int_at("restored_from") == 1 and version.int_at("rollout") == 2
+  }
+
+  expect refusal_in(acme.undo(1)) == "409 stale changes[0]" and acme.undo(99).status() == 404
+
+  third = acme.roll_out([to_kbps(oslo, 100), to_version(rome, 2)])
+  expect is_rollout(third, 3) and third.int_at("reserved_kbps") == 200
+  expect set_contract(staff, acme, 500).status() == 204
+  expect is_over_by(acme.undo(3, as_dry_run()), 500) and is_over_by(acme.undo(3), 500)
+  expect set_contract(staff, acme, 1000).status() == 204
+  (fourth, fifth) = (acme.undo(3), acme.undo(4))
+  expect is_rollout(fourth, 4) and is_rollout(fifth, 5)
+  expect has_changes(fourth, 1000, [made(oslo, 5, 600, 3), made(rome, 5, 400, 3)])
+  expect has_changes(fifth, 200, [made(oslo, 6, 100, 4), made(rome, 6, 100, 4)])
+  expect @serves(oslo, 6, p(100)) and @serves(rome, 6, q(100))
+}
+
+fn Network.check_retry_and_history(self, first: Reply) {
+  Network { acme, lima, .. } = self
+  changes = [to_policy(lima, p(50), if_version: 0)]
+  sixth = acme.with_key("k").roll_out(changes)
+  expect is_rollout(sixth, 6) and sixth.int_at("reserved_kbps") == 250
+  kill()
+  start([])
+  repeat = acme.with_key("k").roll_out(changes)
+  expect repeat.status() == 201 and repeat.body == sixth.body and @serves(lima, 1, p(50))
+  expect refusal_in(acme.undo(6)) == "409 no_policy changes[0]"
+
+  rollouts = "{acme.path}/rollouts"
+  expect listed(acme.admin, rollouts, "number") == ["6", "5", "4", "3", "2", "1"]
+  expect listed(acme.admin, rollouts, "site_count") == ["1", "2", "2", "2", "2", "2"]
+  expect acme.admin.get("{rollouts}/1").body == first.body
+}
+
+fn Network.check_outsiders(self, beta: TestTenant, own_site: Str) {
+  expect is_rollout(beta.roll_out([to_policy(own_site, p(1))]), 1)
+  for (client, status) in [(beta.admin, 404), (@staff, 404), (@routers[@oslo], 401)] {
+    outsider = TestTenant { ..@acme, admin: client }
+    replies = [
+      client.get("{@acme.path}/sites"),
+      client.get("{@acme.path}/rollouts"),
+      client.get("{@acme.path}/rollouts/5"),
+      outsider.roll_out([to_kbps(@oslo, 0)]),
+      outsider.undo(5),
+    ]
+
+    expect replies.all(reply => reply.status() == status)
+  }
+}
+
+fn Network.check_race(self) {
+  Network { acme, oslo, rome, .. } = self
+  changes = [to_kbps(oslo, 200, if_version: 6), to_kbps(rome, 300, if_version: 6)]
+  replies = tasks.map_index(20, _ => acme.roll_out(changes))
+  expect replies.count(reply => is_rollout(reply, 7)) == 1
+  expect replies.count(reply => refusal_in(reply) == "409 stale changes[0]") == 19
+  expect @serves(oslo, 7, p(200)) and @serves(rome, 7, q(300))
+  expect acme.admin.get(acme.path).int_at("reserved_kbps") == 550
+
+  expect acme.publish(rome, p(10)).status() == 201
+  expect refusal_in(acme.undo(7)) == "409 stale changes[1]" and @serves(oslo, 7, p(200))
+}
+
 // ## Writes that don't come from the server
 
 // Returns why the database refused this statement, or "saved".
@@ -1934,22 +2076,28 @@ fn TestTenant.set_up_site(self, name: Str, kbps: Int) -> (Text, TestClient) {
 
 // After the scene, this tries every route with each id and word that it has seen. So each one
 // that's added here makes it much slower.
-test "no reply to a tenant depends on another tenant's sites, policies or keys" {
+test "no reply to a tenant depends on another tenant's sites, policies, rollouts or keys" {
   set_time_limit(10m)
   two_worlds.run(with_server, worlds => {
     staff = log_in("owner")
     (acme, bolt) = (add_tenant(staff, "acme", 1), add_tenant(staff, "bolt", 1))
     hidden = worlds.secretly(owner: bolt.admin, outsiders: [acme.admin], () => {
-      bolt.admin.get(bolt.set_up_site("oslo", 1).0)
+      site = bolt.set_up_site("oslo", 1).0
+      expect bolt.roll_out([to_kbps(site, 1)]).status() == 201
+      bolt.admin.get(site)
     })
 
     // Acme uses the same name and all of its own contract, and asks for the hidden site by its id.
-    _ = acme.set_up_site("oslo", 1)
+    (own, _) = acme.set_up_site("oslo", 1)
+    expect acme.undo(1).status() == 404 and is_rollout(acme.roll_out([to_kbps(own, 1)]), 1)
     for tenant in [acme, bolt] {
       site = "{tenant.path}/sites/{hidden.int_at("id")}"
       expect acme.publish(site, policy_json(0)).status() == 404
       expect acme.roll_back(site, 1).status() == 404
       expect post_key(acme.admin, site, "edge").status() == 404
+      for change in [to_version(site, 1), to_kbps(site, 0, if_version: 1)] {
+        expect TestTenant { ..tenant, admin: acme.admin }.roll_out([change]).status() == 404
+      }
     }
   })
 }
