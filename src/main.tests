@@ -1391,6 +1391,79 @@ fn Network.check_race(self) {
   expect refusal_in(acme.undo(7)) == "409 stale changes[1]" and @serves(oslo, 7, p(200))
 }
 
+// Each site's version and bandwidth, and how many versions it has, with the number of rollouts.
+fn rows_in_brief() -> Text {
+  rows = test_db.rows("""
+    select string_agg(
+      concat_ws(':', version, expedited_kbps, (select count(*) from policy_version where site_id = site.id)),
+      ' ' order by created_at) || ', ' || (select count(*) from rollout)
+    from site
+    """)
+  rows[0][0] else panic("there are sites")
+}
+
+test "whatever fails, a rollout or an undo changes all of its sites or none, and a retry adds nothing" {
+  set_time_limit(10m)
+  is_undo = each(false, true)
+  with_network(net => {
+    changes = [to_kbps(net.oslo, 900), to_policy(net.rome, q(100))]
+    expect net.acme.roll_out([to_kbps(net.rome, 1), to_kbps(net.oslo, 2)]).status() == 201
+    (before, keyed) = (rows_in_brief(), net.acme.with_key("k"))
+    after = if is_undo { "3:600:3 3:400:3 0:0:0, 2" } else { "3:900:3 3:100:3 0:0:0, 2" }
+
+    reply = simulate(() => if is_undo { keyed.undo(1) } else { keyed.roll_out(changes) })
+    left = rows_in_brief()
+    expect left == after or (left == before and reply.end is not :status(201))
+    expect is_rollout(if is_undo { keyed.undo(1) } else { keyed.roll_out(changes) }, 2)
+    expect rows_in_brief() == after
+  })
+}
+
+test "of a rollout, an undo, a publish and a new contract that race, those that clash are refused" {
+  with_network(net => {
+    Network { staff, acme, oslo, rome, .. } = net
+    colleague = TestTenant { ..acme, admin: add_admin(staff, acme.path, "cy") }
+    expect acme.roll_out([to_kbps(oslo, 100), to_kbps(rome, 100)]).status() == 201
+
+    // Each of the four rules out the other three.
+    first = each(0..4)
+    statuses = tasks.map_index(4, at => match (first + at) % 4 {
+      0 => acme.undo(1).status()
+      1 => colleague.roll_out([to_kbps(rome, 100, 2), to_kbps(oslo, 800, 2)]).status()
+      2 => acme.publish(net.lima, p(800)).status()
+      else => set_contract(staff, acme, 899).status()
+    })
+
+    expect statuses.count(status => status == 409) == 3
+    expect rows_in_brief()
+      == [
+        "3:600:3 3:400:3 0:0:0, 2",
+        "3:800:3 3:100:3 0:0:0, 2",
+        "2:100:2 2:100:2 1:800:1, 1",
+        "2:100:2 2:100:2 0:0:0, 1",
+      ][(first + (statuses.find_where(status => status < 300) else panic("one is saved"))) % 4]
+  })
+}
+
+test "routers get none of a rollout's versions until they can get them all" {
+  with_network(net => {
+    Network { acme, oslo, rome, .. } = net
+    while_locked(each("Oslo", "Rome"), 10s, () => {
+      _ = tasks.all(
+        () => {
+          expect acme.roll_out([to_kbps(oslo, 1), to_kbps(rome, 2)]).status() == 201
+        },
+        () => {
+          wait(5s)
+          expect net.serves(oslo, 1, p(600)) and net.serves(rome, 1, p(400))
+        },
+      )
+    })
+
+    expect net.serves(oslo, 2, p(1)) and net.serves(rome, 2, p(2))
+  })
+}
+
 // ## Writes that don't come from the server
 
 // Returns why the database refused this statement, or "saved".
@@ -1748,7 +1821,16 @@ test "a tenant can revoke a key while another's publishes wait for a lock" {
   })
 }
 
-type Write = add_site | publish | roll_back | add_key | revoke_key | set_contract | invite
+type Write =
+  | add_site
+  | publish
+  | roll_back
+  | roll_out
+  | undo
+  | add_key
+  | revoke_key
+  | set_contract
+  | invite
 
 // Each of these writes has more callers and more requests than the server has connections.
 test "whichever of a tenant's writes are held up, they wait, and nobody else does" {
@@ -1759,6 +1841,8 @@ test "whichever of a tenant's writes are held up, they wait, and nobody else doe
     (oslo, router) = acme.set_up_site("oslo", 1)
     admins = List.filled_by(16, at => add_admin(staff, acme.path, "admin{at}"))
     keys = admins.map(admin => post_key(admin, oslo, "edge").text_at("id"))
+    spares = List.filled_by(16, at => acme.add_site("spare{at}"))
+    for spare in spares { _ = acme.publish(spare, policy_json(0)) }
 
     for write in Write.all {
       while_locked("oslo", 20s, () => {
@@ -1772,6 +1856,8 @@ test "whichever of a tenant's writes are held up, they wait, and nobody else doe
                 :add_site => tenant.admin.post("{acme.path}/sites", named("site{at}"))
                 :publish => tenant.publish(oslo, policy_json(at))
                 :roll_back => tenant.roll_back(oslo, 1)
+                :roll_out => tenant.roll_out([to_kbps(spares[at], 1)])
+                :undo => tenant.undo(at + 1)
                 :add_key => post_key(tenant.admin, oslo, "spare")
                 :revoke_key => tenant.admin.delete("{oslo}/keys/{keys[at]}")
                 :set_contract => set_contract(staff, acme, 500 + at)
@@ -1909,7 +1995,21 @@ test "slow uploads of rollouts don't hold up a tenant's other writes" {
 
 type Level = Int where 0 <= it <= 4
 type SiteIndex = Int where 0 <= it <= 2
-type Change = publish(Level) | roll_back(Level) | set_contract(Level) | replace_key | restart
+
+// A rollout is at the tenant of the step's site, and an undo counts back from its newest rollout.
+type Change =
+  | publish(Level)
+  | roll_back(Level)
+  | set_contract(Level)
+  | replace_key
+  | restart
+  | roll_out(Items, Bool)
+  | undo(SiteIndex, Bool)
+
+type Wish = policy(Level) | restore(Level) | bandwidth(Level)
+type Guard = unguarded | current | behind
+data Item { site: SiteIndex, wish: Wish, guard: Guard = :unguarded }
+type Items = List<Item> where it.size <= 3
 data Step { site: SiteIndex, change: Change }
 type Steps = List<Step> where it.size <= 24
 
@@ -1947,10 +2047,102 @@ fn check_fetch(site: ModelSite, at: Int, seen: [Tagged]) -> Tagged? {
   Tagged { etag: fetched.header("etag"), site: at, version: site.history.size }
 }
 
+// A version that a rollout is to give a site, with the number that it has if it's made.
+data Next { site: Int, version: Int, published: Published, restored_from: Int? = none }
+type Expected = made(List<Next>) | refused(Text)
+data ModelRollout { versions: List<Next>, body: Text }
+
+fn Item.json(self, site: ModelSite, dscp: Int) -> Text {
+  if_version: Int? = match @guard {
+    :unguarded => none
+    :current => site.history.size
+    :behind => site.history.size - 1
+  }
+
+  match @wish {
+    :policy(kbps) => to_policy(site.path, policy_json(kbps, dscp), if_version)
+    :restore(version) => to_version(site.path, version, if_version)
+    :bandwidth(kbps) => to_kbps(site.path, kbps, if_version)
+  }
+}
+
+fn model_rollout(sites: [ModelSite], tenant: Int, items: [Item], dscp: Int) -> Expected {
+  if items.is_empty() { return :refused("400 changes") }
+  for at, item in items {
+    if items[..at].any(earlier => earlier.site == item.site) {
+      return :refused("400 repeated_site changes[{at}]")
+    }
+  }
+
+  var versions = List<Next>()
+  for at, item in items {
+    history = sites[item.site].history
+    if sites[item.site].tenant != tenant { return :refused("404 changes[{at}]") }
+    if item.guard is :behind { return :refused("409 stale changes[{at}]") }
+    published = match item.wish {
+      :policy(kbps) => Published { kbps, body: policy_json(kbps, dscp) }
+      :restore(version) => history.get(version - 1) else return :refused("404 changes[{at}]")
+      :bandwidth(kbps) => {
+        current = history.last() else return :refused("409 no_policy changes[{at}]")
+        Published { kbps, body: current.body.replace("kbps\":{current.kbps}", "kbps\":{kbps}") }
+      }
+    }
+
+    restored_from: Int? = if item.wish is :restore(version) { version } else { none }
+    versions.push(Next { site: item.site, version: history.size + 1, published, restored_from })
+  }
+
+  :made(versions)
+}
+
+fn model_undo(sites: [ModelSite], undone: ModelRollout?) -> Expected {
+  var versions = List<Next>()
+  for at, done in (undone else return :refused("404")).versions {
+    history = sites[done.site].history
+    if history.size > done.version { return :refused("409 stale changes[{at}]") }
+    published = history.get(done.version - 2) else return :refused("409 no_policy changes[{at}]")
+    versions.push(Next {
+      ..done,
+      version: history.size + 1,
+      published,
+      restored_from: done.version - 1,
+    })
+  }
+
+  :made(versions)
+}
+
+// Checks the reply to a rollout or an undo. Returns the new versions, unless it was refused.
+fn check_rollout(
+  reply: Reply,
+  expected: Expected,
+  sites: [ModelSite],
+  reserved: Int,
+  contract: Int,
+) -> List<Next>? {
+  :made(versions) = expected else {
+    expect Expected.refused(refusal_in(reply)) == expected
+    return none
+  }
+
+  total = reserved
+    + versions.sum(next => next.published.kbps - (sites[next.site].history.last()?.kbps else 0))
+  if total > contract {
+    expect is_over_by(reply, total - contract)
+    return none
+  }
+
+  expect has_changes(reply, total, versions.map(next => {
+    made(sites[next.site].path, next.version, next.published.kbps, next.restored_from)
+  }))
+
+  versions
+}
+
 fn check_against_model(steps: [Step]) {
   staff = log_in("owner")
   tenants = [add_tenant(staff, "acme", 4), add_tenant(staff, "bolt", 4)]
-  var contracts = [4, 4], seen = List<Tagged>()
+  var contracts = [4, 4], seen = List<Tagged>(), rollouts = List.filled(2, List<ModelRollout>())
   var sites = [(0, "oslo"), (0, "rome"), (1, "oslo")].map(((tenant, name)) => {
     path = tenants[tenant].add_site(name)
     ModelSite { tenant, path, key: post_key(tenants[tenant].admin, path, "edge") }
@@ -1962,7 +2154,18 @@ fn check_against_model(steps: [Step]) {
     reserved =
       sites.filter(other => other.tenant == site.tenant).sum(own => own.history.last()?.kbps else 0)
     available = contracts[site.tenant] - reserved + (site.history.last()?.kbps else 0)
+    var attempt: (Reply, Expected, Bool)? = none
     match step.change {
+      :roll_out(items, dry_run) => {
+        changes = items.map(item => item.json(sites[item.site], number))
+        reply = tenant.roll_out(changes, json.object().put("dry_run", dry_run))
+        attempt = (reply, model_rollout(sites, site.tenant, items, number), dry_run)
+      }
+      :undo(back, dry_run) => {
+        undone = rollouts[site.tenant].size - back
+        reply = tenant.undo(undone, json.object().put("dry_run", dry_run))
+        attempt = (reply, model_undo(sites, rollouts[site.tenant].get(undone - 1)), dry_run)
+      }
       :publish(kbps) => {
         body = policy_json(kbps, dscp: number)
         fits = kbps <= available
@@ -1995,6 +2198,21 @@ fn check_against_model(steps: [Step]) {
       }
     }
 
+    if attempt is some((reply, expected, dry_run))
+        and check_rollout(reply, expected, sites, reserved, contracts[site.tenant])
+          is some(versions) {
+      expect reply.status() == if dry_run { 200 } else { 201 }
+      if not dry_run {
+        for next in versions { sites[next.site].history.push(next.published) }
+        rollouts[site.tenant].push(ModelRollout { versions, body: reply.body })
+        expect is_rollout(reply, rollouts[site.tenant].size)
+      }
+    }
+
+    for at, rollout in rollouts[site.tenant] {
+      expect tenant.admin.get("{tenant.path}/rollouts/{at + 1}").body == rollout.body
+    }
+
     for at in 0..sites.size {
       if check_fetch(sites[at], at, seen) is some(tag) { seen.push_unique(tag) }
     }
@@ -2012,6 +2230,24 @@ test "the server agrees with the model when all sites take each step in turn" {
   sites: List<SiteIndex> = [0, 1, 2]
   steps = changes.flat_map(change => sites.map(site => Step { site, change }))
   with_server(() => check_against_model(steps))
+}
+
+// Random rollouts are mostly refused, so here each pair of wishes is made of sites with a history.
+test "the server agrees with the model on each pair of changes, and on undoing them" {
+  set_time_limit(2m)
+  wishes: List<Wish> = [:policy(3), :restore(1), :restore(3), :bandwidth(0), :bandwidth(3)]
+  at_rome = Item { site: 1, wish: wishes[each(0..5)], guard: :current }
+  opening = [Item { site: 0, wish: :policy(1) }, Item { site: 1, wish: :policy(1) }]
+  var changes: List<Change> = [:roll_out(opening, false), :undo(0, false), :publish(2)]
+  for wish in wishes {
+    for dry_run in [true, false] {
+      changes.push(:roll_out([at_rome, Item { site: 0, wish }], dry_run))
+    }
+
+    changes.append([:undo(0, true), :undo(0, false), :undo(1, false)])
+  }
+
+  with_server(() => check_against_model(changes.map(change => Step { site: 0, change })))
 }
 
 fn set_up_customer(name: Str) -> Customer {
