@@ -252,5 +252,47 @@ pub Migrations is db.Schema {
         on policy_version (tenant_id, rollout, rollout_place) where rollout is not null
         """,
     ),
+    // Its versions refer to a rollout, so it can't be deleted either.
+    db_rules.on_update("rollout_never_changes", "rollout", "false").ignorable(),
+    db_rules.on_insert(
+      "rollouts_have_no_gaps",
+      "rollout",
+      """
+        new.number = 1 or exists (
+          select 1 from rollout earlier
+          where earlier.tenant_id = new.tenant_id and earlier.number = new.number - 1)
+        """,
+    ).ignorable(),
+    // A rollout is saved with a version in each of its places, so none can join it later.
+    db_rules.on_insert(
+      "rollout_is_whole",
+      "rollout",
+      """
+        (select count(*) = new.site_count and count(distinct v.site_id) = new.site_count
+        from policy_version v where v.tenant_id = new.tenant_id and v.rollout = new.number)
+        """,
+    ).ignorable(),
+    db_rules.on_insert(
+      "version_has_a_place",
+      "policy_version",
+      """
+        new.rollout is null or exists (
+          select 1 from rollout r
+          where r.tenant_id = new.tenant_id and r.number = new.rollout
+            and new.rollout_place between 0 and r.site_count - 1)
+        """,
+    ).ignorable(),
+    db_rules.on_insert(
+      "undo_replaces_only_its_own",
+      "rollout",
+      """
+        not exists (
+          select 1 from policy_version undone
+          where undone.tenant_id = new.tenant_id and undone.rollout = new.undoes and not exists (
+            select 1 from policy_version v
+            where v.site_id = undone.site_id and v.version = undone.version + 1
+              and v.rollout = new.number and v.restored_from = undone.version - 1))
+        """,
+    ).ignorable(),
   ]
 }

@@ -1617,6 +1617,36 @@ test "the database itself refuses a rollback that isn't the earlier version's co
   })
 }
 
+// Adds a rollout as another program might, which restores version 1 at Oslo alone.
+fn outcome_of_rollout(number: Int, site_count: Int = 1, undoes: Int? = none) -> Text {
+  outcome_of("""
+    with raised as (
+      update site set version = version + 1, expedited_kbps = 600 where name = 'Oslo' returning *),
+    added as (
+      insert into rollout (tenant_id, number, undoes, site_count, reserved_kbps, published_by)
+      select tenant_id, {number}, {undoes}, {site_count}, 1000, 'psql' from raised
+      on conflict do nothing)
+    insert into policy_version
+      (tenant_id, site_id, version, policy, restored_from, rollout, rollout_place, published_by)
+    select v.tenant_id, v.site_id, raised.version, v.policy, 1, {number}, {site_count - 1}, 'psql'
+    from raised join policy_version v on v.site_id = raised.id and v.version = 1
+    """)
+}
+
+test "the database itself keeps rollouts whole and in order, and an undo away from later work" {
+  with_network(net => {
+    expect net.acme.roll_out([to_kbps(net.oslo, 1)]).status() == 201
+    expect outcome_of("update rollout set comment = 'x'").contains("rollout_never_changes")
+    expect outcome_of("delete from rollout").contains("policy_version_tenant_id_rollout_fkey")
+    expect outcome_of_rollout(3).contains("rollouts_have_no_gaps")
+    expect outcome_of_rollout(2, site_count: 2).contains("rollout_is_whole")
+    expect outcome_of_rollout(1, site_count: 2).contains("version_has_a_place")
+    expect outcome_of_rollout(2, undoes: 1) == "saved"
+    expect outcome_of_rollout(3, undoes: 1).contains("undo_replaces_only_its_own")
+    expect outcome_of_rollout(3, undoes: 2).contains("undo_replaces_only_its_own")
+  })
+}
+
 // ## Routers' keys
 
 fn post_key(admin: TestClient, site: Str, label: Str) -> Reply {
