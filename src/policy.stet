@@ -57,8 +57,11 @@ spec fn are_distinct(names: [SavedName]) -> Bool {
 fn has_repeat(names: [SavedName]) -> Bool {
   claim result == not are_distinct(names)
 
-  for at, name in names {
-    if names[..at].has(name) { return true }
+  // A rollout may have 16 policies of 2,700 names, which is too many to compare in pairs.
+  var seen = Set<SavedName>()
+  for name in names {
+    if seen.has(name) { return true }
+    seen.add(name)
   }
 
   false

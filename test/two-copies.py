@@ -12,6 +12,8 @@ from datetime import datetime
 PORTS = [int(os.environ["PORT"]), int(os.environ["PORT"]) + 1]
 PASSWORD = "a password for this script"
 MAX_BODY, MAX_KBPS, MAX_SITES = 65_536, 10**12, 10_000
+MAX_ROLLOUT_BODY = 1 << 20
+LARGE_SITES = int(os.environ.get("LARGE_SITES", 48))  # slow/largest-rollout.sh has all 1,000.
 
 
 def call(method, path, token=None, body=None, copy=0, headers=None):
@@ -139,12 +141,7 @@ def check_held_writes_share_turns(staff):
 
 def check_largest_inputs(staff):
     tenant, admin = add_tenant(staff, "huge", MAX_KBPS)
-
-    # Adding this many sites one request at a time would take minutes.
-    subprocess.run(["psql", os.environ["DATABASE_URL"], "-qc", f"""
-        insert into site (tenant_id, name, version, expedited_kbps)
-        select id, lpad(n::text, 64, 'x'), 0, 0
-        from tenant, generate_series(2, {MAX_SITES}) n where name = 'huge'"""], check=True)
+    add_sites_by_sql(tenant, MAX_SITES - 1)
     site = add_site(tenant, admin, "the last")
     assert call("POST", f"{tenant}/sites", admin, {"name": "extra"})[1]["code"] == "too_many_sites"
 
@@ -159,6 +156,82 @@ def check_largest_inputs(staff):
     assert ok("GET", "/policy", add_key(site, admin)["key"])["policy"] == largest
     ok("PUT", f"{tenant}/contract", staff, {"contract_kbps": MAX_KBPS})
     assert ok("GET", tenant, admin)["reserved_kbps"] == MAX_KBPS
+
+
+def add_sites_by_sql(tenant, count):
+    """Returns their ids. Adding this many one request at a time would take minutes."""
+    added = subprocess.check_output(["psql", os.environ["DATABASE_URL"], "-qAtc", f"""
+        insert into site (tenant_id, name, version, expedited_kbps)
+        select {tenant.split("/")[-1]}, lpad(n::text, 64, 'x'), 0, 0
+        from generate_series(1, {count}) n returning id"""])
+    return [int(line) for line in added.split()]
+
+
+def check_rollout_races(staff):
+    """Rollouts swap all of the contract between two sites, while their routers poll the other copy."""
+    tenant, admin = add_tenant(staff, "swap", 1000)
+    ids = add_sites_by_sql(tenant, 2)
+    keys = [add_key(f"{tenant}/sites/{id}", admin)["key"] for id in ids]
+
+    def swap(n, **guard):
+        order = ids if n % 3 else ids[::-1]
+        changes = [{"site_id": id, "policy": policy(kbps), **guard} for id, kbps in zip(order, (1000, 0))]
+        return call("POST", f"{tenant}/rollouts", admin, {"changes": changes}, n % 2)
+
+    assert sorted(at_once(20, lambda n: swap(n, if_version=0)[0])) == [201] + [409] * 19
+    with ThreadPoolExecutor(1) as pool:
+        swaps, versions = pool.submit(at_once, 40, swap), []
+        while not swaps.done():
+            versions += [ok("GET", "/policy", key, copy=1)["version"] for key in keys]
+
+    # Once one router has seen a rollout, the other never gets what came before it.
+    assert versions == sorted(versions), versions
+    replies = [reply for _, reply, _ in swaps.result()]
+    assert sorted(reply["number"] for reply in replies) == list(range(2, 42))
+    assert all(change["version"] == reply["number"] for reply in replies for change in reply["changes"])
+    undos = at_once(20, lambda n: call("POST", f"{tenant}/rollouts/41/undo", admin, {}, n % 2)[0])
+    assert sorted(undos) == [201] + [409] * 19, undos
+
+
+def check_thousand_site_rollouts(staff):
+    """This is the ticket's eighth case."""
+    tenant, admin = add_tenant(staff, "wide", 1_000_000)
+    ids = add_sites_by_sql(tenant, 1001)
+    content = policy(1000, classes=8) | {"queues": [{"name": f"q{n}", "weight": 25} for n in range(4)]}
+    moves = [{"site_id": id, "expedited_kbps": 1200 if n < 500 else 800} for n, id in enumerate(ids[:1000])]
+    for path, body in [
+        ("rollouts", {"changes": [{"site_id": id, "policy": content} for id in ids[:1000]]}),
+        ("rollouts", {"changes": moves}),
+        ("rollouts/2/undo", {}),
+    ]:
+        began = time.monotonic()
+        status, reply, _ = call("POST", f"{tenant}/{path}", admin, body)
+        assert time.monotonic() - began < 10
+        assert (status, reply["reserved_kbps"]) == (201, 1_000_000)
+        assert [change["site_id"] for change in reply["changes"]] == ids[:1000]
+
+    too_many = [{"site_id": id, "policy": policy(0)} for id in ids]
+    assert call("POST", f"{tenant}/rollouts", admin, {"changes": too_many})[0] == 400
+
+
+def check_largest_rollouts(staff):
+    """Fills bodies with the largest policies, and then changes all of those sites at once."""
+    tenant, admin = add_tenant(staff, "vast", MAX_KBPS)
+    ids = add_sites_by_sql(tenant, MAX_SITES)[:LARGE_SITES]
+    largest = policy(0, classes=2110)
+    for at in range(0, len(ids), 16):
+        body = {"changes": [{"site_id": id, "policy": largest} for id in ids[at : at + 16]]}
+        assert at > 0 or MAX_ROLLOUT_BODY - 10_000 < len(json.dumps(body))
+        ok("POST", f"{tenant}/rollouts", admin, body)
+
+    began = time.monotonic()
+    changes = [{"site_id": id, "expedited_kbps": 10**9} for id in ids]
+    raised = ok("POST", f"{tenant}/rollouts", admin, {"changes": changes})
+    ok("POST", f"{tenant}/rollouts/{raised['number']}/undo", admin, {})
+    print(f"changing {len(ids)} of the largest policies and back took {time.monotonic() - began:.2f} s")
+    history = f"{tenant}/sites/{ids[-1]}/versions"
+    assert ok("GET", f"{history}/2", admin)["policy"] == largest | {"expedited_kbps": 10**9}
+    assert ok("GET", f"{history}/3", admin)["policy"] == largest
 
 
 def check_replacing_owner(owner, successor):
@@ -190,4 +263,7 @@ with ExitStack() as servers:
     check_other_copy_is_current(owner)
     check_held_writes_share_turns(owner)
     check_largest_inputs(owner)
+    check_rollout_races(owner)
+    check_thousand_site_rollouts(owner)
+    check_largest_rollouts(owner)
     check_replacing_owner(owner, log_in("olga"))
