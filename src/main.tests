@@ -1929,6 +1929,17 @@ fn behind_a_backlog(tenant: TestTenant, site: Str, late: concurrent fn()) {
   )
 }
 
+test "a rollout or an undo may take longer than other requests" {
+  with_network(net => {
+    patient = TestTenant { ..net.acme, admin: net.acme.admin.with_timeout(2m) }
+    while_locked("Oslo", 90s, () => {
+      expect is_rollout(patient.roll_out([to_kbps(net.oslo, 1)]), 1)
+    })
+
+    while_locked("Oslo", 90s, () => { expect is_rollout(patient.undo(1), 2) })
+  })
+}
+
 test "a write that gets no turn is refused as busy, and isn't done later" {
   with_server(() => {
     acme = add_tenant(log_in("owner"), "acme", 500)

@@ -17,13 +17,19 @@ import ./units { Comment, Kbps }
 pub const max_body = 1 << 20
 const max_policy_bytes = 65_536
 
+// Postgres takes about 13 s to check 1,000 of the largest policies, and that may follow a wait.
+const patient = http.Options { time_limit: 2m }
+
 // This route's body may be as large as `max_body`.
 pub fn add_large_route(edit router: http.Router<Text>) {
-  router.change("POST /tenants/:tenant/rollouts", publish_rollout)
+  router.with(patient, group => group.change("POST /tenants/:tenant/rollouts", publish_rollout))
 }
 
 pub fn add_routes(edit router: http.Router<Text>) {
-  router.change("POST /tenants/:tenant/rollouts/:number/undo", undo_rollout)
+  router.with(patient, group => {
+    group.change("POST /tenants/:tenant/rollouts/:number/undo", undo_rollout)
+  })
+
   router.query("GET /tenants/:tenant/rollouts", list_rollouts)
   router.query("GET /tenants/:tenant/rollouts/:number", find_rollout)
 }
