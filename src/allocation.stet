@@ -176,6 +176,27 @@ pub fn Allocation.publish(edit self, id: Int, expedited_kbps: Kbps) {
 // Gives each of these sites its next version, which reserves this much. Only the total afterwards
 // has to fit. A failure may leave some of them changed, but `update` then saves nothing.
 pub fn Allocation.publish_all(edit self, reservations: Map<Int, Kbps>) {
+  spec are_all_known = every id, _ in reservations { (old @sites).has(id) }
+
+  // It's refused only for a site that isn't the tenant's, or a total that doesn't fit.
+  claim succeeds
+    == (are_all_known and maps.sum(@sites, site => site.expedited_kbps) <= @contract.contract_kbps)
+
+  claim every id, kbps in reservations {
+    if are_all_known {
+      @sites.get(id) is some(after)
+        and after.version == (old @sites)[id].version + 1
+        and after.expedited_kbps == kbps
+    }
+  }
+
+  // It takes nothing from another site, and doesn't raise the contract.
+  claim every other: Int {
+    reservations.has(other) or @sites.get(other) == (old @sites).get(other)
+  }
+
+  claim @contract == old @contract
+
   for id, expedited_kbps in reservations {
     edit site = @sites.get(id) else fail error.not_found()
     site.version += 1

@@ -42,6 +42,8 @@ claim never uses Db.write except [
 claim never uses allocation.update except [allocation.update_sites, allocation.update_contract]
 claim never uses versions.add_version except [versions.publish]
 claim never uses versions.publish except [versions.publish_draft, versions.roll_back]
+claim never uses rollouts.add_rollout except [rollouts.roll_out]
+claim never uses rollouts.roll_out except [rollouts.publish_rollout, rollouts.undo_rollout]
 
 // Everywhere else, the library only lets a role act on a lower one.
 claim never uses members.allowed_by_app except [accounts.remove_account]

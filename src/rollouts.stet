@@ -70,6 +70,16 @@ type AskedChanges = List<Asked> where 1 <= it.size <= 1_000, "must have 1 to 1,0
 data NewRollout is Json { changes: AskedChanges, comment: Comment?, dry_run: Bool = false }
 
 fn publish_rollout(admin: Admin, edit tx: Tx, sent: json.Doc, body: Later<NewRollout>) -> Answer {
+  // It makes the changes that the tenant wrote, in their order, and each at a different site.
+  claim before roll_out(_, _, plan, dry_run) {
+    last Later<NewRollout>.read returned new
+      and changes.are_as_asked(plan.changes, new.changes)
+      and changes.are_for_different_sites(plan.changes)
+      and dry_run == new.dry_run
+  }
+
+  claim if succeeds { roll_out returned _ and roll_out.calls.size == 1 }
+
   check_policy_sizes(sent)
   new = body.read()
   plan = Plan { changes: changes.from_request(new.changes), comment: new.comment, undoes: none }
@@ -88,6 +98,25 @@ fn check_policy_sizes(sent: json.Doc) {
 data Undo is Json { comment: Comment?, dry_run: Bool = false }
 
 fn undo_rollout(admin: Admin, edit tx: Tx, number: Int, undo: Undo) -> Answer {
+  // Each site has to be still at the version that the rollout gave it, and gets the one before.
+  claim before roll_out(_, _, plan, dry_run) {
+    last find_rollout(_, _, number) returned undone
+      and plan.undoes == number
+      and dry_run == undo.dry_run
+      and plan.changes.size == undone.changes.size
+      and every at, made in undone.changes {
+        plan.changes[at].site_id == made.site_id
+          and plan.changes[at].if_version == made.version
+          and if made.version > 1 {
+            plan.changes[at].content is :restore(earlier) and earlier == made.version - 1
+          } else {
+            plan.changes[at].content is :no_policy
+          }
+      }
+  }
+
+  claim if succeeds { roll_out returned _ and roll_out.calls.size == 1 }
+
   undone = find_rollout(admin, edit tx, number)
   reverse_changes = undone.changes.map(made => changes.undoing(made.site_id, made.version))
   plan = Plan { changes: reverse_changes, comment: undo.comment, undoes: number }
@@ -97,8 +126,26 @@ fn undo_rollout(admin: Admin, edit tx: Tx, number: Int, undo: Undo) -> Answer {
 data Plan { changes: List<Change>, comment: Comment?, undoes: Int? }
 
 fn roll_out(edit tx: Tx, admin: Admin, plan: Plan, dry_run: Bool) -> Answer {
+  // The sites are changed together, and the rollout is added once, with what they were just given.
+  claim allocation.update_sites.calls.size <= 1
+  claim before add_rollout(_, _, added, sites) {
+    added == plan and last allocation.update_sites returned saved and identical(sites, saved)
+  }
+
+  claim if succeeds and not dry_run {
+    add_rollout returned _ and add_rollout.calls.size == 1 and Tx.rollback never called
+  }
+
+  claim if dry_run { add_rollout never called }
+  claim if succeeds and dry_run { allocation.update_sites returned _ and Tx.rollback called }
+
   restorable = find_restorable(edit tx, admin, plan.changes)
   saved = allocation.update_sites(edit tx, admin, current => {
+    // The versions are checked in the allocation that's locked and saved.
+    claim if succeeds {
+      changes.are_made(plan.changes, restorable, old current, current)
+    }
+
     changes.reserve(edit current, plan.changes, restorable)
   })
 
