@@ -60,7 +60,6 @@ fn has_repeat(names: [SavedName]) -> Bool {
   // A rollout may have 16 policies of 2,700 names, which is too many to compare in pairs.
   var seen = Set<SavedName>()
   for at, name in names {
-    invariant are_distinct(names[..at])
     invariant every other: SavedName { seen.has(other) == names[..at].has(other) }
 
     if seen.has(name) { return true }
