@@ -15,13 +15,16 @@
 12. A rollout never replaces a version other than the one that `if_version` names, and an undo never replaces later work.
 13. No rollout or undo takes a tenant over its contract. Only the total afterwards counts.
 14. A tenant's rollouts are numbered from 1 without gaps, and never change. A dry run saves nothing.
+15. A copy of a site starts with exactly the policy that its `copied_from` names.
+16. Copying changes nothing at the site that's copied, and a later change to either leaves the other alone.
+17. A refused request adds no site.
 
 ## Other rules
 - Bandwidth is a whole number of kilobits a second, from 0 to 10^12.
 - Staff can't lower a contract below what the tenant has reserved.
 - A policy's markings and queues are separate lists, and nothing says which queue a class goes in.
 - A policy names no class or queue twice. It may have no markings, classes may share a code, and a weight may be 0.
-- The name of a tenant, site, class or queue, and a key's label, has 1 to 64 printable characters, with no space at either end. The only whitespace is the plain space, and nothing invisible is allowed but the joiners inside Persian and Indic words. Saved names that break this rule are still shown, fetched and restored.
+- The name of a tenant, site, class or queue, and a key's label, has 1 to 64 printable characters, with no space at either end. The only whitespace is the plain space, and nothing invisible is allowed but the joiners inside Persian and Indic words. Saved names that break this rule are still shown, fetched, restored and copied.
 - Names are compared by their exact characters, so those that differ in case, or in how an accent was typed, are different.
 - Tenants' names are unique, and so are the names of one tenant's sites.
 - A new tenant's or site's id is a random number below 2^53. Those that were added when ids came from a counter keep theirs. Both are listed oldest first.
@@ -34,6 +37,8 @@
 - `/healthz` says that the server is up, even while its database isn't. It ignores a body of up to 1 MiB, since the library gives it the server's largest limit.
 - Every publish or rollback makes a new version, even if the content is the same as the current one's.
 - A rollback has to fit the contract as it is now.
+- A copy reserves its bandwidth on top of the other site's, so it has to fit the contract too. Otherwise it gets 409 `over_contract` with no `field`, as a publish does.
+- Another tenant's site in `copy_from` gets the same 404 as one that doesn't exist. So does a negative number, and one that doesn't fit in 64 bits gets 400.
 - A rollout's `comment` follows the rule for names, with 1 to 200 characters.
 - A policy of over 64 KiB gets its rollout a 413 before any 400. Spaces between its values, and escapes that JSON doesn't need, aren't counted.
 - In a rollout, a null `comment`, `if_version`, `policy`, `restore` or `expedited_kbps` counts as left out. A number that can't be a version is `stale` in `if_version`, and gets 404 in `restore`.
