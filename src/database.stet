@@ -294,5 +294,7 @@ pub Migrations is db.Schema {
               and v.rollout = new.number and v.restored_from = undone.version - 1))
         """,
     ).ignorable(),
+    db.step("add_version_copied_from", "alter table policy_version add column copied_from jsonb")
+      .ignorable(),
   ]
 }

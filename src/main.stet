@@ -27,7 +27,7 @@ import ./versions
 
 // Only these functions write to the app's tables. So a site's row, or an existing tenant's
 // contract, is only written by `allocation.update`, and a version only by the routes that
-// publish, roll back and roll out, whose claims say what it holds.
+// publish, roll back, copy and roll out, whose claims say what it holds.
 claim never uses Db.write except [
   allocation.update,
   versions.add_version,
@@ -41,7 +41,14 @@ claim never uses Db.write except [
 
 claim never uses allocation.update except [allocation.update_sites, allocation.update_contract]
 claim never uses versions.add_version except [versions.publish]
-claim never uses versions.publish except [versions.publish_draft, versions.roll_back]
+
+claim never uses versions.publish except [
+  versions.publish_draft,
+  versions.roll_back,
+  versions.publish_copy,
+]
+
+claim never uses versions.publish_copy except [sites.add_site]
 claim never uses rollouts.add_rollout except [rollouts.roll_out]
 claim never uses rollouts.roll_out except [rollouts.publish_rollout, rollouts.undo_rollout]
 

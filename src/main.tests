@@ -1464,6 +1464,157 @@ test "routers get none of a rollout's versions until they can get them all" {
   })
 }
 
+// ## Copying a site
+
+// This is the P of the ticket that asked for copies. Its markings aren't in the order of their
+// names.
+fn p_with_backup(kbps: Int) -> Text {
+  p(kbps).replace(`"dscp":46}`, `"dscp":46},{"class":"backup","dscp":8}`)
+}
+
+// `copy_from` is JSON.
+fn TestTenant.post_site(self, name: Str, copy_from: Str) -> Reply {
+  @admin.post("{@path}/sites", json.object().put("name", name).raw("copy_from", copy_from).finish())
+}
+
+fn TestTenant.copy_site(self, name: Str, original: Str) -> Reply {
+  @post_site(name, "{id_in(original)}")
+}
+
+// Returns the path of the site that was added, which has to show this version and bandwidth.
+fn TestTenant.added(self, reply: Reply, version: Int, kbps: Int) -> Text {
+  site = "{@path}/sites/{reply.int_at("id")}"
+  expect reply.status() == 201 and reply.body == @admin.get(site).body
+  expect reply.int_at("version") == version and reply.int_at("expedited_kbps") == kbps
+  site
+}
+
+fn copied_from(site: Str, version: Int) -> Text {
+  change_of(site, none).put("version", version).finish()
+}
+
+// Returns where a version says that it came from, by each of the fields that can.
+fn origin_in(version: Str) -> Text {
+  ["copied_from", "restored_from", "rollout"]
+    .filter(name => version.contains("\"{name}\":"))
+    .map(name => "{name} {json.parse(version).at(name).json()}")
+    .join(", ")
+}
+
+fn TestTenant.has_version(self, site: Str, version: Int, policy: Str, origin: Str = "") -> Bool {
+  shown = @admin.get("{site}/versions/{version}")
+  shown.json_at("policy") == policy and origin_in(shown.body) == origin
+}
+
+fn up_to_date(router: TestClient) -> TestClient {
+  router.with_header("if-none-match", router.get("/policy").header("etag"))
+}
+
+// The ticket's six cases, which go on in order.
+test "a site starts as a copy of another, and then each goes its own way" {
+  with_server(() => {
+    staff = log_in("owner")
+    ann = add_tenant(staff, "ann", 10_000)
+    amy = TestTenant { ..ann, admin: add_admin(staff, ann.path, "amy") }.with_key("k")
+    (oslo, lima, sites) = (ann.add_site("Oslo"), ann.add_site("Lima"), "{ann.path}/sites")
+    for policy in [q(100), p_with_backup(600)] { _ = ann.publish(oslo, policy) }
+    at_oslo = up_to_date(ann.add_router(oslo))
+
+    // A copy has the current policy, but no keys and no history.
+    first = amy.copy_site("Bergen", oslo)
+    bergen = ann.added(first, 1, 600)
+    (history, from_oslo) =
+      (ann.admin.get("{bergen}/versions"), "copied_from {copied_from(oslo, 2)}")
+    expect ann.admin.get("{bergen}/keys").int_at("items.size") == 0
+    expect history.int_at("items.size") == 1 and origin_in(history.json_at("items.0")) == from_oslo
+    expect history.text_at("items.0.published_by") == account_id("amy")
+    expect ann.has_version(bergen, 1, p_with_backup(600), from_oslo)
+    router = ann.add_router(bergen)
+    expect router.get("/policy").body
+      == change_of(bergen, none).put("version", 1).raw("policy", p_with_backup(600)).finish()
+    expect at_oslo.get("/policy").status() == 304
+
+    // A change to the original reaches neither the copy nor a repeat of its request.
+    at_bergen = up_to_date(router)
+    expect ann.publish(oslo, q(50)).status() == 201 and at_bergen.get("/policy").status() == 304
+    kill()
+    start([])
+    repeat = amy.copy_site("Bergen", oslo)
+    expect repeat.status() == 201 and repeat.body == first.body
+    expect ann.admin.get(sites).int_at("items.size") == 3
+
+    // Only version 1 says that it was copied, even once it's restored.
+    expect origin_in(ann.publish(bergen, q(20)).body) == ""
+    expect origin_in(ann.roll_back(bergen, 1).body) == "restored_from 1"
+    expect ann.has_version(bergen, 3, p_with_backup(600), "restored_from 1")
+    expect ann.has_version(bergen, 1, p_with_backup(600), from_oslo)
+    expect ann.admin.get(oslo).int_at("version") == 3 and ann.has_version(oslo, 3, q(50))
+
+    // A copy of what a rollout made is no part of that rollout.
+    expect has_changes(ann.roll_out([to_kbps(bergen, 300)]), 350, [made(bergen, 4, 300)])
+    bodo = ann.added(ann.copy_site("Bodo", bergen), 1, 300)
+    expect ann.has_version(bodo, 1, p_with_backup(300), "copied_from {copied_from(bergen, 4)}")
+    expect ann.undo(1).status() == 201
+    expect ann.has_version(bergen, 5, p_with_backup(600), "restored_from 3, rollout 2")
+    expect ann.add_router(bodo).get("/policy").json_at("policy") == p_with_backup(300)
+
+    // The name is checked before the site to copy.
+    expect refusal_in(ann.copy_site("Rome", lima)) == "409 no_policy copy_from"
+    expect refusal_in(ann.post_site("Rome", "0")) == "404 copy_from"
+    expect refusal_in(ann.post_site("Rome", `"Oslo"`)) == "400 copy_from"
+    expect refusal_in(ann.copy_site("Bergen", oslo)) == "409 name_taken"
+    expect refusal_in(ann.post_site("Bergen", "0")) == "409 name_taken"
+    expect ann.admin.get(sites).int_at("items.size") == 4
+
+    rome = ann.added(ann.post_site("Rome", "null"), 0, 0)
+    expect ann.admin.get("{rome}/versions").int_at("items.size") == 0
+  })
+}
+
+test "a copy has to fit the contract, and one that's refused uses up no name and no key" {
+  with_network(net => {
+    Network { staff, acme, oslo, rome, .. } = net
+    expect set_contract(staff, acme, 1399).status() == 204
+    (before, keyed) = (net.state(), acme.with_key("k"))
+    expect refusal_in(keyed.copy_site("Bergen", rome)) == "409 over_contract"
+    expect refusal_in(keyed.copy_site("Oslo", rome)) == "409 name_taken"
+    expect net.state() == before
+
+    expect set_contract(staff, acme, 1400).status() == 204
+    _ = acme.added(keyed.copy_site("Bergen", rome), 1, 400)
+    expect refusal_in(keyed.copy_site("Bergen", oslo)) == "409 key_reused"
+    expect acme.admin.get(acme.path).int_at("reserved_kbps") == 1400
+  })
+}
+
+test "only the id of one of the tenant's own sites can be copied" {
+  with_network(net => {
+    Network { staff, acme, oslo, .. } = net
+    bolt = add_tenant(staff, "bolt", 1)
+    others = [bolt.set_up_site("Bonn", 0).0, bolt.add_site("Kiel")].map(site => "{id_in(site)}")
+    before = net.state()
+    for id in others + ["-1", "{Int.max_value()}"] {
+      refused = acme.post_site("Bergen", id)
+      expect refused.status() == 404 and refused.body == acme.post_site("Bergen", "0").body
+    }
+
+    for malformed in ["1.5", "true", "[1]", "\{\}", "\"{id_in(oslo)}\"", "9223372036854775808"] {
+      expect refusal_in(acme.post_site("Oslo", malformed)) == "400 copy_from"
+    }
+
+    expect net.state() == before
+  })
+}
+
+test "a copy keeps names that were saved with an invisible character, and may reserve nothing" {
+  with_network(net => {
+    expect outcome_of_publishing("Lima", p(0).replace("voice", "voice\u{200b}")) == "saved"
+    bergen = net.acme.added(net.acme.copy_site("Bergen", net.lima), 1, 0)
+    expect net.acme.add_router(bergen).get("/policy").text_at("policy.markings.0.class")
+      == "voice\u{200b}"
+  })
+}
+
 // ## Writes that don't come from the server
 
 // Returns why the database refused this statement, or "saved".

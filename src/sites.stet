@@ -9,8 +9,9 @@ import server/row
 import server/row_ids { Id }
 import server/verbs { Verbs }
 import ./access { Admin, Sites }
-import ./allocation
+import ./allocation { Allocation }
 import ./units { Name }
+import ./versions { Original }
 
 pub fn add_routes(edit router: http.Router<Text>) {
   router.change("POST /tenants/:tenant/sites", add_site)
@@ -29,12 +30,29 @@ data Site is Row {
 Site is Json { skip created_at }  // It only orders the list.
 Site is row_ids.Searchable { skip created_at }
 
-data NewSite is Json { name: Name }
+data NewSite is Json { name: Name, copy_from: Int? }
 
 fn add_site(admin: Admin, edit tx: Tx, new: NewSite) -> Created<Site> {
   id = units.new_id()
-  _ = allocation.update_sites(edit tx, admin, current => current.add_site(id, new.name))
+  saved = allocation.update_sites(edit tx, admin, current => current.add_site(id, new.name))
+
+  // If the copy is refused, the transaction is rolled back, and the new site goes with it.
+  if new.copy_from is some(original) {
+    versions.publish_copy(edit tx, admin, id, current_version(saved, original))
+  }
+
   Created(row.required(tx.find<Site>(admin.sites(), id)))
+}
+
+// Returns the version that copying this site would take.
+fn current_version(current: Allocation, site_id: Int) -> Original {
+  site = current.sites.get(site_id)
+    else fail error.with_field(error.not_found("the tenant has no such site"), "copy_from")
+  if site.version == 0 {
+    fail error.with_field(error.conflict("the site has no policy", code: "no_policy"), "copy_from")
+  }
+
+  Original { site_id, version: site.version }
 }
 
 fn list_sites(admin: Admin, edit tx: Tx, paging: owned.Wanted<100>) -> Page<Site> {

@@ -22,11 +22,16 @@ pub fn add_routes(edit router: http.Router<Text>) {
 
 // ## Publishing
 
+// The version of another site that a copy started from.
+pub data Original { site_id: Int, version: Int }
+pub Original is Json { is_saved = true }
+
 data Summary is Json, Row {
   id: Id<Versions>,
   version: Int,
   expedited_kbps: Int,
   restored_from: Int?,
+  copied_from: json.AsText<Original>?,
   rollout: Int?,
   published_by: Text,
   published_at: Moment,
@@ -34,9 +39,10 @@ data Summary is Json, Row {
 
 fn publish_draft(admin: Admin, edit tx: Tx, site: Int, draft: Draft) -> Created<Summary> {
   // It publishes what the tenant wrote, once, at the site that they named.
-  claim before publish(_, _, at, content, restored_from) {
+  claim before publish(_, _, at, content, restored_from, copied_from) {
     at == site
       and restored_from is none
+      and copied_from is none
       and content.expedited_kbps == draft.expedited_kbps
       and content.markings == draft.markings
       and content.queues == draft.queues
@@ -62,9 +68,10 @@ data Rollback is Json { version: Int }
 // The earlier content has to fit the contract as it is today, like any other new version.
 fn roll_back(admin: Admin, edit tx: Tx, site: Int, to: Rollback) -> Created<Summary> {
   // It publishes the content that it read from that version of the same site, once.
-  claim before publish(_, _, at, content, restored_from) {
+  claim before publish(_, _, at, content, restored_from, copied_from) {
     at == site
       and restored_from == to.version
+      and copied_from is none
       and last find_version(_, _, site, to.version) returned found
       and content == found.policy.value
   }
@@ -75,6 +82,12 @@ fn roll_back(admin: Admin, edit tx: Tx, site: Int, to: Rollback) -> Created<Summ
   Created(publish(edit tx, admin, site, earlier.policy.value, restored_from: to.version))
 }
 
+// The copy has to fit the contract beside its original, which keeps its own reservation.
+pub fn publish_copy(edit tx: Tx, admin: Admin, site: Int, original: Original) {
+  found = find_version(edit tx, admin, original.site_id, original.version)
+  _ = publish(edit tx, admin, site, found.policy.value, copied_from: original)
+}
+
 // Makes `content` the site's current policy, under its next version number.
 fn publish(
   edit tx: Tx,
@@ -82,6 +95,7 @@ fn publish(
   site: Int,
   content: Policy,
   restored_from: Int? = none,
+  copied_from: Original? = none,
 ) -> Summary {
   // What's saved is this content, with the number and the bandwidth that its site was just given.
   claim before add_version(_, _, new) {
@@ -112,15 +126,30 @@ fn publish(
   })
 
   version = saved.sites[site].version
-  add_version(edit tx, admin, NewVersion { site_id: site, version, policy: content, restored_from })
+  add_version(edit tx, admin, NewVersion {
+    site_id: site,
+    version,
+    policy: content,
+    restored_from,
+    copied_from,
+  })
 }
 
-data NewVersion { site_id: Int, version: Int, policy: Policy, restored_from: Int? }
+data NewVersion {
+  site_id: Int,
+  version: Int,
+  policy: Policy,
+  restored_from: Int?,
+  copied_from: Original?,
+}
 
 fn add_version(edit tx: Tx, admin: Admin, new: NewVersion) -> Summary {
   row.required(tx.execute_one<Summary>("""
-    insert into {admin.versions()} (site_id, version, policy, restored_from, published_by)
-    values ({new.site_id}, {new.version}, {json.AsText(new.policy)}, {new.restored_from}, {admin.account.id})
+    insert into {admin.versions()}
+      (site_id, version, policy, restored_from, copied_from, published_by)
+    values (
+      {new.site_id}, {new.version}, {json.AsText(new.policy)}, {new.restored_from},
+      {json.as_text(new.copied_from)}, {admin.account.id})
     returning *
     """))
 }
