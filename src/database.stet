@@ -296,5 +296,17 @@ pub Migrations is db.Schema {
     ).ignorable(),
     db.step("add_version_copied_from", "alter table policy_version add column copied_from jsonb")
       .ignorable(),
+    db_rules.on_insert(
+      "copy_matches_original",
+      "policy_version",
+      """
+        new.copied_from is null or (new.version = 1 and new.rollout is null and exists (
+          select 1 from policy_version original
+          where original.tenant_id = new.tenant_id and original.site_id <> new.site_id
+            and original.site_id = (new.copied_from ->> 'site_id')::bigint
+            and original.version = (new.copied_from ->> 'version')::bigint
+            and original.policy = new.policy))
+        """,
+    ).ignorable(),
   ]
 }

@@ -1677,14 +1677,21 @@ test "the database itself keeps a site with its tenant, and under its id" {
 }
 
 // Gives the site its next version as another program might, with all of its rows in step.
-fn outcome_of_publishing(site_name: Str, policy: Str, restored_from: Int? = none) -> Text {
+fn outcome_of_publishing(
+  site_name: Str,
+  policy: Str,
+  restored_from: Int? = none,
+  original: Text? = none,
+) -> Text {
   outcome_of("""
     with raised as (
       update site
       set version = version + 1, expedited_kbps = ({policy}::text::jsonb ->> 'expedited_kbps')::bigint
       where name = {site_name} returning *)
-    insert into policy_version (tenant_id, site_id, version, policy, restored_from, published_by)
-    select tenant_id, id, version, {policy}::text::jsonb, {restored_from}, 'psql' from raised
+    insert into policy_version
+      (tenant_id, site_id, version, policy, restored_from, copied_from, published_by)
+    select tenant_id, id, version, {policy}::text::jsonb, {restored_from}, {original}::text::jsonb, 'psql'
+    from raised
     """)
 }
 
@@ -1765,6 +1772,34 @@ test "the database itself refuses a rollback that isn't the earlier version's co
     }
 
     expect outcome_of_publishing("oslo", first, restored_from: 1) == "saved"
+  })
+}
+
+test "the database itself refuses a copy that isn't the policy which it names" {
+  with_network(net => {
+    Network { staff, acme, oslo, lima, .. } = net
+    bolt = add_tenant(staff, "bolt", 1)
+    (bonn, policy) = (bolt.add_site("Bonn"), p_with_backup(0))
+    expect acme.publish(oslo, policy).status() == 201 and bolt.publish(bonn, policy).status() == 201
+
+    reordered = p(0).replace(`[{"class"`, `[{"class":"backup","dscp":8},{"class"`)
+    flawed: [(Str, Text, Text)] = [
+      ("Lima", p_with_backup(1), copied_from(oslo, 2)),
+      ("Lima", reordered, copied_from(oslo, 2)),
+      ("Lima", policy, copied_from(oslo, 1)),
+      ("Lima", policy, copied_from(oslo, 3)),
+      ("Lima", policy, copied_from(bonn, 1)),
+      ("Lima", policy, copied_from(lima, 1)),
+      ("Lima", policy, "\{\}"),
+      ("Rome", policy, copied_from(oslo, 2)),
+    ]
+
+    for (name, content, original) in flawed {
+      expect outcome_of_publishing(name, content, original: original)
+        .contains("copy_matches_original")
+    }
+
+    expect outcome_of_publishing("Lima", policy, original: copied_from(oslo, 2)) == "saved"
   })
 }
 
