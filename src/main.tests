@@ -1615,6 +1615,54 @@ test "a copy keeps names that were saved with an invisible character, and may re
   })
 }
 
+test "whatever fails, a copy is added with its policy or not at all, and a retry adds nothing" {
+  set_time_limit(10m)
+  with_network(net => {
+    expect set_contract(net.staff, net.acme, 2000).status() == 204
+    (before, keyed) = (rows_in_brief(), net.acme.with_key("k"))
+    after = "1:600:1 1:400:1 0:0:0 1:400:1, 0"
+
+    reply = simulate(() => keyed.copy_site("Bergen", net.rome))
+    left = rows_in_brief()
+    expect left == after or (left == before and reply.end is not :status(201))
+    _ = net.acme.added(keyed.copy_site("Bergen", net.rome), 1, 400)
+    expect rows_in_brief() == after
+  })
+}
+
+test "copies that race for the last of the contract, or for one name, add only one site" {
+  has_one_name = each(false, true)
+  with_network(net => {
+    Network { staff, acme, rome, .. } = net
+    expect set_contract(staff, acme, if has_one_name { 9000 } else { 1799 }).status() == 204
+    outcomes = tasks.map_index(4, at => {
+      refusal_in(acme.copy_site(if has_one_name { "Bergen" } else { "Bergen {at}" }, rome))
+    })
+
+    refusal = if has_one_name { "409 name_taken" } else { "409 over_contract" }
+    expect outcomes.sorted() == ["201", refusal, refusal, refusal]
+    expect rows_in_brief() == "1:600:1 1:400:1 0:0:0 1:400:1, 0"
+  })
+}
+
+test "a copy that waits for a change to its original takes the new policy" {
+  with_network(net => {
+    Network { acme, oslo, .. } = net
+    while_locked("Oslo", 10s, () => {
+      (_, reply) = tasks.all(
+        () => acme.publish(oslo, q(50)),
+        () => {
+          wait(1s)
+          acme.copy_site("Bergen", oslo)
+        },
+      )
+
+      bergen = acme.added(reply, 1, 50)
+      expect acme.has_version(bergen, 1, q(50), "copied_from {copied_from(oslo, 2)}")
+    })
+  })
+}
+
 // ## Writes that don't come from the server
 
 // Returns why the database refused this statement, or "saved".
@@ -2223,7 +2271,11 @@ test "slow uploads of rollouts don't hold up a tenant's other writes" {
 type Level = Int where 0 <= it <= 4
 type SiteIndex = Int where 0 <= it <= 2
 
-// A rollout is at the tenant of the step's site, and an undo counts back from its newest rollout.
+// A place among the first three sites and the copies so far, which wraps around.
+type AnySite = Int where 0 <= it <= 5
+
+// A rollout or a copy is at the tenant of the step's site. An undo counts back from that tenant's
+// newest rollout.
 type Change =
   | publish(Level)
   | roll_back(Level)
@@ -2232,12 +2284,13 @@ type Change =
   | restart
   | roll_out(Items, Bool)
   | undo(SiteIndex, Bool)
+  | copy_site(AnySite)
 
 type Wish = policy(Level) | restore(Level) | bandwidth(Level)
 type Guard = unguarded | current | behind
 data Item { site: SiteIndex, wish: Wish, guard: Guard = :unguarded }
 type Items = List<Item> where it.size <= 3
-data Step { site: SiteIndex, change: Change }
+data Step { site: AnySite, change: Change }
 type Steps = List<Step> where it.size <= 24
 
 // The model is the spec's words: a contract for each tenant, and for each site the list of all that
@@ -2366,6 +2419,38 @@ fn check_rollout(
   versions
 }
 
+// Asks a tenant for a copy of this site, and returns it unless it has to be refused.
+fn check_copy(
+  tenants: [TestTenant],
+  at: Int,
+  name: Str,
+  original: ModelSite,
+  unreserved: Int,
+) -> ModelSite? {
+  tenant = tenants[at]
+  reply = tenant.copy_site(name, original.path)
+  current = original.history.last()
+  if original.tenant != at {
+    expect refusal_in(reply) == "404 copy_from"
+  } else if current is none {
+    expect refusal_in(reply) == "409 no_policy copy_from"
+  } else if current is some(first) and first.kbps <= unreserved {
+    path = tenant.added(reply, 1, first.kbps)
+    origin = "copied_from {copied_from(original.path, original.history.size)}"
+    expect tenant.has_version(path, 1, first.body, origin)
+    return ModelSite {
+      tenant: at,
+      path,
+      key: post_key(tenant.admin, path, "edge"),
+      history: [first],
+    }
+  } else {
+    expect refusal_in(reply) == "409 over_contract"
+  }
+
+  none
+}
+
 fn check_against_model(steps: [Step]) {
   staff = log_in("owner")
   tenants = [add_tenant(staff, "acme", 4), add_tenant(staff, "bolt", 4)]
@@ -2376,7 +2461,8 @@ fn check_against_model(steps: [Step]) {
   })
 
   for number, step in steps {
-    site = sites[step.site]
+    place = step.site % sites.size
+    site = sites[place]
     tenant = tenants[site.tenant]
     reserved =
       sites.filter(other => other.tenant == site.tenant).sum(own => own.history.last()?.kbps else 0)
@@ -2393,18 +2479,26 @@ fn check_against_model(steps: [Step]) {
         reply = tenant.undo(undone, json.object().put("dry_run", dry_run))
         attempt = (reply, model_undo(sites, rollouts[site.tenant].get(undone - 1)), dry_run)
       }
+      :copy_site(from) => {
+        unreserved = contracts[site.tenant] - reserved
+        added =
+          check_copy(tenants, site.tenant, "copy {number}", sites[from % sites.size], unreserved)
+        if added is some(new) { sites.push(new) }
+        expect tenant.admin.get("{tenant.path}/sites").int_at("items.size")
+          == sites.count(own => own.tenant == site.tenant)
+      }
       :publish(kbps) => {
         body = policy_json(kbps, dscp: number)
         fits = kbps <= available
         expect tenant.publish(site.path, body).status() == if fits { 201 } else { 409 }
-        if fits { sites[step.site].history.push(Published { kbps, body }) }
+        if fits { sites[place].history.push(Published { kbps, body }) }
       }
       :roll_back(version) => {
         status = tenant.roll_back(site.path, version).status()
         if site.history.get(version - 1) is some(earlier) {
           fits = earlier.kbps <= available
           expect status == if fits { 201 } else { 409 }
-          if fits { sites[step.site].history.push(earlier) }
+          if fits { sites[place].history.push(earlier) }
         } else {
           expect status == 404
         }
@@ -2415,7 +2509,7 @@ fn check_against_model(steps: [Step]) {
         if fits { contracts[site.tenant] = kbps }
       }
       :replace_key => {
-        sites[step.site].key = post_key(tenant.admin, site.path, "edge")
+        sites[place].key = post_key(tenant.admin, site.path, "edge")
         expect tenant.admin.delete("{site.path}/keys/{site.key.text_at("id")}").status() == 204
         expect router_with(site.key).get("/policy").status() == 401
       }
@@ -2477,9 +2571,30 @@ test "the server agrees with the model on each pair of changes, and on undoing t
   with_server(() => check_against_model(changes.map(change => Step { site: 0, change })))
 }
 
+// Random copies are mostly of a site with no policy, so here each is of one with a history.
+test "the server agrees with the model on copies of copies, and on later changes to each" {
+  changes: List<(AnySite, Change)> = [
+    (0, :publish(2)),
+    (0, :publish(1)),
+    (0, :copy_site(0)),
+    (2, :copy_site(0)),
+    (0, :copy_site(1)),
+    (3, :publish(0)),
+    (0, :copy_site(3)),
+    (0, :roll_back(1)),
+    (3, :roll_back(1)),
+    (0, :copy_site(0)),
+    (0, :copy_site(3)),
+    (0, :copy_site(4)),
+    (0, :restart),
+  ]
+
+  with_server(() => check_against_model(changes.map(((site, change)) => Step { site, change })))
+}
+
 fn set_up_customer(name: Str) -> Customer {
   staff = log_in("owner")
-  tenant = add_tenant(staff, name, 3)
+  tenant = add_tenant(staff, name, 4)
   leaving = staff.post("{tenant.path}/admins", named("{name}-leaver"))
   leaver = accept(leaving)
   mistake = staff.post("{tenant.path}/admins", named("{name}-typo"))
@@ -2494,12 +2609,16 @@ fn set_up_customer(name: Str) -> Customer {
   _ = tenant.roll_out([to_policy(site, p(2).replace("voice", "{name} voice"), if_version: 3)])
   _ = tenant.undo(1, commented("{name} undo"))
   _ = tenant.roll_out([to_kbps(site, 1)], commented("{name} cut"))
+  _ = tenant.copy_site("{name} three", site)
   for list in ["{tenant.path}/sites", "{tenant.path}/rollouts", "{site}/versions"] {
     _ = tenant.admin.get("{list}?after={tenant.admin.get("{list}?limit=1").text_at("next")}")
   }
 
   router = router_with(post_key(tenant.admin, site, "{name} edge"))
   _ = post_key(tenant.admin, site, "{name} spare")
+
+  // The access test logs in as the owner over 20 times, which ends the owner's first session.
+  remover = accept(staff.post("/staff", named("{name}-remover")))
   Customer {
     people: [tenant.admin, router],
     staff: [staff],
@@ -2511,7 +2630,7 @@ fn set_up_customer(name: Str) -> Customer {
       "POST /tenants/:tenant/admins",
     ],
     refused: [(router, "/* except /policy /login /join /healthz")],
-    leavers: [(leaver, staff.new_request("DELETE", "/accounts/{leaving.text_at("id")}", ""))],
+    leavers: [(leaver, remover.new_request("DELETE", "/accounts/{leaving.text_at("id")}", ""))],
   }
 }
 
@@ -2558,6 +2677,7 @@ test "no reply to a tenant depends on another tenant's sites, policies, rollouts
       expect acme.publish(site, policy_json(0)).status() == 404
       expect acme.roll_back(site, 1).status() == 404
       expect post_key(acme.admin, site, "edge").status() == 404
+      expect TestTenant { ..tenant, admin: acme.admin }.copy_site("oslo 2", site).status() == 404
       for change in [to_version(site, 1), to_kbps(site, 0, if_version: 1)] {
         expect TestTenant { ..tenant, admin: acme.admin }.roll_out([change]).status() == 404
       }
