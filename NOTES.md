@@ -34,7 +34,7 @@
 - Only this server publishes policies, and no other program may write to its tables.
 - Versions count from 1 at each site. Until the first, the site shows version 0, reserves nothing, and its routers get 404 `no_policy`.
 - A version's `published_at` is when it was saved, by the database's clock. A rollout's versions all have the rollout's.
-- `/healthz` says that the server is up, even while its database isn't. It ignores a body of up to 1 MiB, since the library gives it the server's largest limit.
+- `/healthz` says that the server is up, even while its database isn't.
 - Every publish or rollback makes a new version, even if the content is the same as the current one's.
 - A rollback has to fit the contract as it is now.
 - A copy reserves its bandwidth on top of the other site's, so it has to fit the contract too. Otherwise it gets 409 `over_contract` with no `field`, as a publish does.

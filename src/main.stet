@@ -68,20 +68,14 @@ spec fn is_own_site(device: Str) -> Bool {
 }
 
 fn add_routes(edit router: http.Router<Text>) {
-  // The server's limit is a rollout's, and it's lowered for the rest. A route that raised its own
-  // would read its body only once it had its turn, so a slow upload would hold up the whole tenant.
-  rollouts.add_large_route(edit router)
-  router.with(http.Options { max_body: 65_536 }, group => {
-    accounts.add_routes(edit group)
-    tenants.add_routes(edit group)
-    admins.add_routes(edit group)
-    sites.add_routes(edit group)
-    versions.add_routes(edit group)
-    rollouts.add_routes(edit group)
-    router_keys.add_routes(edit group)
-    fetch.add_routes(edit group)
-  })
-
+  accounts.add_routes(edit router)
+  tenants.add_routes(edit router)
+  admins.add_routes(edit router)
+  sites.add_routes(edit router)
+  versions.add_routes(edit router)
+  rollouts.add_routes(edit router)
+  router_keys.add_routes(edit router)
+  fetch.add_routes(edit router)
   router.health("/healthz", () => true)
 }
 
@@ -89,7 +83,7 @@ fn main() {
   system.private_file_modes()
   host = settings.host("HOST") else "127.0.0.1"
   port = settings.port("PORT") else 8080
-  http_config = http.Config { max_body: rollouts.max_body, staff_role: access.staff_role }
+  http_config = http.Config { max_body: 65_536, staff_role: access.staff_role }
 
   // Check the settings first, since a migration can't be undone.
   http_config.validate(host)

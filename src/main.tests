@@ -2042,6 +2042,18 @@ test "while the database is down, a router is told to try again" {
   })
 }
 
+test "the health check refuses a body of over 64 KiB, and doesn't depend on the database" {
+  with_server(() => {
+    owner = log_in("owner")
+    set_peer("sql", :down)
+    for client in [anonymous(), owner] {
+      for (size, status) in [(0, 200), (65_536, 200), (65_537, 413), (1_048_576, 413)] {
+        expect client.call("GET", "/healthz", " ".repeat(size)).status() == status
+      }
+    }
+  })
+}
+
 // ## A tenant whose writes are held up
 
 // Runs `scene` while another program keeps every site of this name locked for `span`.
@@ -2190,17 +2202,38 @@ test "a write that gets no turn is refused as busy, and isn't done later" {
   })
 }
 
+test "a rollout waits in the same line as other writes, unless it's too large" {
+  with_network(net => {
+    Network { acme, oslo, rome, .. } = net
+    body = json.object().raw_list("changes", [to_kbps(rome, 1)]).finish()
+    rollouts = "{acme.path}/rollouts"
+    while_locked("Oslo", 29s, () => behind_a_backlog(acme, oslo, () => {
+      expect acme.admin.post(rollouts, padded(body, 1_048_577)).status() == 413
+      expect refusal_in(acme.admin.post(rollouts, padded(body, each(1_000, 100_000)))) == "503 busy"
+    }))
+
+    expect is_rollout(acme.admin.post(rollouts, body), 1)
+  })
+}
+
 test "an admin who is removed while their write waits for a turn changes nothing" {
+  is_a_rollout = each(false, true)
   with_server(() => {
     staff = log_in("owner")
     acme = add_tenant(staff, "acme", 500)
     (oslo, rome) = (acme.add_site("oslo"), acme.add_site("rome"))
     invitation = staff.post("{acme.path}/admins", named("cy"))
-    leaver = accept(invitation)
+    leaver = TestTenant { ..acme, admin: accept(invitation) }
     while_locked("oslo", 20s, () => behind_a_backlog(acme, oslo, () => {
       _ = tasks.all(
         () => {
-          expect leaver.post("{rome}/versions", policy_json(1)).status() == 401
+          reply = if is_a_rollout {
+            leaver.roll_out([to_policy(rome, p(1))])
+          } else {
+            leaver.publish(rome, policy_json(1))
+          }
+
+          expect reply.status() == 401
         },
         () => {
           wait(1s)

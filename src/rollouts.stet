@@ -12,21 +12,21 @@ import server/verbs { Verbs }
 import ./access { Admin }
 import ./allocation { Allocation }
 import ./changes { Asked, Change, Restorable }
+import ./turns
 import ./units { Comment, Kbps }
 
-pub const max_body = 1 << 20
+const max_body = 1 << 20
 const max_policy_bytes = 65_536
 
 // Postgres takes about 13 s to check 1,000 of the largest policies, and that may follow a wait.
-const patient = http.Options { time_limit: 2m }
-
-// This route's body may be as large as `max_body`.
-pub fn add_large_route(edit router: http.Router<Text>) {
-  router.with(patient, group => group.change("POST /tenants/:tenant/rollouts", publish_rollout))
-}
+const time_limit = 2m
 
 pub fn add_routes(edit router: http.Router<Text>) {
-  router.with(patient, group => {
+  router.with(http.Options { time_limit, max_body }, group => {
+    turns.add_large_change(edit group, "POST /tenants/:tenant/rollouts", publish_rollout)
+  })
+
+  router.with(http.Options { time_limit }, group => {
     group.change("POST /tenants/:tenant/rollouts/:number/undo", undo_rollout)
   })
 

@@ -1,9 +1,16 @@
 // A tenant's writes wait for its lock, and each holds a database connection while it does. So they
 // line up here first, where waiting takes nothing that other tenants need.
 import error
-import server/http { Arrived, OrderSteps, Response }
+import json
+import type_parts
+import server/db { Tx }
+import server/http { Arrived, Input, OrderSteps, Response, SignedIn }
+import server/marks
+import server/repeats
+import server/row_ids { Searchable }
 import server/slots
-import ./access
+import server/verbs
+import ./access { Admin }
 
 // One has the lock, and the next is ready for it.
 const writes_at_once = 2
@@ -19,19 +26,74 @@ pub WritesTakeTurns is http.Order<Text> {
 
     // A client that's slow to send its body mustn't hold a turn meanwhile.
     arrived.read_body(steps, @max_body)
-    slots.run_when_free(line, () => writes_at_once, longest_wait, () => arrived.run(steps, route))
-      else fail error.with_retry_after(error.unavailable("no turn came", code: "busy"), 5s)
+    in_turn(line, () => arrived.run(steps, route))
   }
 }
 
-// Only a signed-in write to a tenant has a line. The caller isn't admitted yet, so it goes by their
-// own tenant as well, and an outsider can neither lengthen another's line nor learn of it.
+fn in_turn<E>(line: Str, write: fn() -> Response fails E) -> Response {
+  slots.run_when_free(line, () => writes_at_once, longest_wait, write)
+    else fail error.with_retry_after(error.unavailable("no turn came", code: "busy"), 5s)
+}
+
+// Only a signed-in write to a tenant has a line.
 fn line_for(edit arrived: Arrived<Text>, route: http.Match) -> Text? {
-  if not route.writes { return none }
+  if not route.writes or arrived.pattern(route) == large_path { return none }
   (_, spelled) = try arrived.values(route).first_where(((name, _)) => name == "tenant")
   tenant = try spelled.to_int()
-  match access.employer_of(try arrived.caller()) {
+  line_of(try arrived.caller(), tenant)
+}
+
+// The caller isn't admitted yet, so a line goes by their own tenant as well, and an outsider can
+// neither lengthen another's line nor learn of it.
+fn line_of(caller: Str, tenant: Int) -> Text {
+  match access.employer_of(caller) {
     some(employer) => "admins of {employer} to {tenant}"
     none => "staff to {tenant}"
   }
+}
+
+// ## The route whose body is over the server's limit
+// The library only reads such a body inside its route, so that takes its own turn afterwards. The
+// server's limit can't be raised instead, since the health check has that and no other.
+
+const large_path = "/tenants/:tenant/rollouts"
+
+// Adds the route as `router.change` would, with the turn between its body and its transaction.
+pub fn add_large_change<A: record of Input, R: Searchable + verbs.Outcome of db.Recorded>(
+  edit router: http.Router<Text>,
+  route: LargeRoute<A>,
+  handler: pure fn(Admin, edit Tx, ..A) -> R fails error.Error | json.Error allowing marks.InTx,
+) {
+  from handler
+  require route.planned.text() == "POST {large_path}"  // Any other would wait for two turns.
+
+  key_use = router.use_of_keys<R>(:optional)
+  router.writes(route.planned, call => {
+    in_turn(line_of(call.by.id, call.sent().read<Int>("tenant")), () => {
+      key = repeats.key_sent(call, key_use)
+      verbs.change_once<http.Router<Text>, Admin, A, R>(call, key, key_use, (admin, tx) => {
+        handler(admin, edit tx, ..call.inputs<A>())
+      })
+    })
+  })
+}
+
+type Planned = http.Planned<http.Writes, SignedIn<Text>>
+
+// Its method and path, which are checked against its handler's inputs when the program is built.
+pub type LargeRoute<A> { planned: read Planned }
+
+pub LargeRoute<A: record of Input> is FromLiteral<()> {
+  fn plan(pieces: [Str], _known: [type_parts.Nothing?]) -> Planned fails type_parts.Refused {
+    var for_admin = http.Takes.new()
+    for_admin.add<Int>("tenant")
+    http.plan<http.Writes, Text, SignedIn<Text>>(
+      pieces[0],
+      Admin.checks,
+      http.taken_by<A>,
+      for_admin,
+    )
+  }
+
+  fn fill(planned: Planned, .._holes: ()) -> LargeRoute<A> { LargeRoute { planned } }
 }
