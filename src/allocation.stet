@@ -120,6 +120,7 @@ pub fn Allocation.add_site(edit self, id: Int, name: Str) {
       and not (old @sites).has(id)
       and every _, site in old @sites { site.name != name })
   claim if succeeds { @sites.get(id) is some(added) and added.name == name }
+  claim every other: Int { other == id or @sites.get(other) == (old @sites).get(other) }
 
   if @sites.any((_, site) => site.name == name) {
     fail error.conflict("another site has that name", code: "name_taken")

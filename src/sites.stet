@@ -33,6 +33,21 @@ Site is row_ids.Searchable { skip created_at }
 data NewSite is Json { name: Name, copy_from: Int? }
 
 fn add_site(admin: Admin, edit tx: Tx, new: NewSite) -> Created<Site> {
+  // A copy goes to the site that was just added, and is of the current version of the tenant's
+  // site that was named.
+  claim before versions.publish_copy(_, _, at, original) {
+    new.copy_from == original.site_id
+      and Allocation.add_site(_, at, _) returned _
+      and last allocation.update_sites returned saved
+      and saved.sites.get(original.site_id) is some(from)
+      and from.version == original.version
+  }
+
+  claim if new.copy_from is none { versions.publish_copy never called }
+  claim if succeeds and new.copy_from is not none {
+    versions.publish_copy returned _ and versions.publish_copy.calls.size == 1
+  }
+
   id = units.new_id()
   saved = allocation.update_sites(edit tx, admin, current => current.add_site(id, new.name))
 
@@ -46,6 +61,11 @@ fn add_site(admin: Admin, edit tx: Tx, new: NewSite) -> Created<Site> {
 
 // Returns the version that copying this site would take.
 fn current_version(current: Allocation, site_id: Int) -> Original {
+  claim succeeds == (current.sites.get(site_id) is some(site) and site.version > 0)
+  claim if succeeds {
+    result.site_id == site_id and result.version == current.sites[site_id].version
+  }
+
   site = current.sites.get(site_id)
     else fail error.with_field(error.not_found("the tenant has no such site"), "copy_from")
   if site.version == 0 {

@@ -84,6 +84,17 @@ fn roll_back(admin: Admin, edit tx: Tx, site: Int, to: Rollback) -> Created<Summ
 
 // The copy has to fit the contract beside its original, which keeps its own reservation.
 pub fn publish_copy(edit tx: Tx, admin: Admin, site: Int, original: Original) {
+  // It publishes the content that it read from the version which `copied_from` names, once.
+  claim before publish(_, _, at, content, restored_from, copied_from) {
+    at == site
+      and restored_from is none
+      and copied_from == original
+      and last find_version(_, _, original.site_id, original.version) returned found
+      and content == found.policy.value
+  }
+
+  claim if succeeds { publish returned _ and publish.calls.size == 1 }
+
   found = find_version(edit tx, admin, original.site_id, original.version)
   _ = publish(edit tx, admin, site, found.policy.value, copied_from: original)
 }
@@ -102,6 +113,7 @@ fn publish(
     new.site_id == site
       and new.policy == content
       and new.restored_from == restored_from
+      and new.copied_from == copied_from
       and last allocation.update_sites returned saved
       and saved.sites.get(site) is some(current)
       and new.version == current.version
@@ -120,6 +132,11 @@ fn publish(
       current.sites.get(site) is some(reserved)
         and reserved.expedited_kbps == content.expedited_kbps
         and reserved.version == (old current).sites[site].version + 1
+    }
+
+    // No other site changes, so neither does a copy's original.
+    claim every other: Int {
+      other == site or current.sites.get(other) == (old current).sites.get(other)
     }
 
     current.publish(site, content.expedited_kbps)
