@@ -296,16 +296,19 @@ pub Migrations is db.Schema {
     ).ignorable(),
     db.step("add_version_copied_from", "alter table policy_version add column copied_from jsonb")
       .ignorable(),
+    // This reads the copy's policy from its row. Naming `new.policy` would have each new version's
+    // written out as text, copy or not, which nearly doubles the time of the largest rollout.
     db_rules.on_insert(
       "copy_matches_original",
       "policy_version",
       """
         new.copied_from is null or (new.version = 1 and new.rollout is null and exists (
-          select 1 from policy_version original
-          where original.tenant_id = new.tenant_id and original.site_id <> new.site_id
+          select 1 from policy_version own, policy_version original
+          where own.id = new.id
+            and original.tenant_id = new.tenant_id and original.site_id <> new.site_id
             and original.site_id = (new.copied_from ->> 'site_id')::bigint
             and original.version = (new.copied_from ->> 'version')::bigint
-            and original.policy = new.policy))
+            and original.policy = own.policy))
         """,
     ).ignorable(),
   ]
