@@ -234,6 +234,48 @@ def check_largest_rollouts(staff):
     assert ok("GET", f"{history}/3", admin)["policy"] == largest
 
 
+def check_site_copy_races(staff):
+    """One server keeps publishing at a site while the other copies it. Version n has n markings."""
+    tenant, admin = add_tenant(staff, "twin", 1000)
+    site = add_site(tenant, admin, "original")
+    site_id = ok("GET", site, admin)["id"]
+    ok("POST", f"{site}/versions", admin, policy(100))
+
+    def publish_more():
+        for version in range(2, 30):
+            ok("POST", f"{site}/versions", admin, policy(100, classes=version))
+
+    def add_copy(n):
+        return call("POST", f"{tenant}/sites", admin, {"name": f"copy {n}", "copy_from": site_id}, copy=1)
+
+    with ThreadPoolExecutor(1) as pool:
+        publishing, replies = pool.submit(publish_more), at_once(24, add_copy)
+    publishing.result()
+
+    assert sorted(status for status, _, _ in replies) == [201] * 9 + [409] * 15, replies
+    _, *added = ok("GET", f"{tenant}/sites", admin)["items"]
+    assert len(added) == 9 and ok("GET", tenant, admin)["reserved_kbps"] == 1000
+    for twin in added:
+        first = ok("GET", f"{tenant}/sites/{twin['id']}/versions/1", admin)
+        assert first["policy"] == policy(100, classes=first["copied_from"]["version"])
+
+
+def check_largest_site_copy(staff):
+    """A tenant's last site copies the largest policy, and takes the rest of the largest contract."""
+    tenant, admin = add_tenant(staff, "full", MAX_KBPS)
+    site_id = add_sites_by_sql(tenant, MAX_SITES - 1)[0]
+    largest = policy(MAX_KBPS // 2, classes=2120)
+    ok("POST", f"{tenant}/sites/{site_id}/versions", admin, largest)
+
+    began = time.monotonic()
+    added = ok("POST", f"{tenant}/sites", admin, {"name": "the last", "copy_from": site_id})
+    print(f"the largest copy took {time.monotonic() - began:.2f} s")
+    assert ok("GET", f"{tenant}/sites/{added['id']}/versions/1", admin)["policy"] == largest
+    for copy_from in (site_id, 0):
+        refusal = call("POST", f"{tenant}/sites", admin, {"name": "extra", "copy_from": copy_from})[1]
+        assert refusal["code"] == "too_many_sites"
+
+
 def check_replacing_owner(owner, successor):
     """The first copy has to learn of a removal at the second. The leaver has invited 1,000 admins."""
     tenant, admin = add_tenant(owner, "many", 1)
@@ -266,4 +308,6 @@ with ExitStack() as servers:
     check_rollout_races(owner)
     check_thousand_site_rollouts(owner)
     check_largest_rollouts(owner)
+    check_site_copy_races(owner)
+    check_largest_site_copy(owner)
     check_replacing_owner(owner, log_in("olga"))
