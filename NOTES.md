@@ -38,7 +38,7 @@
 - Every publish or rollback makes a new version, even if the content is the same as the current one's.
 - A rollback has to fit the contract as it is now.
 - A copy reserves its bandwidth on top of the other site's, so it has to fit the contract too. Otherwise it gets 409 `over_contract` with no `field`, as a publish does.
-- Another tenant's site in `copy_from` gets the same 404 as one that doesn't exist. So does a negative number, and one that doesn't fit in 64 bits gets 400.
+- Another tenant's site in `copy_from` gets the same 404 as one that doesn't exist. So does a negative number, but one that has a decimal point or doesn't fit in 64 bits gets 400.
 - A rollout's `comment` follows the rule for names, with 1 to 200 characters.
 - A policy of over 64 KiB gets its rollout a 413 before any 400. Spaces between its values, and escapes that JSON doesn't need, aren't counted.
 - In a rollout, a null `comment`, `if_version`, `policy`, `restore` or `expedited_kbps` counts as left out. A number that can't be a version is `stale` in `if_version`, and gets 404 in `restore`.

@@ -44,19 +44,33 @@ api /policy "$key" --etag-save etag
 api /policy "$key" --etag-compare etag -w '%{http_code}'
 ```
 
+### Starting a site as a copy
+
+A new site with `copy_from` starts at version 1, with the policy that the other site has at that moment. Going on from above:
+
+```sh
+oslo=${site##*/}
+bergen=$acme/sites/$(api "$acme/sites" "$ann" --json '{"name": "Bergen", "copy_from": '$oslo'}' | jq -r .id)
+api "$bergen/versions/1" "$ann"  # Oslo's policy, and "copied_from": {"site_id": …, "version": 1}
+```
+
+The other site's keys and history aren't copied, and a later change to either site leaves the other alone. The copy reserves bandwidth of its own, so Acme has now reserved 4000 kbps.
+
+A `copy_from` that isn't a whole number gets 400. After `name_taken` and `too_many_sites`, the request gets 404 if the tenant has no such site, 409 `no_policy` if that site has no policy yet, and then 409 `over_contract` if the copy wouldn't fit. A refused request adds no site.
+
 ### Changing many sites at once
 
 A rollout gives up to 1,000 sites their next versions at one instant, or changes nothing. Only the total afterwards has to fit the contract. Going on from above:
 
 ```sh
-oslo=${site##*/} rome=$(api "$acme/sites" "$ann" --json '{"name": "Rome"}' | jq -r .id)
+rome=$(api "$acme/sites" "$ann" --json '{"name": "Rome"}' | jq -r .id)
 api "$acme/sites/$rome/versions" "$ann" --json '{
-  "expedited_kbps": 8000, "markings": [], "queues": [{"name": "default", "weight": 100}]}'
+  "expedited_kbps": 6000, "markings": [], "queues": [{"name": "default", "weight": 100}]}'
 
 # The contract is full. Move 5000 kbps from Rome to Oslo, unless someone else has changed either.
 move='"comment": "Move to Oslo", "changes": [
   {"site_id": '$oslo', "if_version": 1, "expedited_kbps": 7000},
-  {"site_id": '$rome', "if_version": 1, "expedited_kbps": 3000}]'
+  {"site_id": '$rome', "if_version": 1, "expedited_kbps": 1000}]'
 api "$acme/rollouts" "$ann" --json "{$move, \"dry_run\": true}"  # 200, and nothing is saved
 api "$acme/rollouts" "$ann" --json "{$move}"                     # 201, with "number": 1
 
@@ -81,10 +95,10 @@ SITE stands for `/tenants/:tenant/sites/:site`. Everyone sends `Authorization: B
 | Who | Route | Body, or what it does |
 |-|-|-|
 | A router | `GET /policy` | Its site's `site_id`, `version` and `policy`. Takes `If-None-Match` |
-| A tenant's admin | `POST`, `GET /tenants/:tenant/sites` | `name` |
+| A tenant's admin | `POST`, `GET /tenants/:tenant/sites` | `name`, and optionally `copy_from`, as above |
 | | `GET SITE` | Its current `version` and `expedited_kbps` |
 | | `POST SITE/versions` | Publishes a policy, as above |
-| | `GET SITE/versions`, `GET SITE/versions/:version` | The history, newest first, and one version with its policy. One that a rollout made has its number in `rollout` |
+| | `GET SITE/versions`, `GET SITE/versions/:version` | The history, newest first, and one version with its policy. One that a rollout made has its number in `rollout`, and a copy's first has `copied_from` |
 | | `POST SITE/rollback` | `version` |
 | | `POST /tenants/:tenant/rollouts` | `changes`, and optionally `comment` and `dry_run`, as above |
 | | `POST /tenants/:tenant/rollouts/:number/undo` | Optionally `comment` and `dry_run` |
@@ -100,7 +114,7 @@ SITE stands for `/tenants/:tenant/sites/:site`. Everyone sends `Authorization: B
 | Any person | `POST /password`, `POST /logout` | `old_password`, `new_password`; none |
 | Anyone | `POST /join`, `POST /login`, `GET /healthz` | `code`, `password`; `name`, `password` |
 
-A list has `items`, and a `next` to pass as `?after=` if there are more. A refusal has an `error`, and often a `code`, such as `over_contract` or `below_reserved` (409) and `bad_weights` (400). To retry a publish, a rollback, a rollout or an undo safely, send an `Idempotency-Key` header.
+A list has `items`, and a `next` to pass as `?after=` if there are more. A refusal has an `error`, and often a `code`, such as `over_contract` or `below_reserved` (409) and `bad_weights` (400). To retry a new site, a publish, a rollback, a rollout or an undo safely, send an `Idempotency-Key` header.
 
 ## What's proved, and what isn't
 
@@ -108,10 +122,11 @@ A list has `items`, and a `next` to pass as `?after=` if there are more. A refus
 The proofs are about the server's own code. None of them sees what a SQL statement does, and the library's locking, loading, saving and caching are taken on trust. Each item says where its proof stops.
 
 - **The contract.** If a tenant's sites fit its contract, they still do after any change that the server makes to either. The check refuses a new reservation or contract only if it wouldn't fit, or the site isn't the tenant's. For a rollout, that's the total once all of its sites have changed. No admin's change alters the contract.
-- **Version numbers.** No change drops a site, lowers its version number, or alters what it reserves without raising that number. A new site has version 0 and reserves nothing. Publishing raises the number by one, and leaves the other sites and the contract alone.
+- **Version numbers.** No change drops a site, lowers its version number, or alters what it reserves without raising that number. A site is added with version 0 and reserves nothing, and a copy then publishes its first in the same transaction. Publishing raises the number by one, and leaves the other sites and the contract alone.
 - **Nothing goes around those two.** One function saves sites and contracts, and it saves just what passed those rules. Only seven others may write to the app's tables directly: they add a tenant, an admin, a version, a rollout with its versions, and an owner's place, and record who invited staff and that an admin has joined. That their statements do no more than that is only tested.
 - **Policies.** Every policy's weights sum to exactly 100. Publishing hands the insert just what the request said, once, with the number that its site was just given, and the site reserves that policy's bandwidth. The insert itself is only tested.
 - **Rollback.** It publishes, once and at the same site, the content that it got by looking up the version that was named, and records that version as `restored_from`. The lookup's statement is only tested.
+- **Copying.** A request with `copy_from` only succeeds after it has published once, at the site that it has just added. What it publishes is the content that it got by looking up the named site's current version among the tenant's own, and it records that site and version as `copied_from`. Adding the site and publishing there change no other site's version or bandwidth. A request without `copy_from` copies nothing. The lookup's statement, the insert, the refusals and their order, and that a refusal takes back the new site, are only tested.
 - **Rollouts.** In one save of the tenant's sites, each site that the request names gets its next version number and the bandwidth that was asked for, and no other site changes. That happens only if each had the version in its `if_version`. The changes are then handed to the inserts once, as the request wrote them. A dry run never reaches those, and asks for its transaction to be rolled back. The inserts, the lookup of a restored version's bandwidth, the reply, and that a change is refused only for the reasons above and in that order, are only tested.
 - **Undoing.** An undo is such a rollout, which requires each site to be still at the version that the undone one gave it, and restores the version before. Looking up the undone rollout is only tested.
 - **A router's fetch.** The site comes from the key alone. Every 200 or 304 follows a fresh lookup, in the database, of that site's current version. A 304 needs the router's ETag to match that version's, and a 200 has the cache's entry for that version's id, which is only ever filled from the row that's read for that id. That the statements find the newest version and the right row, and that the cache gives back what was put in, are only tested.
@@ -128,19 +143,22 @@ The proofs are about the server's own code. None of them sees what a SQL stateme
   - a new rollout has the tenant's next number, and as many versions as its `site_count`, each at a different site;
   - no rollout is changed or deleted, or given another version later;
   - at each site of the rollout that it undoes, an undo has the very next version, which restores the one before;
+  - a version with a `copied_from` is its site's first, is no part of a rollout, and has the content of that version of another of the tenant's sites;
   - a new version's codes are 0 to 63, and its weights sum to 100;
   - a new version with a `restored_from` has the content of that earlier version of its site.
 
 The last two don't look back at versions that were saved before those checks were added. Postgres doesn't check the names in a policy.
 
 ### Only tested
-- From request to reply, the server agrees with a plain model of two tenants, through publishes, rollbacks, rollouts, undos, dry runs, new contracts, replaced keys and restarts. After each step, each router polls with every ETag that any of them has seen.
+- From request to reply, the server agrees with a plain model of two tenants, through publishes, rollbacks, copied sites, rollouts, undos, dry runs, new contracts, replaced keys and restarts. After each step, each router polls with every ETag that any of them has seen.
 - The server agrees with a plain roster of owners, staff and two tenants' admins, through new owners, invitations, joins and removals. After each step, the newest owner is still there, and no removed person's password, session or unused invitation works. Each tenant's list of admins has everyone who can publish for it, and other tenants' admins can't read it.
 - Owners, invitations and admins that an earlier build saved follow the rules in NOTES.md.
 - A key works for nothing but fetching, and stops when it's revoked.
 - While the database is down, a router gets 503, and isn't told that its key or its policy is gone.
 - A rollback that's retried after a crash doesn't publish twice.
 - Through crashes and lost replies, a rollout or an undo changes all of its sites or none, and a retry adds nothing. Routers get none of its versions until they can get them all.
+- Through crashes and lost replies, a copied site is added with its policy or not at all, and a retry adds nothing. Later changes to it or to its original leave the other alone.
+- `/healthz` refuses a body of over 64 KiB, and answers while the database is down.
 - Only staff set contracts, and tenants can't reach each other's data.
 - A tenant's admin gets the same replies, byte for byte, whether or not another tenant has a site, a policy, a rollout and a key. That's one scene, followed by a call of every route, and it doesn't compare how long replies take. For the number of other tenants, the test is only that new ids aren't from a counter.
 - While one tenant's writes wait for a lock, its routers, its reads and other tenants are still answered.
