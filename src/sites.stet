@@ -49,7 +49,13 @@ fn add_site(admin: Admin, edit tx: Tx, new: NewSite) -> Created<Site> {
   }
 
   id = units.new_id()
-  saved = allocation.update_sites(edit tx, admin, current => current.add_site(id, new.name))
+  saved = allocation.update_sites(edit tx, admin, current => {
+    claim every other: Int {
+      other == id or current.sites.get(other) == (old current).sites.get(other)
+    }
+
+    current.add_site(id, new.name)
+  })
 
   // If the copy is refused, the transaction is rolled back, and the new site goes with it.
   if new.copy_from is some(original) {
