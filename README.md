@@ -119,19 +119,24 @@ A list has `items`, and a `next` to pass as `?after=` if there are more. A refus
 ## What's proved, and what isn't
 
 ### Proved
-The proofs are about the server's own code. None of them sees what a SQL statement does, and the library's locking, loading, saving and caching are taken on trust. Each item says where its proof stops.
+The proofs are about the server's own code, and take the library's sign-in, locking, loading, saving and caching on trust. They all leave these to tests:
+- What any SQL statement does, such as finding the right version or saving what it's given.
+- Who may call a route, and that it works on the right tenant's data.
+- That a good request succeeds, which refusal a bad one gets, and what the replies to people say.
 
-- **The contract.** If a tenant's sites fit its contract, they still do after any change that the server makes to either. The check refuses a new reservation or contract only if it wouldn't fit, or the site isn't the tenant's. For a rollout, that's the total once all of its sites have changed. No admin's change alters the contract.
-- **Version numbers.** No change drops a site, lowers its version number, or alters what it reserves without raising that number. A site is added with version 0 and reserves nothing, and a copy then publishes its first in the same transaction. Publishing raises the number by one, and leaves the other sites and the contract alone.
-- **Nothing goes around those two.** One function saves sites and contracts, and it saves just what passed those rules. Only seven others may write to the app's tables directly: they add a tenant, an admin, a version, a rollout with its versions, and an owner's place, and record who invited staff and that an admin has joined. That their statements do no more than that is only tested.
-- **Policies.** Every policy's weights sum to exactly 100. Publishing hands the insert just what the request said, once, with the number that its site was just given, and the site reserves that policy's bandwidth. The insert itself is only tested.
-- **Rollback.** It publishes, once and at the same site, the content that it got by looking up the version that was named, and records that version as `restored_from`. The lookup's statement is only tested.
-- **Copying.** A request with `copy_from` only succeeds after it has published once, at the site that it has just added. What it publishes is the content that it got by looking up the named site's current version among the tenant's own, and it records that site and version as `copied_from`. Adding the site and publishing there change no other site's version or bandwidth. A request without `copy_from` copies nothing. The lookup's statement, the insert, the refusals and their order, and that a refusal takes back the new site, are only tested.
-- **Rollouts.** In one save of the tenant's sites, each site that the request names gets its next version number and the bandwidth that was asked for, and no other site changes. That happens only if each had the version in its `if_version`. The changes are then handed to the inserts once, as the request wrote them. A dry run never reaches those, and asks for its transaction to be rolled back. The inserts, the lookup of a restored version's bandwidth, the reply, and that a change is refused only for the reasons above and in that order, are only tested.
-- **Undoing.** An undo is such a rollout, which requires each site to be still at the version that the undone one gave it, and restores the version before. Looking up the undone rollout is only tested.
-- **A router's fetch.** The site comes from the key alone. Every 200 or 304 follows a fresh lookup, in the database, of that site's current version. A 304 needs the router's ETag to match that version's, and a 200 has the cache's entry for that version's id, which is only ever filled from the row that's read for that id. That the statements find the newest version and the right row, and that the cache gives back what was put in, are only tested.
-- **Routers' keys.** A site's keys are made, listed or revoked only after the same request has found that site among its admin's. That lookup's statement is only tested.
-- **Removing an owner.** The library's rule that a role only acts on a lower one is only skipped by the route that removes an account, and only after it has found that the named account's place among the owners is before the caller's. It removes no other account. That the places are looked up correctly, that they're in the order that the owners were added, and that the removal then succeeds, are only tested.
+Within those limits:
+- **The contract.** If a tenant's sites fit its contract, they still do after any change that the server makes to either. The check on the contract refuses nothing that would fit. For a rollout, only the total afterwards counts. No admin's change alters the contract.
+- **Version numbers.** No change drops a site, lowers its version number, or alters what it reserves without raising that number. A new site has version 0 and reserves nothing until its first policy, which a copy gets at once. Publishing raises the number by one, and leaves the other sites alone.
+- **Nothing goes around those two rules.** One function saves sites and changes contracts, and it saves just what passed them. Only seven others may write to the app's tables directly, and src/main.stet lists them. That those leave sites and existing contracts alone is only tested.
+- **Weights.** The weights sum to exactly 100 in every policy that the server accepts from a tenant or sends to a router.
+- **Publishing.** A site's new version is just the policy that the request sent. It's published once, and the site reserves that policy's bandwidth.
+- **Rolling back one site.** The server looks up the version that was named, and publishes what it finds, once and at the same site, with that version as `restored_from`.
+- **Copying.** The server looks up the named site's current version, and publishes what it finds, once and at the new site, with that site and version as `copied_from`. No other site's version or bandwidth changes. A request without `copy_from` copies nothing. That a refused copy adds no site is only tested.
+- **Rollouts.** The named sites all get their next version numbers together, and only if each had the version in its `if_version`. Each reserves the bandwidth that was asked for, and no other site changes. A dry run adds no rollout or version, and asks for its transaction to be rolled back. What the new versions say is only tested: their markings, queues, bandwidth and `restored_from`, even when a change has a whole `policy`. So is finding the bandwidth that a `restore` reserves.
+- **Undoing.** An undo is a rollout that asks to restore each site's version from just before the undone one. It succeeds only if none of those sites has had a version since. Finding the undone rollout's sites and versions is only tested, as is bringing back the earlier policies.
+- **A router's fetch.** The site comes from the key alone, and every 200 or 304 follows a fresh lookup of its current version in the database. The server sends a 304 only if the router's `If-None-Match` matches that version. A 200 has what was read for that version, now or earlier for the cache. That the version belongs to the key's site is checked on every call. That it's the newest, and that the reply has its ETag, are only tested.
+- **Routers' keys.** A site's keys are made, listed or revoked only after the same request has found that site among its admin's. That it's the site in the path, and that a revoked key stops working, are only tested.
+- **Removing an owner.** The library only lets a person remove someone of a lower role. The server skips that check only for an account that it has found before the caller's in the list of owners. A removal takes no account but the one that was named. That the list is in the order that the owners were added is only tested.
 
 ### Checked at run time
 - A code has to be 0 to 63 whenever a policy is read, from a request or from the database.
