@@ -2054,6 +2054,53 @@ test "the health check refuses a body of over 64 KiB, and doesn't depend on the 
   })
 }
 
+// ## A write with a query in its URL
+
+fn has_unexpected_query(reply: Reply) -> Bool { refusal_in(reply) == "400 unexpected_query" }
+
+test "a dry run in the URL is refused, and publishes nothing" {
+  with_server(() => {
+    staff = log_in("owner")
+    acme = add_tenant(staff, "ann", 1_000_000)
+    oslo = acme.add_site("Oslo")
+    expect acme.publish(oslo, p(100)).status() == 201
+    issued = post_key(acme.admin, oslo, "edge")
+    router = router_with(issued)
+    poller = router.with_header("if-none-match", router.get("/policy").header("etag"))
+
+    (keyed, changes) = (acme.with_key("k"), [to_policy(oslo, p(200))])
+    (rollouts, body) = ("{acme.path}/rollouts", json.object().raw_list("changes", changes).finish())
+    for query in ["dry_run=true", "dry_run", "dryrun=1", "dry_run=false"] {
+      expect has_unexpected_query(keyed.admin.post("{rollouts}?{query}", body))
+    }
+
+    expect acme.admin.get(rollouts).int_at("items.size") == 0
+    expect poller.get("/policy").status() == 304
+    expect keyed.roll_out(changes, as_dry_run()).status() == 200
+    expect is_rollout(keyed.roll_out(changes), 1) and acme.admin.get(oslo).int_at("version") == 2
+
+    others: [(TestClient, Str, Text, Text)] = [
+      (acme.admin, "POST", "{rollouts}/1/undo", "\{\}"),
+      (acme.admin, "POST", "{oslo}/versions", p(300)),
+      (acme.admin, "POST", "{oslo}/rollback", `{"version":1}`),
+      (acme.admin, "POST", "{acme.path}/sites", named("Rome")),
+      (acme.admin, "DELETE", "{oslo}/keys/{issued.text_at("id")}", ""),
+      (staff, "PUT", "{acme.path}/contract", `{"contract_kbps":500}`),
+      (staff, "DELETE", "/accounts/{account_id("ann")}", ""),
+    ]
+
+    for (client, method, path, sent) in others {
+      expect has_unexpected_query(client.call(method, "{path}?dry_run=true", sent))
+    }
+
+    expect router.get("/policy?x=1").int_at("version") == 2
+    expect acme.admin.get(acme.path).int_at("contract_kbps") == 1_000_000
+    expect listed(acme.admin, "{acme.path}/sites", "name") == ["Oslo"]
+    expect acme.publish(oslo, p(300)).status() == 201
+    expect listed(acme.admin, "{oslo}/versions", "version") == ["3", "2", "1"]
+  })
+}
+
 // ## A tenant whose writes are held up
 
 // Runs `scene` while another program keeps every site of this name locked for `span`.
