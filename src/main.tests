@@ -2101,6 +2101,87 @@ test "a dry run in the URL is refused, and publishes nothing" {
   })
 }
 
+data GoodWrite { client: TestClient, route: Text, path: Text, body: Text }
+
+fn GoodWrite.send(self, client: TestClient, after_path: Str = "") -> Reply {
+  client.call(@route.cut(' ').0, "{@path}{after_path}", @body)
+}
+
+// Returns a request for each route that writes, and fails if one is missing. Each has an
+// idempotency key of its own, and they all succeed if they're sent in this order.
+fn Network.every_write(self) -> List<GoodWrite> {
+  Network { staff, acme, oslo, rome, .. } = self
+  (ann, tenant, site) = (acme.admin, acme.path, "/tenants/:tenant/sites/:site")
+  expect is_rollout(acme.roll_out([to_kbps(rome, 1)]), 1)
+  key = post_key(ann, oslo, "spare").text_at("id")
+  code = staff.post("{tenant}/admins", named("cy")).text_at("code")
+
+  password = password_of("ann")
+  new_key = json.object().put("label", "new").put("password", password).finish()
+  joining = json.object().put("code", code).put("password", password).finish()
+  login = json.object().put("name", "ann").put("password", password).finish()
+  change = json.object().put("old_password", password).put("new_password", password).finish()
+  rollout = json.object().raw_list("changes", [to_kbps(rome, 2)]).finish()
+  listing: [(TestClient, Text, Text, Text)] = [
+    (ann, "POST /tenants/:tenant/rollouts/:number/undo", "{tenant}/rollouts/1/undo", "\{\}"),
+    (ann, "POST /tenants/:tenant/rollouts", "{tenant}/rollouts", rollout),
+    (ann, "POST /tenants/:tenant/rollouts", "{tenant}/rollouts", padded(rollout, 100_000)),
+    (ann, "POST /tenants/:tenant/sites", "{tenant}/sites", named("Bonn")),
+    (ann, "POST {site}/versions", "{rome}/versions", p(3)),
+    (ann, "POST {site}/rollback", "{rome}/rollback", `{"version":1}`),
+    (ann, "POST {site}/keys", "{oslo}/keys", new_key),
+    (ann, "DELETE {site}/keys/:id", "{oslo}/keys/{key}", ""),
+    (staff, "PUT /tenants/:tenant/contract", "{tenant}/contract", `{"contract_kbps":2000}`),
+    (staff, "POST /tenants/:tenant/admins", "{tenant}/admins", named("dee")),
+    (staff, "POST /tenants", "/tenants", `{"name":"Beta","contract_kbps":1}`),
+    (staff, "POST /staff", "/staff", named("sam")),
+    (anonymous(), "POST /join", "/join", joining),
+    (anonymous(), "POST /login", "/login", login),
+    (log_in("ann"), "POST /logout", "/logout", ""),
+    (ann, "POST /password", "/password", change),
+    (staff, "DELETE /accounts/:id", "/accounts/{account_id("ann")}", ""),
+  ]
+
+  var writes = List<GoodWrite>()
+  for at, (client, route, path, body) in listing {
+    keyed = client.with_header("idempotency-key", "write {at}")
+    writes.push(GoodWrite { client: keyed, route, path, body })
+  }
+
+  for (method, pattern) in scenarios.served_routes() {
+    expect method is "GET" | "HEAD" or writes.any(write => write.route == "{method} {pattern}")
+  }
+
+  writes
+}
+
+// A session's row changes whenever it's used, so this has only its id.
+fn saved_rows() -> List<List<Text?>> {
+  test_db.rows("""
+    select t::text from tenant t union all select t::text from tenant_admin t
+    union all select t::text from site t union all select t::text from policy_version t
+    union all select t::text from rollout t union all select t::text from st_key t
+    union all select t::text from st_member t union all select t::text from st_reset_code t
+    union all select sum::text from st_session order by 1
+    """)
+}
+
+test "no write with a query in its URL saves anything, or uses up its key" {
+  with_network(net => {
+    for write in net.every_write() {
+      before = saved_rows()
+      for query in ["dry_run=true", "x", "after=", "&", "=", "?", "%20", "%zz"] {
+        expect has_unexpected_query(write.send(write.client, "?{query}"))
+      }
+
+      expect saved_rows() == before
+
+      // With nothing after it, a question mark is harmless.
+      expect write.send(write.client, "?").status() is 200..=204
+    }
+  })
+}
+
 // ## A tenant whose writes are held up
 
 // Runs `scene` while another program keeps every site of this name locked for `span`.
