@@ -18,6 +18,7 @@
 15. A copy of a site starts with exactly the policy that its `copied_from` names.
 16. Copying changes nothing at the site that's copied, and a later change to either leaves the other alone.
 17. A refused request adds no site.
+18. A write with a query in its URL changes nothing.
 
 ## Other rules
 - Bandwidth is a whole number of kilobits a second, from 0 to 10^12.

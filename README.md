@@ -116,6 +116,8 @@ SITE stands for `/tenants/:tenant/sites/:site`. Everyone sends `Authorization: B
 
 A list has `items`, and a `next` to pass as `?after=` if there are more. A refusal has an `error`, and often a `code`, such as `over_contract` or `below_reserved` (409) and `bad_weights` (400). To retry a new site, a publish, a rollback, a rollout or an undo safely, send an `Idempotency-Key` header.
 
+No write takes a query. A POST, PUT or DELETE with anything after its `?`, such as `?dry_run=true`, gets 400 `unexpected_query`, and leaves its `Idempotency-Key` unused.
+
 ## What's proved, and what isn't
 
 ### Proved
@@ -164,6 +166,7 @@ The last two don't look back at versions that were saved before those checks wer
 - Through crashes and lost replies, a rollout or an undo changes all of its sites or none, and a retry adds nothing. Routers get none of its versions until they can get them all.
 - Through crashes and lost replies, a copied site is added with its policy or not at all, and a retry adds nothing. Later changes to it or to its original leave the other alone.
 - `/healthz` refuses a body of over 64 KiB, and answers while the database is down.
+- Each route that writes refuses a query, and saves nothing.
 - Only staff set contracts, and tenants can't reach each other's data.
 - A tenant's admin gets the same replies, byte for byte, whether or not another tenant has a site, a policy, a rollout and a key. That's one scene, followed by a call of every route, and it doesn't compare how long replies take. For the number of other tenants, the test is only that new ids aren't from a counter.
 - While one tenant's writes wait for a lock, its routers, its reads and other tenants are still answered.

@@ -22,11 +22,20 @@ pub WritesTakeTurns is http.Order<Text> {
   fn answer(self, edit arrived: Arrived<Text>, steps: OrderSteps<Text>) -> Response {
     arrived.require_path()
     route = arrived.require_route()
+    if route.writes { refuse_query(arrived.request()) }
+
     line = line_for(edit arrived, route) else return arrived.run(steps, route)
 
     // A client that's slow to send its body mustn't hold a turn meanwhile.
     arrived.read_body(steps, @max_body)
     in_turn(line, () => arrived.run(steps, route))
+  }
+}
+
+// No write takes anything in its query, and ignoring one such as `dry_run` would really publish.
+fn refuse_query(request: http.Request) {
+  if request.target().cut('?').1 is some(query) and not query.is_empty() {
+    fail error.bad_request("a write takes nothing in its URL's query", code: "unexpected_query")
   }
 }
 
