@@ -1,0 +1,129 @@
+#!/usr/bin/env python3
+"""Checks what happens to other requests while one tenant's rollout is running.
+
+Here a lock keeps a small rollout open. With FULL_SIZE set, as by slow/beside-a-large-rollout.sh, it
+has 1,000 policies of 2,400 markings instead, and other tenants have to be answered within a second.
+"""
+import itertools
+import os
+import subprocess
+import time
+from concurrent.futures import ThreadPoolExecutor
+from contextlib import ExitStack, contextmanager
+
+from harness import PASSWORD, add_key, add_site, add_sites_by_sql, at_once, call, log_in, ok, policy, start
+
+FULL_SIZE = "FULL_SIZE" in os.environ
+PROMPT_SECONDS = 1 if FULL_SIZE else 10  # The gate's machine may be busy with other tests.
+PSQL = ["psql", os.environ["DATABASE_URL"], "-qAt"]
+serial = itertools.count()
+
+
+def promptly(request, *args, **options):
+    began = time.monotonic()
+    reply = request(*args, **options)
+    waited = time.monotonic() - began
+    assert waited < PROMPT_SECONDS, f"a request that should be answered at once waited {waited:.1f} s"
+    return reply
+
+
+class Person:
+    """Someone who has joined, by an invitation that was posted to `job`."""
+
+    def __init__(self, inviter, job="/staff"):
+        self.name = f"person{next(serial)}"
+        invitation = ok("POST", job, inviter, {"name": self.name})
+        ok("POST", "/join", body={"code": invitation["code"], "password": PASSWORD})
+        self.id, self.token = invitation["id"], log_in(self.name)
+
+
+class Tenant:
+    """A tenant with a site and a router. `staff` invited its admin."""
+
+    def __init__(self, staff):
+        added = ok("POST", "/tenants", staff, {"name": f"tenant{next(serial)}", "contract_kbps": 1_000_000})
+        self.path = f"/tenants/{added['id']}"
+        self.admin = Person(staff, f"{self.path}/admins")
+        self.site = add_site(self.path, self.admin.token, "first")
+        self.publish()
+        self.router = add_key(self.site, self.admin.token)["key"]
+
+    def publish(self, copy=0):
+        ok("POST", f"{self.site}/versions", self.admin.token, policy(1), copy)
+
+    def check_is_served(self):
+        for copy in (0, 1):
+            login = {"name": self.admin.name, "password": PASSWORD}
+            self.admin.token = promptly(ok, "POST", "/login", body=login, copy=copy)["token"]
+            promptly(ok, "GET", self.path, self.admin.token, copy=copy)
+            promptly(self.publish, copy)
+            promptly(ok, "GET", "/policy", self.router, copy=copy)
+        promptly(ok, "GET", "/policy", promptly(add_key, self.site, self.admin.token)["key"])
+
+
+class LargeTenant(Tenant):
+    def __init__(self, staff):
+        super().__init__(staff)
+        self.ids = add_sites_by_sql(self.path, 1000 if FULL_SIZE else 2)
+        content = policy(1, classes=2400 if FULL_SIZE else 1)
+        for at in range(0, len(self.ids), 12):
+            changes = [{"site_id": id, "policy": content} for id in self.ids[at : at + 12]]
+            ok("POST", f"{self.path}/rollouts", self.admin.token, {"changes": changes})
+
+    def roll_out(self):
+        changes = [{"site_id": id, "expedited_kbps": 2} for id in self.ids]
+        return ok("POST", f"{self.path}/rollouts", self.admin.token, {"changes": changes})
+
+    @contextmanager
+    def rolling_out(self, times=1):
+        """Gives a pool, for requests that may not be answered until the rollouts have ended."""
+        with ThreadPoolExecutor(32) as pool, ExitStack() as held:
+            if not FULL_SIZE:
+                holder = subprocess.Popen(PSQL, stdin=subprocess.PIPE, stdout=subprocess.PIPE, text=True)
+                held.enter_context(holder)
+                print(f"begin; select 1 from site where id = {self.ids[0]} for update;", file=holder.stdin, flush=True)
+                holder.stdout.readline()
+            self.rollouts = [pool.submit(self.roll_out) for _ in range(times)]
+            time.sleep(1) if FULL_SIZE else wait_for_waiters(times)
+            assert self.is_rolling_out()
+            yield pool
+        for rollout in self.rollouts:
+            rollout.result()
+
+    def is_rolling_out(self):
+        return not all(rollout.done() for rollout in self.rollouts)
+
+
+def wait_for_waiters(count):
+    """Returns once this many transactions are waiting for a lock."""
+    waiting = "select count(*) from pg_stat_activity where datname = current_database() and wait_event_type = 'Lock'"
+    deadline = time.monotonic() + 20
+    while int(subprocess.check_output([*PSQL, "-c", waiting])) < count:
+        assert time.monotonic() < deadline
+        time.sleep(0.02)
+
+
+def check_removing_inviter(owner):
+    sam = Person(owner)
+    small = [Tenant(sam.token) for _ in range(20)]
+    acme, beta = LargeTenant(sam.token), Tenant(owner)
+    unused = ok("POST", f"{beta.path}/admins", sam.token, {"name": "unused"})["code"]
+    with acme.rolling_out() as pool:
+        removal = pool.submit(ok, "DELETE", f"/accounts/{sam.id}", owner)
+        time.sleep(0.2)
+        at_once(20, lambda n: promptly(small[n].publish, copy=n % 2))
+        beta.check_is_served()
+
+    removal.result()
+    for tenant in [*small, acme]:
+        [admin] = ok("GET", f"{tenant.path}/admins", tenant.admin.token)["items"]
+        assert (admin["invited_by"], admin["inviter_left"]) == (sam.name, True)
+    status, refusal, _ = call("POST", "/join", body={"code": unused, "password": PASSWORD})
+    assert (status, refusal["code"]) == (403, "bad_code")
+
+
+with ExitStack() as servers:
+    start(servers, 0, "owner")
+    start(servers, 1, "olga")
+    owner = log_in("owner")
+    check_removing_inviter(owner)
