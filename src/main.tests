@@ -2374,6 +2374,45 @@ test "an admin who is removed while their write waits for a turn changes nothing
   })
 }
 
+// The two inviters, Sam and the owner, each let in one of Acme's admins and one of Bolt's.
+test "whoever has no write waiting can leave during a rollout, and neither they nor others wait" {
+  with_server(() => {
+    owner = log_in("owner")
+    sam = accept(owner.post("/staff", named("sam")))
+    (acme, bolt) = (add_tenant(sam, "acme", 500), add_tenant(owner, "bolt", 500))
+    (oslo, bonn) = (acme.set_up_site("oslo", 1).0, bolt.add_site("bonn"))
+    writers = [acme, TestTenant { ..acme, admin: add_admin(owner, acme.path, "ann") }]
+    others = [bolt, TestTenant { ..bolt, admin: add_admin(sam, bolt.path, "bob") }]
+    for (name, tenant) in [("cy", acme), ("dee", bolt)] { _ = add_admin(sam, tenant.path, name) }
+    invitation = sam.post("{acme.path}/admins", named("eve"))
+    restart_with_owner("olga")
+    olga = log_in("olga")
+
+    while_locked("oslo", 25s, () => {
+      _ = tasks.all(
+        () => tasks.map(writers, writer => {
+          expect writer.roll_out([to_kbps(oslo, 2)]).status() == 201
+        }),
+        () => {
+          wait(1s)
+          expect try_join(invitation.text_at("code"), password_of("eve")).status() == 204
+          for name in ["cy", "dee", "eve", "sam", "owner"] {
+            began = Clock.monotonic()
+            form = json.object()
+              .put("old_password", password_of(name))
+              .put("new_password", "one that's new")
+            expect log_in(name).post("/logout", "").status() == 204
+            expect log_in(name).post("/password", form.finish()).status() == 200
+            expect remove(olga, name).status() == 204
+            for other in others { expect other.publish(bonn, p(1)).status() == 201 }
+            expect Clock.monotonic() - began < 2s
+          }
+        },
+      )
+    })
+  })
+}
+
 test "a version or a site that had to wait is dated by when it was saved" {
   with_server(() => {
     acme = add_tenant(log_in("owner"), "acme", 500)
