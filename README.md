@@ -18,6 +18,8 @@ A dismissed admin's keys keep working, so that routers do. To find them, list ea
 
 When upgrading from a build that couldn't remove an owner, stop all of its copies first. It accepts staff codes that have ended, and doesn't record who invited or who joined. If its ids were 1, 2, 3, it can also answer a new site's request with another of that tenant's sites. It won't start again on the upgraded database.
 
+Also stop the old copies first if their database hasn't run the step `keep_invited_by`. Once it has, they would accept the codes of someone who has been removed, and they won't start again.
+
 On a new database, this goes from nothing to a router that has its policy:
 
 ```sh
@@ -170,5 +172,6 @@ The last two don't look back at versions that were saved before those checks wer
 - Only staff set contracts, and tenants can't reach each other's data.
 - A tenant's admin gets the same replies, byte for byte, whether or not another tenant has a site, a policy, a rollout and a key. That's one scene, followed by a call of every route, and it doesn't compare how long replies take. For the number of other tenants, the test is only that new ids aren't from a counter.
 - While one tenant's writes wait for a lock, its routers, its reads and other tenants are still answered.
+- Someone who has no write waiting, such as an admin's inviter, can log out, change their password or be removed at once during a rollout.
 - The rules hold when admins and staff act at once, and across two copies of the server.
 - The largest rollout works. That takes too long for `stet test --scripts`, so run slow/largest-rollout.sh.

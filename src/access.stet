@@ -14,6 +14,7 @@ import server/owned
 import server/row_ids
 import server/tables
 import server/verbs
+import ./admins
 import ./database { accounts }
 import ./policy { Policy }
 
@@ -78,8 +79,7 @@ Admins is tables.OfTenant {
   Tenant = Customer
   name = "tenant_admin"
   tenant_column = "tenant_id"
-  may_cross = ["account_id", "invited_by"]
-  outlives = ["invited_by"]
+  may_cross = ["account_id"]
 }
 
 Admins is tables.Admits {
@@ -158,7 +158,7 @@ data Inviter is Row { invited_by: Text? }
 pub fn has_lost_inviter(edit tx: Tx, account: Str) -> Bool {
   recorded = Admins.whole().any_owner_lookup_in<Inviter>(edit tx, "account_id", account)
     else tx.one<Inviter>("select * from {StaffInvitations.rows()} where account_id = {account}")
-  if recorded is some(inviter) { return inviter.invited_by is none }
+  if recorded is some(inviter) { return admins.has_left(edit tx, inviter.invited_by) }
 
   // An earlier build didn't record who invited staff, so it may have been any owner.
   tx.one<Int>("select place from {Succession.rows()} where owner_id is null limit 1") is not none

@@ -44,6 +44,11 @@ fn invite_admin(staff: Staff<Text>, edit tx: Tx, tenant: Int, invitation: Invita
   member.to_response(201).with_token("code", code)
 }
 
+// An account's id is never used again. An earlier build cleared it when its inviter was removed.
+pub fn has_left(edit tx: Tx, inviter: Str?) -> Bool {
+  tx.one<Text>("select id from {members_sql.member_names()} where id = {inviter}") is none
+}
+
 data Admin is Json, Row {
   id: Text,
   name: Text,
@@ -61,7 +66,9 @@ fn list_admins(
   admins = access.visible_admins(edit tx, user, tenant)
   rows: sql.Rows<Admin> = """
     select person.id, person.name, not has_joined as invited, inviter_name as invited_by,
-      tenant_admin.invited_by is null as inviter_left
+      not exists (
+        select 1 from {members_sql.member_names()} inviter where inviter.id = tenant_admin.invited_by
+      ) as inviter_left
     from {admins}
     join {members_sql.member_names()} person on person.id = tenant_admin.account_id
     """

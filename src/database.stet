@@ -311,5 +311,14 @@ pub Migrations is db.Schema {
             and original.policy = own.policy))
         """,
     ).ignorable(),
+    // A write holds its admin's row, so a removal mustn't change the rows of those whom the leaver
+    // invited. `invited_by` now stays. An older build would take that for an inviter who's still
+    // there, and accept their codes.
+    db.step(
+      "keep_invited_by",
+      "alter table tenant_admin drop constraint tenant_admin_invited_by_fkey",
+    ).block_rollback(),
+    db.step("drop_index_admin_by_inviter", "drop index concurrently if exists admin_by_inviter")
+      .ignorable(),
   ]
 }
