@@ -122,8 +122,32 @@ def check_removing_inviter(owner):
     assert (status, refusal["code"]) == (403, "bad_code")
 
 
+def sign_out(way, person, remover):
+    """Asks to end this person's session, and returns the status."""
+    if way == "logout":
+        return call("POST", "/logout", person.token)[0]
+    if way == "password":
+        return call("POST", "/password", person.token, {"old_password": PASSWORD, "new_password": "one that's new"})[0]
+    return call("DELETE", f"/accounts/{person.id}", remover)[0]
+
+
+def check_signing_out_admin(owner):
+    for way, count in [("logout", 14), ("removal", 16), ("password", 14)]:
+        acme, beta = LargeTenant(owner), Tenant(owner)
+        with acme.rolling_out(times=2) as pool:
+            replies = [pool.submit(sign_out, way, acme.admin, owner) for _ in range(count)]
+            time.sleep(0.2)
+            beta.check_is_served()
+            while FULL_SIZE and not all(reply.done() for reply in replies):
+                beta.check_is_served()
+
+        assert any(reply.result() < 300 for reply in replies)
+        assert call("GET", acme.path, acme.admin.token)[0] == 401
+
+
 with ExitStack() as servers:
     start(servers, 0, "owner")
     start(servers, 1, "olga")
     owner = log_in("owner")
     check_removing_inviter(owner)
+    check_signing_out_admin(owner)
