@@ -77,7 +77,7 @@ class LargeTenant(Tenant):
     @contextmanager
     def rolling_out(self, times=1):
         """Gives a pool, for requests that may not be answered until the rollouts have ended."""
-        with ThreadPoolExecutor(32) as pool, ExitStack() as held:
+        with ThreadPoolExecutor(64) as pool, ExitStack() as held:
             if not FULL_SIZE:
                 holder = subprocess.Popen(PSQL, stdin=subprocess.PIPE, stdout=subprocess.PIPE, text=True)
                 held.enter_context(holder)
@@ -145,9 +145,62 @@ def check_signing_out_admin(owner):
         assert call("GET", acme.path, acme.admin.token)[0] == 401
 
 
+def check_signing_out_anyone(owner):
+    """Whatever someone has waiting behind a rollout, ending their session holds up no other tenant."""
+    beta = Tenant(owner)
+    for waiting, way in itertools.product(["publish", "contract", "invite", "remove"], ["logout", "password", "removal"]):
+        acme, is_admin = LargeTenant(owner), waiting == "publish"
+        person = Person(owner, f"{acme.path}/admins" if is_admin else "/staff")
+        other_session = log_in(person.name)
+        method, path, body = {
+            "publish": ("POST", f"{acme.site}/versions", policy(1)),
+            "contract": ("PUT", f"{acme.path}/contract", {"contract_kbps": 5000}),
+            "invite": ("POST", f"{acme.path}/admins", {"name": f"guest{next(serial)}"}),
+            "remove": ("DELETE", f"/accounts/{acme.admin.id}", None),
+        }[waiting]
+
+        with acme.rolling_out() as pool:
+            write = pool.submit(ok, method, path, person.token, body, copy=1)
+            wait_for_waiters(2)
+            replies = [pool.submit(sign_out, way, person, owner) for _ in range(16 if is_admin else 3)]
+            time.sleep(0.2)
+
+            # Any write of theirs may be stuck behind that, even one that's for no tenant or another.
+            if is_admin:
+                for n in range(16):
+                    pool.submit(call, "POST", f"/tenants/{n}/sites", other_session, {"name": "stray"})
+                time.sleep(0.2)
+            for staff in [owner] if is_admin else [owner, other_session]:
+                at_once(4, lambda n: promptly(ok, "PUT", f"{beta.path}/contract", staff, {"contract_kbps": 5}, n % 2))
+            beta.check_is_served()
+
+        write.result()
+        statuses = [reply.result() for reply in replies]
+        has_ended = any(status < 300 for status in statuses)
+        assert has_ended or (not is_admin and set(statuses) == {503}), (waiting, way, statuses)
+        assert call("GET", acme.path, person.token)[0] == (401 if has_ended else 200), (waiting, way)
+
+
+def check_signing_out_whole_tenant(owner):
+    """All of a tenant's admins have a write waiting, and each one's session is ended in every way."""
+    acme, beta = LargeTenant(owner), Tenant(owner)
+    admins = [Person(owner, f"{acme.path}/admins") for _ in range(8)]
+    with acme.rolling_out() as pool:
+        for n, admin in enumerate(admins):
+            pool.submit(call, "POST", f"{acme.site}/versions", admin.token, policy(1), n % 2)
+        wait_for_waiters(4)
+        for admin, way in itertools.product([acme.admin, *admins], ["logout", "password", "removal"]):
+            pool.submit(sign_out, way, admin, owner)
+        time.sleep(0.5)
+        beta.check_is_served()
+
+
 with ExitStack() as servers:
     start(servers, 0, "owner")
     start(servers, 1, "olga")
     owner = log_in("owner")
     check_removing_inviter(owner)
     check_signing_out_admin(owner)
+    if not FULL_SIZE:
+        check_signing_out_anyone(owner)
+        check_signing_out_whole_tenant(owner)
