@@ -14,6 +14,8 @@ To replace the owner, start with a new `OWNER_PASSWORD`, and an `OWNER_NAME` tha
 
 After someone leaves the staff, look for `inviter_left` in each tenant's list of admins, and remove any whom the tenant doesn't know.
 
+Removing a member of staff gets 503 while they have a write waiting behind a long rollout. Send it again when that has ended. If the rollouts keep coming, first remove the admin who sends them, which nobody can hold off by writing.
+
 A dismissed admin's keys keep working, so that routers do. To find them, list each site's keys: their `created_by` is no longer an `id` in the tenant's list of admins. Give those routers new keys, and then revoke the old ones.
 
 When upgrading from a build that couldn't remove an owner, stop all of its copies first. It accepts staff codes that have ended, and doesn't record who invited or who joined. If its ids were 1, 2, 3, it can also answer a new site's request with another of that tenant's sites. It won't start again on the upgraded database.
@@ -172,6 +174,7 @@ The last two don't look back at versions that were saved before those checks wer
 - Only staff set contracts, and tenants can't reach each other's data.
 - A tenant's admin gets the same replies, byte for byte, whether or not another tenant has a site, a policy, a rollout and a key. That's one scene, followed by a call of every route, and it doesn't compare how long replies take. For the number of other tenants, the test is only that new ids aren't from a counter.
 - While one tenant's writes wait for a lock, its routers, its reads and other tenants are still answered.
+- Nor are other tenants held up when someone whose write is waiting for a rollout logs out, changes their password or is removed. If that gets 503, their session still works.
 - Someone who has no write waiting, such as an admin's inviter, can log out, change their password or be removed at once during a rollout.
 - The rules hold when admins and staff act at once, and across two copies of the server.
 - The largest rollout works. That takes too long for `stet test --scripts`, so run slow/largest-rollout.sh.

@@ -1,6 +1,7 @@
 // Accounts and sessions. Nobody signs up: each person is invited, and chooses their own password.
 import error
 import json { Json }
+import tasks
 import server/account { Password }
 import server/auth
 import server/db { Tx }
@@ -12,12 +13,13 @@ import server/password_reset
 import server/verbs { Verbs }
 import ./access
 import ./database { accounts }
+import ./turns
 
+// src/main.stet adds the route for `change_password`.
 pub fn add_routes(edit router: http.Router<Text>) {
   router.with(members.slow, group => {
     group.write("POST /join", join)
     group.write("POST /login", log_in)
-    group.write("POST /password", change_password)
   })
 
   router.write("POST /logout", log_out)
@@ -49,16 +51,18 @@ fn log_in(_: Anyone<NoLimit>, request: Request) -> Response {
   members.log_in_by_name(request, accounts)
 }
 
-data PasswordChange is Json { old_password: Password, new_password: Password }
+pub data PasswordChange is Json { old_password: Password, new_password: Password }
 
-fn change_password(caller: SignedIn<Text>, request: Request, form: PasswordChange) -> Response {
+pub fn change_password(caller: SignedIn<Text>, request: Request, form: PasswordChange) -> Response {
   members.new_password(request, caller, form.old_password, form.new_password, accounts, (_, me) => {
     me.to_response()
   })
 }
 
+// A lock timeout wouldn't do here. The library would then fail, but still end the session.
 fn log_out(caller: SignedIn<Text>, request: Request) -> Response {
-  members.log_out(request, caller, accounts)
+  patience = if caller.role < access.staff_role { forever } else { turns.staff_patience }
+  tasks.limit_waits(patience, () => members.log_out(request, caller, accounts))
 }
 
 // ## Other people's accounts
@@ -103,6 +107,11 @@ fn remove_account(staff: Staff<Text>, edit tx: Tx, id: Str) {
         remover == staff.id and removed == id and earlier < later
       }
     }
+  }
+
+  // Whoever isn't an admin is staff.
+  if access.tenant_of_account(edit tx, staff, id) is none {
+    _ = tx.one<Text>("select set_config('lock_timeout', {turns.staff_patience.ms()}::text, true)")
   }
 
   is_predecessor = access.place_of_owner(edit tx, id) is some(theirs)

@@ -7,13 +7,14 @@ import settings
 import system
 import server/api_keys_sql
 import server/config
-import server/db { Db }
-import server/http
+import server/db { Database, Db }
+import server/http { Request, SignedIn }
 import server/members
 import server/session
 import server/session_sql
+import server/verbs { Verbs }
 import ./access
-import ./accounts
+import ./accounts { PasswordChange }
 import ./admins
 import ./allocation
 import ./database
@@ -67,8 +68,11 @@ spec fn is_own_site(device: Str) -> Bool {
   any access.Admin.device_id(_, _, _) returned found { found == device }
 }
 
-fn add_routes(edit router: http.Router<Text>) {
+fn add_routes(edit router: http.Router<Text>, impatient: Database) {
+  from impatient
+
   accounts.add_routes(edit router)
+  add_password_route(edit router, impatient)
   tenants.add_routes(edit router)
   admins.add_routes(edit router)
   sites.add_routes(edit router)
@@ -77,6 +81,19 @@ fn add_routes(edit router: http.Router<Text>) {
   router_keys.add_routes(edit router)
   fetch.add_routes(edit router)
   router.health("/healthz", () => true)
+}
+
+// The library begins this transaction itself, so `turns.staff_patience` has to come with the
+// database. Only this file may provide one.
+fn add_password_route(edit router: http.Router<Text>, impatient: Database) {
+  from impatient
+
+  router.with(members.slow, group => {
+    group.write("POST /password", (by: SignedIn<Text>, request: Request, form: PasswordChange) => {
+      if by.role < access.staff_role { return accounts.change_password(by, request, form) }
+      with Db = impatient { accounts.change_password(by, request, form) }
+    })
+  })
 }
 
 fn main() {
@@ -102,10 +119,21 @@ fn main() {
     )
   }
 
+  // This counts toward the same limit on connections.
+  var impatient = db.open_from_settings(db.all_read_committed())
+  impatient.lock_timeout = turns.staff_patience
+
   turn_order = turns.WritesTakeTurns { max_body: http_config.max_body }
   cores.each(config.core_count(port), _ => {
     with Db = opened, session.Sessions = session_sql.in_db() {
-      http.serve(host, port, http_config, access.sign_in, routes: add_routes, order: turn_order)
+      http.serve(
+        host,
+        port,
+        http_config,
+        access.sign_in,
+        routes: router => add_routes(edit router, impatient),
+        order: turn_order,
+      )
     }
   })
 }

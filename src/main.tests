@@ -2413,6 +2413,28 @@ test "whoever has no write waiting can leave during a rollout, and neither they 
   })
 }
 
+test "a logout that gives up on waiting for a rollout leaves the session alone" {
+  with_network(net => {
+    Network { staff, acme, oslo, .. } = net
+    ann = acme.admin.with_timeout(2m)
+    while_locked("Oslo", 60s, () => {
+      _ = tasks.map_index(4, at => {
+        wait(1s * at)
+        match at {
+          0 => expect is_rollout(TestTenant { ..acme, admin: ann }.roll_out([to_kbps(oslo, 1)]), 1)
+          1 => _ = set_contract(staff.with_timeout(2m), acme, 2000)
+          2 => expect staff.with_timeout(1s).post("/logout", "").status() == 503
+          else => expect ann.post("/logout", "").status() == 503
+        }
+      })
+    })
+
+    for client in [ann, staff] {
+      expect client.post("/logout", "").status() == 204 and client.get(acme.path).status() == 401
+    }
+  })
+}
+
 test "a version or a site that had to wait is dated by when it was saved" {
   with_server(() => {
     acme = add_tenant(log_in("owner"), "acme", 500)

@@ -24,11 +24,16 @@ pub WritesTakeTurns is http.Order<Text> {
     route = arrived.require_route()
     if route.writes { refuse_query(arrived.request()) }
 
+    if sign_out_lines(edit arrived, route) is some((own, shared)) {
+      arrived.read_body(steps, @max_body)
+      return in_turn(own, 1, () => in_turn(shared, writes_at_once, () => arrived.run(steps, route)))
+    }
+
     line = line_for(edit arrived, route) else return arrived.run(steps, route)
 
     // A client that's slow to send its body mustn't hold a turn meanwhile.
     arrived.read_body(steps, @max_body)
-    in_turn(line, () => arrived.run(steps, route))
+    in_turn(line, writes_at_once, () => arrived.run(steps, route))
   }
 }
 
@@ -39,8 +44,8 @@ fn refuse_query(request: http.Request) {
   }
 }
 
-fn in_turn<E>(line: Str, write: fn() -> Response fails E) -> Response {
-  slots.run_when_free(line, () => writes_at_once, longest_wait, write)
+fn in_turn<E>(line: Str, at_once: Int, write: fn() -> Response fails E) -> Response {
+  slots.run_when_free(line, () => at_once, longest_wait, write)
     else fail error.with_retry_after(error.unavailable("no turn came", code: "busy"), 5s)
 }
 
@@ -55,10 +60,32 @@ fn line_for(edit arrived: Arrived<Text>, route: http.Match) -> Text? {
 // The caller isn't admitted yet, so a line goes by their own tenant as well, and an outsider can
 // neither lengthen another's line nor learn of it.
 fn line_of(caller: Str, tenant: Int) -> Text {
-  match access.employer_of(caller) {
-    some(employer) => "admins of {employer} to {tenant}"
-    none => "staff to {tenant}"
-  }
+  employer = access.employer_of(caller) else return "staff to {tenant}"
+
+  // A write to another tenant gets 404, but it may first wait for its caller's logout.
+  if employer == tenant { "admins of {employer}" } else { "admins of {employer} to others" }
+}
+
+// ## Logging out, a new password and a removal
+// Each of these waits for that person's writes in the database, and so for any rollout that those
+// are waiting for. Meanwhile it keeps out their new writes, so an admin can't stay in by writing.
+
+// Staff write to every tenant, so they're only kept out for this long. The request is then refused.
+pub const staff_patience = 500ms
+
+// Returns a line for the person, and one for all of their tenant's admins or all staff. Each route
+// has its own, so that wrong passwords, which are slowed down, can't hold up a removal.
+fn sign_out_lines(edit arrived: Arrived<Text>, route: http.Match) -> (Text, Text)? {
+  path = copy arrived.pattern(route)
+  if not route.writes or path is not "/logout" | "/password" | "/accounts/:id" { return none }
+  caller = try arrived.caller()
+  person = if arrived.values(route) is [(_, id)] { id } else { caller }
+  request = "{path} by {colleagues_of(caller)}"
+  ("{request} for {person}", "{request} among {colleagues_of(person)}")
+}
+
+fn colleagues_of(account: Str) -> Text {
+  if access.employer_of(account) is some(employer) { "admins of {employer}" } else { "staff" }
 }
 
 // ## The route whose body is over the server's limit
@@ -78,7 +105,7 @@ pub fn add_large_change<A: record of Input, R: Searchable + verbs.Outcome of db.
 
   key_use = router.use_of_keys<R>(:optional)
   router.writes(route.planned, call => {
-    in_turn(line_of(call.by.id, call.sent().read<Int>("tenant")), () => {
+    in_turn(line_of(call.by.id, call.sent().read<Int>("tenant")), writes_at_once, () => {
       key = repeats.key_sent(call, key_use)
       verbs.change_once<http.Router<Text>, Admin, A, R>(call, key, key_use, (admin, tx) => {
         handler(admin, edit tx, ..call.inputs<A>())

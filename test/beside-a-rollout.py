@@ -173,12 +173,12 @@ def check_signing_out_anyone(owner):
             for staff in [owner] if is_admin else [owner, other_session]:
                 at_once(4, lambda n: promptly(ok, "PUT", f"{beta.path}/contract", staff, {"contract_kbps": 5}, n % 2))
             beta.check_is_served()
+            assert is_admin or [reply.result() for reply in replies] == [503] * 3
 
         write.result()
         statuses = [reply.result() for reply in replies]
-        has_ended = any(status < 300 for status in statuses)
-        assert has_ended or (not is_admin and set(statuses) == {503}), (waiting, way, statuses)
-        assert call("GET", acme.path, person.token)[0] == (401 if has_ended else 200), (waiting, way)
+        assert any(status < 300 for status in statuses) == is_admin, (waiting, way, statuses)
+        assert call("GET", acme.path, person.token)[0] == (401 if is_admin else 200), (waiting, way)
 
 
 def check_signing_out_whole_tenant(owner):
