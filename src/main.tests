@@ -2435,6 +2435,30 @@ test "a logout that gives up on waiting for a rollout leaves the session alone" 
   })
 }
 
+test "a publish whose client hangs up while it waits isn't saved, and its retry is saved once" {
+  is_next_in_line = each(false, true)
+  with_network(net => {
+    Network { acme, oslo, rome, lima, .. } = net
+    keyed = acme.with_key("k")
+    while_locked("Oslo", 20s, () => {
+      _ = tasks.map_index(3, at => {
+        wait(1s * at)
+        match at {
+          0 => expect is_rollout(acme.roll_out([to_kbps(oslo, 2)]), 1)
+          1 => if not is_next_in_line { expect acme.publish(rome, p(1)).status() == 201 }
+          else => expect keyed.admin.with_timeout(5s).post("{lima}/versions", p(111)).end
+            is not :status(_)
+        }
+      })
+    })
+
+    expect acme.publish(lima, p(222)).int_at("version") == 1
+    retried = keyed.publish(lima, p(111))
+    expect retried.status() == 201 and retried.int_at("version") == 2
+    expect keyed.publish(lima, p(111)).body == retried.body and net.serves(lima, 2, p(111))
+  })
+}
+
 test "a version or a site that had to wait is dated by when it was saved" {
   with_server(() => {
     acme = add_tenant(log_in("owner"), "acme", 500)

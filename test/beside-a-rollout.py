@@ -9,7 +9,7 @@ import os
 import subprocess
 import time
 from concurrent.futures import ThreadPoolExecutor
-from contextlib import ExitStack, contextmanager
+from contextlib import ExitStack, contextmanager, suppress
 
 from harness import PASSWORD, add_key, add_site, add_sites_by_sql, at_once, call, log_in, ok, policy, start
 
@@ -195,12 +195,35 @@ def check_signing_out_whole_tenant(owner):
         beta.check_is_served()
 
 
+def check_abandoned_publish(owner):
+    acme = LargeTenant(owner)
+    ann = acme.admin.token
+    for is_next_in_line in (False, True):
+        lima, rome = (add_site(acme.path, ann, f"site{next(serial)}") for _ in range(2))
+        keyed = {"idempotency-key": f"key{next(serial)}"}
+        with acme.rolling_out() as pool:
+            ahead = [] if is_next_in_line else [pool.submit(ok, "POST", f"{rome}/versions", ann, policy(1))]
+            time.sleep(0.2)
+            with suppress(TimeoutError):
+                reply = call("POST", f"{lima}/versions", ann, policy(111), headers=keyed, timeout=0.5)
+                raise AssertionError(f"it didn't wait: {reply}")
+            later = pool.submit(ok, "POST", f"{lima}/versions", ann, policy(222), copy=1)
+            time.sleep(0.3)
+
+        assert [write.result()["version"] for write in [*ahead, later]] == [1] * (len(ahead) + 1)
+        acme.publish()  # This is behind anything that was left in the line.
+        assert [version["expedited_kbps"] for version in ok("GET", f"{lima}/versions", ann)["items"]] == [222]
+        first, second = (ok("POST", f"{lima}/versions", ann, policy(111), headers=keyed) for _ in range(2))
+        assert first == second and first["version"] == ok("GET", lima, ann)["version"] == 2
+
+
 with ExitStack() as servers:
     start(servers, 0, "owner")
     start(servers, 1, "olga")
     owner = log_in("owner")
     check_removing_inviter(owner)
     check_signing_out_admin(owner)
+    check_abandoned_publish(owner)
     if not FULL_SIZE:
         check_signing_out_anyone(owner)
         check_signing_out_whole_tenant(owner)

@@ -11,12 +11,12 @@ PORTS = [int(os.environ["PORT"]), int(os.environ["PORT"]) + 1]
 PASSWORD = "a password for this script"
 
 
-def call(method, path, token=None, body=None, copy=0, headers=None):
+def call(method, path, token=None, body=None, copy=0, headers=None, timeout=60):
     """Returns the reply's status, its JSON and its ETag."""
     headers = {"content-type": "application/json", **(headers or {})}
     if token:
         headers["authorization"] = f"Bearer {token}"
-    with closing(http.client.HTTPConnection("127.0.0.1", PORTS[copy], timeout=60)) as connection:
+    with closing(http.client.HTTPConnection("127.0.0.1", PORTS[copy], timeout=timeout)) as connection:
         connection.request(method, path, None if body is None else json.dumps(body), headers)
         reply = connection.getresponse()
         is_json = "json" in reply.getheader("content-type", "")
