@@ -2459,6 +2459,38 @@ test "a publish whose client hangs up while it waits isn't saved, and its retry 
   })
 }
 
+// These don't wait for any tenant's writes.
+const prompt_writes: [Str] = ["POST /tenants", "POST /staff", "POST /join", "POST /login"]
+
+// It waits either in the database or in the server, behind dry runs, which save nothing themselves.
+test "no write whose client hangs up while it waits saves anything, or uses up its key" {
+  writes_ahead = each(1, 3)
+  with_network(net => {
+    for write in net.every_write() {
+      if not prompt_writes.has(write.route) {
+        acme = TestTenant { ..net.acme, admin: log_in("ann") }
+        before = saved_rows()
+        while_locked("Oslo", 10s, () => {
+          _ = tasks.all(
+            () => tasks.map_index(writes_ahead, _ => {
+              expect acme.roll_out([to_kbps(net.oslo, 0)], as_dry_run()).status() == 200
+            }),
+            () => {
+              wait(1s)
+              expect write.send(write.client.with_timeout(5s)).end is not :status(_)
+            },
+          )
+        })
+
+        wait(5s)
+        expect saved_rows() == before
+      }
+
+      expect write.send(write.client).status() is 200..=204
+    }
+  })
+}
+
 test "a version or a site that had to wait is dated by when it was saved" {
   with_server(() => {
     acme = add_tenant(log_in("owner"), "acme", 500)
