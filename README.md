@@ -92,6 +92,12 @@ Refusals are decided in this order. One that's about a change has a `field` that
 
 On a test machine, a rollout of 1,000 ordinary policies took 0.4 s, and one that changed 1,000 policies of 64 KiB took 13 s. The tenant's other writes wait meanwhile.
 
+### Giving up on a write
+
+If a client hangs up while its write is waiting for the tenant's other writes, nothing is saved. A write that has begun its own work may be saved or not, but only whole. Either way, a retry with the same `Idempotency-Key` takes effect exactly once.
+
+The server can't see every hang-up. Some proxies keep their own connection open after the client has gone, and a client that loses its network closes nothing. That write is still saved when its turn comes, and may replace a later one. To rule that out, publish by a rollout with `if_version`, even for one site. It gets 409 `stale` if the site has had another version since.
+
 ## Routes
 
 SITE stands for `/tenants/:tenant/sites/:site`. Everyone sends `Authorization: Bearer`, with a login's token or a router's key.
@@ -176,5 +182,6 @@ The last two don't look back at versions that were saved before those checks wer
 - While one tenant's writes wait for a lock, its routers, its reads and other tenants are still answered.
 - Nor are other tenants held up when someone whose write is waiting for a rollout logs out, changes their password or is removed. If that gets 503, their session still works.
 - Someone who has no write waiting, such as an admin's inviter, can log out, change their password or be removed at once during a rollout.
+- A write whose client hangs up while it waits saves nothing, on each route that can wait.
 - The rules hold when admins and staff act at once, and across two copies of the server.
 - The largest rollout works. That takes too long for `stet test --scripts`, so run slow/largest-rollout.sh.

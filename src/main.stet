@@ -71,15 +71,19 @@ spec fn is_own_site(device: Str) -> Bool {
 fn add_routes(edit router: http.Router<Text>, impatient: Database) {
   from impatient
 
-  accounts.add_routes(edit router)
-  add_password_route(edit router, impatient)
-  tenants.add_routes(edit router)
-  admins.add_routes(edit router)
-  sites.add_routes(edit router)
-  versions.add_routes(edit router)
-  rollouts.add_routes(edit router)
-  router_keys.add_routes(edit router)
-  fetch.add_routes(edit router)
+  // A write may wait long. If its client gives up, it mustn't be saved later, over newer work.
+  router.with(http.Options { cancel_on_disconnect: true }, group => {
+    accounts.add_routes(edit group)
+    add_password_route(edit group, impatient)
+    tenants.add_routes(edit group)
+    admins.add_routes(edit group)
+    sites.add_routes(edit group)
+    versions.add_routes(edit group)
+    rollouts.add_routes(edit group)
+    router_keys.add_routes(edit group)
+    fetch.add_routes(edit group)
+  })
+
   router.health("/healthz", () => true)
 }
 
