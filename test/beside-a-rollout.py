@@ -217,6 +217,31 @@ def check_abandoned_publish(owner):
         assert first == second and first["version"] == ok("GET", lima, ann)["version"] == 2
 
 
+def check_rollout_alone(owner):
+    """Only a large rollout, or its undo, takes long enough to commit for this to show anything."""
+    acme, beta, third = LargeTenant(owner), Tenant(owner), Tenant(owner)
+
+    def add_third_site():
+        ok("POST", f"{third.path}/sites", third.admin.token, {"name": f"site{next(serial)}"}, copy=1)
+
+    def beside_others(change):
+        with ThreadPoolExecutor(1) as pool:
+            changing = pool.submit(change)
+
+            def keep_writing(n):
+                while not changing.done():
+                    promptly([beta.publish, add_third_site][n])
+                    time.sleep(0.1)
+
+            at_once(2, keep_writing)
+        return changing.result()
+
+    rollout = beside_others(acme.roll_out)
+    undo = beside_others(lambda: ok("POST", f"{acme.path}/rollouts/{rollout['number']}/undo", acme.admin.token, {}))
+    for reply, version in [(rollout, 2), (undo, 3)]:
+        assert [(change["site_id"], change["version"]) for change in reply["changes"]] == [(id, version) for id in acme.ids]
+
+
 with ExitStack() as servers:
     start(servers, 0, "owner")
     start(servers, 1, "olga")
@@ -224,6 +249,8 @@ with ExitStack() as servers:
     check_removing_inviter(owner)
     check_signing_out_admin(owner)
     check_abandoned_publish(owner)
-    if not FULL_SIZE:
+    if FULL_SIZE:
+        check_rollout_alone(owner)
+    else:
         check_signing_out_anyone(owner)
         check_signing_out_whole_tenant(owner)
