@@ -2186,6 +2186,11 @@ test "no write with a query in its URL saves anything, or uses up its key" {
 
 // Runs `scene` while another program keeps every site of this name locked for `span`.
 fn while_locked(site_name: Str, span: Duration, scene: fn()) {
+  while_open(["select id from site where name = {site_name} for update"], span, scene)
+}
+
+// Runs `scene` while another program has sent these, and waits for `span` before it commits.
+fn while_open(statements: [Sql], span: Duration, scene: fn()) {
   _ = tasks.all(
     () => {
       wait(1s)
@@ -2196,7 +2201,7 @@ fn while_locked(site_name: Str, span: Duration, scene: fn()) {
       other_program.idle_transaction_timeout = none
       with db.Pool = db.new_pool(), db.Db = other_program {
         db.transaction_no_retry(tx => {
-          _ = tx.one<Int>(db.unchecked("select id from site where name = {site_name} for update"))
+          for statement in statements { _ = tx.execute_and_count(db.unchecked(statement)) }
           wait(span)
         })
       }
@@ -2488,6 +2493,50 @@ test "no write whose client hangs up while it waits saves anything, or uses up i
 
       expect write.send(write.client).status() is 200..=204
     }
+  })
+}
+
+// Another program changes each of Bolt's tables in every way that the server does. It then has
+// Postgres check the rules, which takes their locks as a commit does.
+test "while one tenant's changes are being committed, none of another's writes waits" {
+  with_network(net => {
+    bolt = add_tenant(net.staff, "bolt", 1000)
+    bonn = bolt.set_up_site("Bonn", 0).0
+    expect is_rollout(bolt.roll_out([to_kbps(bonn, 0)]), 1)
+    expect net.acme.publish(net.lima, p(0)).status() == 201
+    writes = net.every_write()
+    committing: List<Sql> = [
+      "update tenant set contract_kbps = 999 where name = 'bolt'",
+      "update site set version = 3 where name = 'Bonn'",
+      """
+        insert into site (id, tenant_id, name, version, expedited_kbps)
+        select 1, tenant_id, 'Kiel', 1, 0 from site where name = 'Bonn'
+        """,
+      """
+        insert into rollout (tenant_id, number, undoes, site_count, reserved_kbps, published_by)
+        select tenant_id, 2, 1, 1, 0, 'psql' from site where name = 'Bonn'
+        """,
+      """
+        insert into policy_version
+          (tenant_id, site_id, version, policy, restored_from, rollout, rollout_place, published_by)
+        select tenant_id, site_id, 3, policy, 1, 2, 0, 'psql'
+        from policy_version where site_id = {id_in(bonn)} and version = 1
+        """,
+      """
+        insert into policy_version (tenant_id, site_id, version, policy, copied_from, published_by)
+        select tenant_id, 1, 1, policy, {copied_from(bonn, 1)}::text::jsonb, 'psql'
+        from policy_version where site_id = {id_in(bonn)} and version = 1
+        """,
+      "set constraints all immediate",
+    ]
+
+    while_open(committing, 20s, () => {
+      hasty = TestTenant { ..net.acme, admin: net.acme.admin.with_timeout(1s) }
+      expect hasty.copy_site("Quito", net.lima).end is :status(201)
+      for write in writes {
+        expect write.send(write.client.with_timeout(1s)).end is :status(200..=204)
+      }
+    })
   })
 }
 

@@ -224,16 +224,22 @@ def check_rollout_alone(owner):
     def add_third_site():
         ok("POST", f"{third.path}/sites", third.admin.token, {"name": f"site{next(serial)}"}, copy=1)
 
+    # Different tenants' rows sometimes hash to the same lock, so any long commit may hold one up.
+    def check_commits_are_short():
+        long_commits = """select count(*) from pg_stat_activity where datname = current_database()
+            and state = 'active' and query = 'commit' and clock_timestamp() - query_start > '0.7 s'"""
+        assert int(subprocess.check_output([*PSQL, "-c", long_commits])) == 0, "a commit is taking too long"
+
     def beside_others(change):
         with ThreadPoolExecutor(1) as pool:
             changing = pool.submit(change)
 
-            def keep_writing(n):
+            def repeat(n):
                 while not changing.done():
-                    promptly([beta.publish, add_third_site][n])
+                    promptly([check_commits_are_short, beta.publish, add_third_site][n])
                     time.sleep(0.1)
 
-            at_once(2, keep_writing)
+            at_once(3, repeat)
         return changing.result()
 
     rollout = beside_others(acme.roll_out)
