@@ -20,6 +20,7 @@
 17. A refused request adds no site.
 18. A write with a query in its URL changes nothing.
 19. A write whose connection closed while it was waiting is never saved.
+20. One tenant's rollout holds up no other tenant's routers, reads or writes, whoever logs out, changes their password or is removed meanwhile.
 
 ## Other rules
 - Bandwidth is a whole number of kilobits a second, from 0 to 10^12.

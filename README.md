@@ -90,7 +90,7 @@ Refusals are decided in this order. One that's about a change has a `field` that
 3. At the first change that can't be made: 404 for an unknown site, 409 `stale` if `if_version` differs, 404 for no such version to restore, or 409 `no_policy` for a bandwidth at a site that has no policy. An undo is `stale` if the site has had any version since, and else gets `no_policy` if it had none before.
 4. 409 `over_contract`, which says by how many kbps.
 
-On a test machine, a rollout of 1,000 ordinary policies took 0.4 s, and one that changed 1,000 policies of 64 KiB took 13 s. The tenant's other writes wait meanwhile.
+On a test machine, a rollout of 1,000 ordinary policies took 0.4 s, and one that changed 1,000 policies of 64 KiB took 3 s. The tenant's other writes wait meanwhile.
 
 ### Giving up on a write
 
@@ -153,7 +153,7 @@ Within those limits:
 ### Checked at run time
 - A code has to be 0 to 63 whenever a policy is read, from a request or from the database.
 - Every fetch checks that the version which it found belongs to the key's site, and sends a 500 if not.
-- At each commit, even another program's, Postgres checks that:
+- Before each commit, even another program's, Postgres checks that:
   - the sites fit the contract, and what a site has reserved is its current policy's bandwidth;
   - no version number falls, and no published version is changed or deleted;
   - no site is deleted, or changes its id or its tenant;
@@ -184,4 +184,5 @@ The last two don't look back at versions that were saved before those checks wer
 - Someone who has no write waiting, such as an admin's inviter, can log out, change their password or be removed at once during a rollout.
 - A write whose client hangs up while it waits saves nothing, on each route that can wait.
 - The rules hold when admins and staff act at once, and across two copies of the server.
-- The largest rollout works. That takes too long for `stet test --scripts`, so run slow/largest-rollout.sh.
+- While one tenant's changes are being committed, another's writes are still answered. Two tenants' rows sometimes hash to the same lock, and one then waits for the other's commit. That took about 0.1 s for the largest rollout.
+- The largest rollout works, and other tenants are answered within a second beside one of 1,000 large policies. `stet test --scripts` uses smaller ones, so run both scripts in slow/.

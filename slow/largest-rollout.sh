@@ -1,6 +1,6 @@
 #!/bin/sh
 # Runs test/two-copies.py with the largest rollout that there can be: 1,000 sites, each with a
-# policy of 64 KiB. It takes about a minute. Run `stet build` first.
+# policy of 64 KiB. Run `stet build` first.
 set -eu
 top=$(cd "$(dirname "$0")/.." && pwd)
 scratch=$(mktemp -d)

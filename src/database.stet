@@ -320,5 +320,81 @@ pub Migrations is db.Schema {
     ).block_rollback(),
     db.step("drop_index_admin_by_inviter", "drop index concurrently if exists admin_by_inviter")
       .ignorable(),
+    // A commit checks its rules while it holds their locks, and different tenants' rows sometimes
+    // hash to the same lock. So the checks that read a whole policy are made as each version is
+    // added instead. They need no lock, since no version is ever changed or deleted.
+    db.step(
+      "check_policies_as_added",
+      """
+        create function has_codes_in_range(policy jsonb) returns boolean language plpgsql immutable as $$
+        begin
+          return case when jsonb_typeof(policy -> 'markings') = 'array' then not exists (
+            select 1 from jsonb_array_elements(policy -> 'markings') marking
+            where coalesce((marking.value -> 'dscp')::text, '') !~ '^([1-5]?[0-9]|6[0-3])$')
+          else false end;
+        end $$;
+        create function sum_of_weights(policy jsonb) returns numeric language plpgsql immutable as $$
+        begin
+          return case when jsonb_typeof(policy -> 'queues') = 'array' then (
+            select sum(weights.weight) from (
+              select substring((queue.value -> 'weight')::text, '^[0-9]+$')::numeric as weight
+              from jsonb_array_elements(policy -> 'queues') queue) weights
+            having count(*) = count(weights.weight))
+          end;
+        end $$;
+        alter table policy_version
+          add constraint codes_in_range check (has_codes_in_range(policy) is true) not valid,
+          add constraint weights_sum_to_100 check ((sum_of_weights(policy) = 100) is true) not valid;
+        create function check_restored_content() returns trigger
+        language plpgsql set search_path from current as $$
+        begin
+          if not exists (
+            select 1 from policy_version earlier
+            where earlier.site_id = new.site_id and earlier.version = new.restored_from
+              and earlier.version < new.version and earlier.policy = new.policy)
+          then
+            raise check_violation using constraint = 'rollback_restores_content',
+              message = 'the version would break the rule rollback_restores_content';
+          end if;
+          return null;
+        end $$;
+        create trigger rollback_restores_content after insert on policy_version
+        for each row when (new.restored_from is not null) execute function check_restored_content()
+        """,
+    ).ignorable(),
+    db_rules.drop("codes_in_range").ignorable(),
+    db_rules.drop("weights_sum_to_100").ignorable(),
+    db_rules.drop("rollback_restores_content").ignorable(),
+    // A rule has one lock for all tenants, unless each table that it reads is tied to the same
+    // column of the new row. With `=` on `v.rollout`, Postgres might search the whole undo for
+    // each site.
+    db_rules.on_insert(
+      "undo_replaces_only_its_own_in_tenant",
+      "rollout",
+      """
+        not exists (
+          select 1 from policy_version undone
+          where undone.tenant_id = new.tenant_id and undone.rollout = new.undoes and not exists (
+            select 1 from policy_version v
+            where v.tenant_id = new.tenant_id
+              and v.site_id = undone.site_id and v.version = undone.version + 1
+              and v.rollout is not distinct from new.number and v.restored_from = undone.version - 1))
+        """,
+    ).ignorable(),
+    db_rules.drop("undo_replaces_only_its_own").ignorable(),
+    db_rules.on_insert(
+      "copy_matches_original_in_tenant",
+      "policy_version",
+      """
+        new.copied_from is null or (new.version = 1 and new.rollout is null and exists (
+          select 1 from policy_version own, policy_version original
+          where own.tenant_id = new.tenant_id and own.site_id = new.site_id and own.version = 1
+            and original.tenant_id = new.tenant_id and original.site_id <> new.site_id
+            and original.site_id = (new.copied_from ->> 'site_id')::bigint
+            and original.version = (new.copied_from ->> 'version')::bigint
+            and original.policy = own.policy))
+        """,
+    ).ignorable(),
+    db_rules.drop("copy_matches_original").ignorable(),
   ]
 }

@@ -18,7 +18,7 @@ import ./units { Comment, Kbps }
 const max_body = 1 << 20
 const max_policy_bytes = 65_536
 
-// Postgres takes about 13 s to check 1,000 of the largest policies, and that may follow a wait.
+// Postgres takes seconds to check 1,000 of the largest policies, and that may follow a wait.
 const time_limit = 2m
 
 pub fn add_routes(edit router: http.Router<Text>) {
