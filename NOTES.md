@@ -33,8 +33,8 @@
 - A new tenant's or site's id is a random number below 2^53. Those that were added when ids came from a counter keep theirs. Both are listed oldest first.
 - A tenant may have 10,000 sites, a site 1,000 keys, and a request's body 64 KiB. A new rollout's may be 1 MiB, but not an undo's.
 - A tenant's writes take turns, and other tenants don't wait for them. One that gets no turn in 25 seconds is refused with 503 `busy`, and can be sent again.
-- An admin's logout, new password or removal waits for any write of theirs that has its turn, and gets 503 if that takes too long. For staff it waits only half a second, so it gets 503 while they have a write waiting behind a long rollout. A 503 changes nothing, and the request can be sent again.
-- Hanging up abandons any write, even a logout or a removal. A client that closes only its sending side counts as having hung up.
+- An admin's logout, new password or removal waits for any write of theirs that has its turn, and gets 503 if that takes too long. For staff it waits only half a second, so it gets 503 while they have a write waiting behind a long rollout. A 503 changes nothing, and the request can be sent again. At each copy of the server, only two of a tenant's admins are logged out at once, and others wait behind them. So it is with passwords and removals.
+- Hanging up can abandon any write, even a logout or a removal. A client that closes only its sending side counts as having hung up.
 - A rollout or an undo may take 2 minutes, and any other request 30 seconds.
 - Only this server publishes policies, and no other program may write to its tables.
 - Versions count from 1 at each site. Until the first, the site shows version 0, reserves nothing, and its routers get 404 `no_policy`.

@@ -20,7 +20,7 @@ A dismissed admin's keys keep working, so that routers do. To find them, list ea
 
 When upgrading from a build that couldn't remove an owner, stop all of its copies first. It accepts staff codes that have ended, and doesn't record who invited or who joined. If its ids were 1, 2, 3, it can also answer a new site's request with another of that tenant's sites. It won't start again on the upgraded database.
 
-Also stop the old copies first if their database hasn't run the step `keep_invited_by`. Once it has, they would accept the codes of someone who has been removed, and they won't start again.
+Do the same when upgrading from any build that lacks the migration `keep_invited_by`. On the upgraded database, it would accept the codes of someone who has been removed, and it won't start again.
 
 On a new database, this goes from nothing to a router that has its policy:
 
@@ -94,7 +94,7 @@ On a test machine, a rollout of 1,000 ordinary policies took 0.4 s, and one that
 
 ### Giving up on a write
 
-If a client hangs up while its write is waiting for the tenant's other writes, nothing is saved. A write that has begun its own work may be saved or not, but only whole. Either way, a retry with the same `Idempotency-Key` takes effect exactly once.
+If a client hangs up while its write is waiting for the tenant's other writes, nothing is saved. A write that has begun its own work may be saved or not, but only whole. Either way, a retry with the same `Idempotency-Key` takes effect exactly once. The exceptions are an invitation and a router's key, whose secrets aren't stored, so a retry makes a new one.
 
 The server can't see every hang-up. Some proxies keep their own connection open after the client has gone, and a client that loses its network closes nothing. That write is still saved when its turn comes, and may replace a later one. To rule that out, publish by a rollout with `if_version`, even for one site. It gets 409 `stale` if the site has had another version since.
 
