@@ -809,13 +809,29 @@ test "a database from before ids were random keeps its ids, its order and its hi
 
 // ## Publishing
 
-fn policy_json(expedited_kbps: Int, dscp: Int = 46, voice_weight: Int = 30) -> Text {
-  markings = `[{"class":"voice","dscp":DSCP},{"class":"bulk","dscp":0}]`
-  queues = `[{"name":"voice","weight":WEIGHT},{"name":"rest","weight":70}]`
-  "\{\"expedited_kbps\":{expedited_kbps},\"markings\":{markings},\"queues\":{queues}\}"
-    .replace("DSCP", "{dscp}")
-    .replace("WEIGHT", "{voice_weight}")
+// Markings and queues are written as `name=value`, with spaces between them. A value may be any
+// JSON. By default, neither list is in the order of its names.
+fn policy_json(
+  kbps: Int,
+  markings: Str = "voice=46 bulk=0",
+  queues: Str = "voice=30 rest=70",
+) -> Text {
+  json.object()
+    .put("expedited_kbps", kbps)
+    .raw_list("markings", entries(markings, "class", "dscp"))
+    .raw_list("queues", entries(queues, "name", "weight"))
+    .finish()
 }
+
+fn entries(pairs: Str, name_field: Str, value_field: Str) -> List<Text> {
+  pairs.words().map(pair => {
+    (name, value) = pair.cut('=')
+    json.object().put(name_field, name).raw(value_field, value else panic("= is missing")).finish()
+  })
+}
+
+// Both its markings and its queues differ from the default ones.
+fn other_policy(kbps: Int) -> Text { policy_json(kbps, "voice=40", "default=100") }
 
 fn TestTenant.publish(self, site: Str, body: Str) -> Reply { @admin.post("{site}/versions", body) }
 
@@ -823,12 +839,14 @@ test "each site numbers its versions from 1, and keeps them all" {
   with_server(() => {
     acme = add_tenant(log_in("owner"), "acme", 500)
     (oslo, rome) = (acme.add_site("oslo"), acme.add_site("rome"))
-    expect acme.publish(oslo, policy_json(100, dscp: 0)).int_at("version") == 1
-    expect acme.publish(oslo, policy_json(200, dscp: 63)).int_at("version") == 2
+    expect acme.publish(oslo, policy_json(100, "voice=0 bulk=0")).int_at("version") == 1
+    expect acme.publish(oslo, policy_json(200, "voice=63 bulk=0")).int_at("version") == 2
     expect acme.publish(rome, policy_json(50)).int_at("version") == 1
 
-    expect acme.admin.get("{oslo}/versions/1").json_at("policy") == policy_json(100, dscp: 0)
-    expect acme.admin.get("{oslo}/versions/2").json_at("policy") == policy_json(200, dscp: 63)
+    expect acme.admin.get("{oslo}/versions/1").json_at("policy")
+      == policy_json(100, "voice=0 bulk=0")
+    expect acme.admin.get("{oslo}/versions/2").json_at("policy")
+      == policy_json(200, "voice=63 bulk=0")
     expect acme.admin.get("{oslo}/versions/3").status() == 404
     history = acme.admin.get("{oslo}/versions")
     expect history.int_at("items.size") == 2 and history.int_at("items.0.version") == 2
@@ -842,21 +860,23 @@ test "a policy with a bad code, weight or bandwidth isn't published" {
     acme = add_tenant(log_in("owner"), "acme", 500)
     oslo = acme.add_site("oslo")
     for dscp in [-1, 64] {
-      expect acme.publish(oslo, policy_json(1, dscp)).text_at("field") == "markings[0].dscp"
+      expect acme.publish(oslo, policy_json(1, "voice={dscp} bulk=0")).text_at("field")
+        == "markings[0].dscp"
     }
 
-    for voice_weight in [29, 31] {
-      expect acme.publish(oslo, policy_json(1, 46, voice_weight)).text_at("code") == "bad_weights"
+    for weight in [29, 31] {
+      expect acme.publish(oslo, policy_json(1, queues: "voice={weight} rest=70")).text_at("code")
+        == "bad_weights"
     }
 
-    negative_weight = policy_json(1, 46, -1).replace("70", "101")
+    negative_weight = policy_json(1, queues: "voice=-1 rest=101")
     for body in [negative_weight, policy_json(-1), policy_json(Int.max_value())] {
       expect acme.publish(oslo, body).status() == 400
     }
 
-    expect acme.publish(oslo, policy_json(1).replace("bulk", "voice")).text_at("code")
+    expect acme.publish(oslo, policy_json(1, "voice=46 voice=0")).text_at("code")
       == "repeated_class"
-    expect acme.publish(oslo, policy_json(1).replace("rest", "voice")).text_at("code")
+    expect acme.publish(oslo, policy_json(1, queues: "voice=30 voice=70")).text_at("code")
       == "repeated_queue"
     expect acme.admin.get(oslo).int_at("version") == 0
   })
@@ -868,8 +888,8 @@ test "an invisible character or an odd space doesn't make a second name" {
     acme = add_tenant(staff, "acme", 500)
     oslo = acme.add_site("oslo")
     for unseen in ["\u{200b}", "\u{a0}"] {
-      expect acme.publish(oslo, policy_json(1).replace("bulk", "voice{unseen}")).status() == 400
-      expect acme.publish(oslo, policy_json(1).replace("rest", "voice{unseen}")).status() == 400
+      expect acme.publish(oslo, policy_json(1, "voice=46 voice{unseen}=0")).status() == 400
+      expect acme.publish(oslo, policy_json(1, queues: "voice=30 voice{unseen}=70")).status() == 400
       expect acme.admin.post("{acme.path}/sites", named("oslo{unseen}")).status() == 400
       expect post_tenant(staff, "acme{unseen}", 1).status() == 400
       expect post_key(acme.admin, oslo, unseen).status() == 400
@@ -893,7 +913,7 @@ test "a tenant's sites can share all of its contract, and no more" {
     }
 
     // Only a site's current policy counts.
-    expect acme.publish(oslo, policy_json(300, dscp: 40)).status() == 201
+    expect acme.publish(oslo, policy_json(300, "voice=40 bulk=0")).status() == 201
     expect set_contract(staff, acme, 499).text_at("code") == "below_reserved"
     expect acme.publish(oslo, policy_json(299)).status() == 201
     expect staff.get(acme.path).int_at("reserved_kbps") == 499
@@ -931,13 +951,15 @@ test "rolling back publishes the earlier content as a new version" {
   with_server(() => {
     acme = add_tenant(log_in("owner"), "acme", 500)
     (oslo, rome) = (acme.add_site("oslo"), acme.add_site("rome"))
-    _ = acme.publish(oslo, policy_json(100, dscp: 10))
-    _ = acme.publish(oslo, policy_json(200, dscp: 20))
+    _ = acme.publish(oslo, policy_json(100, "voice=10 bulk=0"))
+    _ = acme.publish(oslo, policy_json(200, "voice=20 bulk=0"))
 
     restored = acme.roll_back(oslo, 1)
     expect restored.int_at("version") == 3 and restored.int_at("restored_from") == 1
-    expect acme.admin.get("{oslo}/versions/3").json_at("policy") == policy_json(100, dscp: 10)
-    expect acme.admin.get("{oslo}/versions/2").json_at("policy") == policy_json(200, dscp: 20)
+    expect acme.admin.get("{oslo}/versions/3").json_at("policy")
+      == policy_json(100, "voice=10 bulk=0")
+    expect acme.admin.get("{oslo}/versions/2").json_at("policy")
+      == policy_json(200, "voice=20 bulk=0")
     expect acme.admin.get(oslo).int_at("expedited_kbps") == 100
 
     for missing in [-1, 0, 4] { expect acme.roll_back(oslo, missing).status() == 404 }
@@ -973,20 +995,6 @@ test "whatever fails, a rollback that's retried makes one version" {
 }
 
 // ## Rollouts
-
-// P and Q are the two policies of the ticket that asked for rollouts.
-fn p(kbps: Int) -> Text {
-  queues = `[{"name":"realtime","weight":30},{"name":"default","weight":70}]`
-  `{"expedited_kbps":KBPS,"markings":[{"class":"voice","dscp":46}],"queues":QUEUES}`
-    .replace("KBPS", "{kbps}")
-    .replace("QUEUES", queues)
-}
-
-fn q(kbps: Int) -> Text {
-  `{"expedited_kbps":KBPS,"markings":[{"class":"voice","dscp":40}],"queues":QUEUES}`
-    .replace("KBPS", "{kbps}")
-    .replace("QUEUES", `[{"name":"default","weight":100}]`)
-}
 
 fn id_in(site: Str) -> Int {
   site.cut_last('/').1?.to_int() else panic("a path ends with an id")
@@ -1032,7 +1040,7 @@ fn has_changes(reply: Reply, reserved_kbps: Int, changes: [Text]) -> Bool {
     and reply.json_at("changes") == json.raw_list(changes)
 }
 
-// Acme has a contract of 1000, and a router at each site. Oslo has P(600), and Rome P(400).
+// Acme has a contract of 1000, and a router at each site. Oslo has 600 kbps, and Rome 400.
 data Network {
   staff: TestClient,
   acme: TestTenant,
@@ -1049,7 +1057,7 @@ fn with_network(scene: fn(Network)) {
     (oslo, rome, lima) = (acme.add_site("Oslo"), acme.add_site("Rome"), acme.add_site("Lima"))
     routers = Map.of([oslo, rome, lima], site => (site, acme.add_router(site)))
     for (site, kbps) in [(oslo, 600), (rome, 400)] {
-      expect acme.publish(site, p(kbps)).status() == 201
+      expect acme.publish(site, policy_json(kbps)).status() == 201
     }
 
     scene(Network { staff, acme, oslo, rome, lima, routers })
@@ -1065,11 +1073,12 @@ fn Network.serves(self, site: Str, version: Int, policy: Str) -> Bool {
 test "a rollout gives each site a new policy, an earlier one or a new bandwidth" {
   with_network(net => {
     Network { acme, oslo, rome, lima, .. } = net
-    first = acme.roll_out([to_kbps(oslo, 900), to_policy(rome, q(100))], commented("move"))
+    first =
+      acme.roll_out([to_kbps(oslo, 900), to_policy(rome, other_policy(100))], commented("move"))
     expect first.status() == 201 and first.int_at("number") == 1
     expect first.text_at("comment") == "move" and first.text_at("published_by") == account_id("ann")
     expect has_changes(first, 1000, [made(oslo, 2, 900), made(rome, 2, 100)])
-    expect net.serves(oslo, 2, p(900)) and net.serves(rome, 2, q(100))
+    expect net.serves(oslo, 2, policy_json(900)) and net.serves(rome, 2, other_policy(100))
 
     history = acme.admin.get("{oslo}/versions")
     expect history.int_at("items.0.rollout") == 1
@@ -1078,10 +1087,12 @@ test "a rollout gives each site a new policy, an earlier one or a new bandwidth"
       expect history.text_at("items.0.{field}") == first.text_at(field)
     }
 
-    second = acme.roll_out([to_policy(lima, p(0)), to_version(rome, 1), to_kbps(oslo, 7)])
+    second = acme.roll_out([to_policy(lima, policy_json(0)), to_version(rome, 1), to_kbps(oslo, 7)])
     expect second.int_at("number") == 2 and not second.contains("comment")
     expect has_changes(second, 407, [made(lima, 1, 0), made(rome, 3, 400, 1), made(oslo, 3, 7)])
-    expect net.serves(lima, 1, p(0)) and net.serves(rome, 3, p(400)) and net.serves(oslo, 3, p(7))
+    expect net.serves(lima, 1, policy_json(0))
+      and net.serves(rome, 3, policy_json(400))
+      and net.serves(oslo, 3, policy_json(7))
     expect acme.admin.get(acme.path).int_at("reserved_kbps") == 407
   })
 }
@@ -1092,16 +1103,19 @@ test "a malformed rollout gets 400, before any change is looked at" {
     stale = to_kbps(oslo, 1, if_version: 9)
     malformed: [(Text, Str)] = [
       (to_kbps(oslo, 2), "repeated_site changes[1]"),
-      (to_policy(rome, p(1).replace("70", "69")), "bad_weights changes[1]"),
-      (to_policy(rome, p(1).replace("realtime", "default")), "repeated_queue changes[1]"),
-      (to_policy(rome, policy_json(1).replace("bulk", "voice")), "repeated_class changes[1]"),
-      (to_policy(rome, p(1).replace("46", "64")), "changes[1].policy.markings[0].dscp"),
-      (to_policy(rome, p(1).replace("voice", "voice\u{200b}")), "changes[1].policy"),
+      (to_policy(rome, policy_json(1, queues: "voice=30 rest=69")), "bad_weights changes[1]"),
+      (to_policy(rome, policy_json(1, queues: "rest=30 rest=70")), "repeated_queue changes[1]"),
+      (to_policy(rome, policy_json(1, "voice=46 voice=0")), "repeated_class changes[1]"),
+      (to_policy(rome, policy_json(1, "voice=64")), "changes[1].policy.markings[0].dscp"),
+      (to_policy(rome, policy_json(1, "voice\u{200b}=46")), "changes[1].policy"),
       (to_kbps(rome, -1), "changes[1].expedited_kbps"),
       (change_of(rome, 1).finish(), "changes[1]"),
       (change_of(rome, 1).put("restore", 1).put("expedited_kbps", 1).finish(), "changes[1]"),
-      (change_of(rome, 1).put("restore", 1).raw("policy", p(1)).finish(), "changes[1]"),
-      (change_of(rome, 1).put("expedited_kbps", 1).raw("policy", p(1)).finish(), "changes[1]"),
+      (change_of(rome, 1).put("restore", 1).raw("policy", policy_json(1)).finish(), "changes[1]"),
+      (
+        change_of(rome, 1).put("expedited_kbps", 1).raw("policy", policy_json(1)).finish(),
+        "changes[1]",
+      ),
       (`{"restore":1}`, "changes[1].site_id"),
     ]
 
@@ -1124,7 +1138,7 @@ test "a tenant's rollouts are listed newest first, and each reads as it did when
       acme.roll_out([to_kbps(oslo, 3), to_kbps(rome, 4)]),
     ]
 
-    _ = acme.publish(oslo, p(9))
+    _ = acme.publish(oslo, policy_json(9))
     for at, reply in replies {
       expect acme.admin.get("{rollouts}/{at + 1}").body == reply.body
     }
@@ -1172,7 +1186,7 @@ test "a dry run of a rollout says what would result, and uses up no number and n
     expect keyed.roll_out(changes, json.object().put("dry_run", false)).body == real.body
     expect refusal_in(keyed.roll_out(changes[..1])) == "409 key_reused"
     expect refusal_in(keyed.roll_out(changes[..1], as_dry_run())) == "409 key_reused"
-    expect net.serves(rome, 2, p(300))
+    expect net.serves(rome, 2, policy_json(300))
   })
 }
 
@@ -1183,7 +1197,7 @@ fn TestTenant.undo(self, number: Int, take body: json.Writer = json.object()) ->
 test "undoing a rollout can be tried first, has a comment of its own, and is safe to retry" {
   with_network(net => {
     Network { acme, oslo, rome, .. } = net
-    _ = acme.roll_out([to_policy(rome, q(1)), to_kbps(oslo, 2)], commented("cut"))
+    _ = acme.roll_out([to_policy(rome, other_policy(1)), to_kbps(oslo, 2)], commented("cut"))
     (before, keyed) = (net.state(), acme.with_key("k"))
     restored = [made(rome, 3, 400, 1), made(oslo, 3, 600, 1)]
     tried = keyed.undo(1, as_dry_run())
@@ -1202,7 +1216,7 @@ test "undoing a rollout can be tried first, has a comment of its own, and is saf
 
 test "a rollout keeps names that were saved with an invisible character" {
   with_network(net => {
-    saved = p(0).replace("voice", "voice\u{200b}")
+    saved = policy_json(0, "voice\u{200b}=46")
     expect outcome_of_publishing("Lima", saved) == "saved"
     expect net.acme.roll_out([to_kbps(net.lima, 0)]).status() == 201
     expect net.acme.undo(1).status() == 201
@@ -1213,10 +1227,8 @@ test "a rollout keeps names that were saved with an invisible character" {
 
 // Returns a policy of exactly this many bytes, some of which are in two-byte characters.
 fn policy_of_size(size: Int) -> Text {
-  marking = `{"class":"NAME","dscp":1}`
-  names = List.filled_by(569, at => "{"é".repeat(45)}{at.zero_pad(3)}")
-  markings = names.map(name => marking.replace("NAME", name))
-  short = raw_policy(json.raw_list([marking] + markings))
+  markings = List.filled_by(569, at => "{"é".repeat(45)}{at.zero_pad(3)}=1")
+  short = policy_json(0, "NAME=1 {markings.join(" ")}", "all=100")
   short.replace("NAME", "x".repeat(size - short.size + 4))
 }
 
@@ -1234,12 +1246,12 @@ test "a rollout's body may be 1 MiB, a policy in it 64 KiB, and any other body 6
     expect acme.admin.post(rollouts, padded(body, 1_048_576)).status() == 201
     expect net.serves(oslo, 2, largest)
 
-    for policy in [policy_of_size(65_537), p(1).replace("voice", "x".repeat(65_536))] {
+    for policy in [policy_of_size(65_537), policy_json(1, "{"x".repeat(65_536)}=46")] {
       refused = acme.roll_out([to_kbps(oslo, -1), to_policy(rome, policy)])
       expect refusal_in(refused) == "413 changes[1]"
     }
 
-    others: [(Text, Text)] = [("{rollouts}/1/undo", "\{\}"), ("{oslo}/versions", p(1))]
+    others: [(Text, Text)] = [("{rollouts}/1/undo", "\{\}"), ("{oslo}/versions", policy_json(1))]
     for (path, small) in others {
       expect acme.admin.post(path, padded(small, 65_537)).status() == 413
       expect acme.admin.post(path, padded(small, 65_536)).status() == 201
@@ -1269,7 +1281,7 @@ fn Network.check_first_rollout(self) -> Reply {
     @routers[site].with_header("if-none-match", @routers[site].get("/policy").header("etag"))
   })
 
-  changes = [to_kbps(oslo, 900, if_version: 1), to_policy(rome, q(100), if_version: 1)]
+  changes = [to_kbps(oslo, 900, if_version: 1), to_policy(rome, other_policy(100), if_version: 1)]
   figures = [made(oslo, 2, 900), made(rome, 2, 100)]
   tried = acme.roll_out(changes, as_dry_run().put("comment", "move"))
   expect tried.status() == 200 and has_changes(tried, 1000, figures)
@@ -1279,7 +1291,7 @@ fn Network.check_first_rollout(self) -> Reply {
   first = acme.roll_out(changes, commented("move"))
   expect is_rollout(first, 1) and has_changes(first, 1000, figures)
   expect polling.all(router => router.get("/policy").status() == 200)
-  expect @serves(oslo, 2, p(900)) and @serves(rome, 2, q(100))
+  expect @serves(oslo, 2, policy_json(900)) and @serves(rome, 2, other_policy(100))
   expect acme.admin.get("{oslo}/versions/2").int_at("rollout") == 1
   expect not acme.admin.get("{oslo}/versions/1").contains("rollout")
   first
@@ -1296,7 +1308,7 @@ fn is_over_by(reply: Reply, kbps: Int) -> Bool {
 fn Network.check_refusals(self, others_site: Str) {
   Network { acme, oslo, rome, lima, .. } = self
   before = @state()
-  light = p(1).replace("70", "69")
+  light = policy_json(1, queues: "voice=30 rest=69")
   refused: [(List<Text>, Str)] = [
     ([to_kbps(oslo, 5000), to_kbps(rome, 50, if_version: 1)], "409 stale changes[1]"),
     ([to_kbps(lima, 5), to_version(oslo, 9)], "409 no_policy changes[0]"),
@@ -1310,7 +1322,10 @@ fn Network.check_refusals(self, others_site: Str) {
   ]
 
   for more in [json.object(), as_dry_run()] {
-    expect is_over_by(acme.roll_out([to_kbps(oslo, 800), to_policy(lima, p(101))], more), 1)
+    expect is_over_by(
+      acme.roll_out([to_kbps(oslo, 800), to_policy(lima, policy_json(101))], more),
+      1,
+    )
     for (changes, expected) in refused {
       expect refusal_in(acme.roll_out(changes, more)) == expected
     }
@@ -1325,7 +1340,7 @@ fn Network.check_undoing(self) {
   Network { staff, acme, oslo, rome, .. } = self
   second = acme.undo(1)
   expect is_rollout(second, 2) and second.int_at("undoes") == 1
-  expect @serves(oslo, 3, p(600)) and @serves(rome, 3, p(400))
+  expect @serves(oslo, 3, policy_json(600)) and @serves(rome, 3, policy_json(400))
   for site in [oslo, rome] {
     version = acme.admin.get("{site}/versions/3")
     expect version.int_at("restored_from") == 1 and version.int_at("rollout") == 2
@@ -1342,18 +1357,18 @@ fn Network.check_undoing(self) {
   expect is_rollout(fourth, 4) and is_rollout(fifth, 5)
   expect has_changes(fourth, 1000, [made(oslo, 5, 600, 3), made(rome, 5, 400, 3)])
   expect has_changes(fifth, 200, [made(oslo, 6, 100, 4), made(rome, 6, 100, 4)])
-  expect @serves(oslo, 6, p(100)) and @serves(rome, 6, q(100))
+  expect @serves(oslo, 6, policy_json(100)) and @serves(rome, 6, other_policy(100))
 }
 
 fn Network.check_retry_and_history(self, first: Reply) {
   Network { acme, lima, .. } = self
-  changes = [to_policy(lima, p(50), if_version: 0)]
+  changes = [to_policy(lima, policy_json(50), if_version: 0)]
   sixth = acme.with_key("k").roll_out(changes)
   expect is_rollout(sixth, 6) and sixth.int_at("reserved_kbps") == 250
   kill()
   start([])
   repeat = acme.with_key("k").roll_out(changes)
-  expect repeat.status() == 201 and repeat.body == sixth.body and @serves(lima, 1, p(50))
+  expect repeat.status() == 201 and repeat.body == sixth.body and @serves(lima, 1, policy_json(50))
   expect refusal_in(acme.undo(6)) == "409 no_policy changes[0]"
 
   rollouts = "{acme.path}/rollouts"
@@ -1363,7 +1378,7 @@ fn Network.check_retry_and_history(self, first: Reply) {
 }
 
 fn Network.check_outsiders(self, beta: TestTenant, own_site: Str) {
-  expect is_rollout(beta.roll_out([to_policy(own_site, p(1))]), 1)
+  expect is_rollout(beta.roll_out([to_policy(own_site, policy_json(1))]), 1)
   for (client, status) in [(beta.admin, 404), (@staff, 404), (@routers[@oslo], 401)] {
     outsider = TestTenant { ..@acme, admin: client }
     replies = [
@@ -1384,11 +1399,11 @@ fn Network.check_race(self) {
   replies = tasks.map_index(20, _ => acme.roll_out(changes))
   expect replies.count(reply => is_rollout(reply, 7)) == 1
   expect replies.count(reply => refusal_in(reply) == "409 stale changes[0]") == 19
-  expect @serves(oslo, 7, p(200)) and @serves(rome, 7, q(300))
+  expect @serves(oslo, 7, policy_json(200)) and @serves(rome, 7, other_policy(300))
   expect acme.admin.get(acme.path).int_at("reserved_kbps") == 550
 
-  expect acme.publish(rome, p(10)).status() == 201
-  expect refusal_in(acme.undo(7)) == "409 stale changes[1]" and @serves(oslo, 7, p(200))
+  expect acme.publish(rome, policy_json(10)).status() == 201
+  expect refusal_in(acme.undo(7)) == "409 stale changes[1]" and @serves(oslo, 7, policy_json(200))
 }
 
 // Each site's version and bandwidth, and how many versions it has, with the number of rollouts.
@@ -1406,7 +1421,7 @@ test "whatever fails, a rollout or an undo changes all of its sites or none, and
   set_time_limit(10m)
   is_undo = each(false, true)
   with_network(net => {
-    changes = [to_kbps(net.oslo, 900), to_policy(net.rome, q(100))]
+    changes = [to_kbps(net.oslo, 900), to_policy(net.rome, other_policy(100))]
     expect net.acme.roll_out([to_kbps(net.rome, 1), to_kbps(net.oslo, 2)]).status() == 201
     (before, keyed) = (rows_in_brief(), net.acme.with_key("k"))
     after = if is_undo { "3:600:3 3:400:3 0:0:0, 2" } else { "3:900:3 3:100:3 0:0:0, 2" }
@@ -1430,7 +1445,7 @@ test "of a rollout, an undo, a publish and a new contract that race, those that 
     statuses = tasks.map_index(4, at => match (first + at) % 4 {
       0 => acme.undo(1).status()
       1 => colleague.roll_out([to_kbps(rome, 100, 2), to_kbps(oslo, 800, 2)]).status()
-      2 => acme.publish(net.lima, p(800)).status()
+      2 => acme.publish(net.lima, policy_json(800)).status()
       else => set_contract(staff, acme, 899).status()
     })
 
@@ -1455,22 +1470,16 @@ test "routers get none of a rollout's versions until they can get them all" {
         },
         () => {
           wait(5s)
-          expect net.serves(oslo, 1, p(600)) and net.serves(rome, 1, p(400))
+          expect net.serves(oslo, 1, policy_json(600)) and net.serves(rome, 1, policy_json(400))
         },
       )
     })
 
-    expect net.serves(oslo, 2, p(1)) and net.serves(rome, 2, p(2))
+    expect net.serves(oslo, 2, policy_json(1)) and net.serves(rome, 2, policy_json(2))
   })
 }
 
 // ## Copying a site
-
-// This is the P of the ticket that asked for copies. Its markings aren't in the order of their
-// names.
-fn p_with_backup(kbps: Int) -> Text {
-  p(kbps).replace(`"dscp":46}`, `"dscp":46},{"class":"backup","dscp":8}`)
-}
 
 // `copy_from` is JSON.
 fn TestTenant.post_site(self, name: Str, copy_from: Str) -> Reply {
@@ -1517,7 +1526,7 @@ test "a site starts as a copy of another, and then each goes its own way" {
     ann = add_tenant(staff, "ann", 10_000)
     amy = TestTenant { ..ann, admin: add_admin(staff, ann.path, "amy") }.with_key("k")
     (oslo, lima, sites) = (ann.add_site("Oslo"), ann.add_site("Lima"), "{ann.path}/sites")
-    for policy in [q(100), p_with_backup(600)] { _ = ann.publish(oslo, policy) }
+    for policy in [other_policy(100), policy_json(600)] { _ = ann.publish(oslo, policy) }
     at_oslo = up_to_date(ann.add_router(oslo))
 
     // A copy has the current policy, but no keys and no history.
@@ -1528,15 +1537,16 @@ test "a site starts as a copy of another, and then each goes its own way" {
     expect ann.admin.get("{bergen}/keys").int_at("items.size") == 0
     expect history.int_at("items.size") == 1 and origin_in(history.json_at("items.0")) == from_oslo
     expect history.text_at("items.0.published_by") == account_id("amy")
-    expect ann.has_version(bergen, 1, p_with_backup(600), from_oslo)
+    expect ann.has_version(bergen, 1, policy_json(600), from_oslo)
     router = ann.add_router(bergen)
     expect router.get("/policy").body
-      == change_of(bergen, none).put("version", 1).raw("policy", p_with_backup(600)).finish()
+      == change_of(bergen, none).put("version", 1).raw("policy", policy_json(600)).finish()
     expect at_oslo.get("/policy").status() == 304
 
     // A change to the original reaches neither the copy nor a repeat of its request.
     at_bergen = up_to_date(router)
-    expect ann.publish(oslo, q(50)).status() == 201 and at_bergen.get("/policy").status() == 304
+    expect ann.publish(oslo, other_policy(50)).status() == 201
+      and at_bergen.get("/policy").status() == 304
     kill()
     start([])
     repeat = amy.copy_site("Bergen", oslo)
@@ -1544,19 +1554,19 @@ test "a site starts as a copy of another, and then each goes its own way" {
     expect ann.admin.get(sites).int_at("items.size") == 3
 
     // Only version 1 says that it was copied, even once it's restored.
-    expect origin_in(ann.publish(bergen, q(20)).body) == ""
+    expect origin_in(ann.publish(bergen, other_policy(20)).body) == ""
     expect origin_in(ann.roll_back(bergen, 1).body) == "restored_from 1"
-    expect ann.has_version(bergen, 3, p_with_backup(600), "restored_from 1")
-    expect ann.has_version(bergen, 1, p_with_backup(600), from_oslo)
-    expect ann.admin.get(oslo).int_at("version") == 3 and ann.has_version(oslo, 3, q(50))
+    expect ann.has_version(bergen, 3, policy_json(600), "restored_from 1")
+    expect ann.has_version(bergen, 1, policy_json(600), from_oslo)
+    expect ann.admin.get(oslo).int_at("version") == 3 and ann.has_version(oslo, 3, other_policy(50))
 
     // A copy of what a rollout made is no part of that rollout.
     expect has_changes(ann.roll_out([to_kbps(bergen, 300)]), 350, [made(bergen, 4, 300)])
     bodo = ann.added(ann.copy_site("Bodo", bergen), 1, 300)
-    expect ann.has_version(bodo, 1, p_with_backup(300), "copied_from {copied_from(bergen, 4)}")
+    expect ann.has_version(bodo, 1, policy_json(300), "copied_from {copied_from(bergen, 4)}")
     expect ann.undo(1).status() == 201
-    expect ann.has_version(bergen, 5, p_with_backup(600), "restored_from 3, rollout 2")
-    expect ann.add_router(bodo).get("/policy").json_at("policy") == p_with_backup(300)
+    expect ann.has_version(bergen, 5, policy_json(600), "restored_from 3, rollout 2")
+    expect ann.add_router(bodo).get("/policy").json_at("policy") == policy_json(300)
 
     // The name is checked before the site to copy.
     expect refusal_in(ann.copy_site("Rome", lima)) == "409 no_policy copy_from"
@@ -1608,7 +1618,7 @@ test "only the id of one of the tenant's own sites can be copied" {
 
 test "a copy keeps names that were saved with an invisible character, and may reserve nothing" {
   with_network(net => {
-    expect outcome_of_publishing("Lima", p(0).replace("voice", "voice\u{200b}")) == "saved"
+    expect outcome_of_publishing("Lima", policy_json(0, "voice\u{200b}=46")) == "saved"
     bergen = net.acme.added(net.acme.copy_site("Bergen", net.lima), 1, 0)
     expect net.acme.add_router(bergen).get("/policy").text_at("policy.markings.0.class")
       == "voice\u{200b}"
@@ -1650,7 +1660,7 @@ test "a copy that waits for a change to its original takes the new policy" {
     Network { acme, oslo, .. } = net
     while_locked("Oslo", 10s, () => {
       (_, reply) = tasks.all(
-        () => acme.publish(oslo, q(50)),
+        () => acme.publish(oslo, other_policy(50)),
         () => {
           wait(1s)
           acme.copy_site("Bergen", oslo)
@@ -1658,7 +1668,7 @@ test "a copy that waits for a change to its original takes the new policy" {
       )
 
       bergen = acme.added(reply, 1, 50)
-      expect acme.has_version(bergen, 1, q(50), "copied_from {copied_from(oslo, 2)}")
+      expect acme.has_version(bergen, 1, other_policy(50), "copied_from {copied_from(oslo, 2)}")
     })
   })
 }
@@ -1743,35 +1753,30 @@ fn outcome_of_publishing(
     """)
 }
 
-fn raw_policy(markings: Str, queues: Str = `[{"name":"all","weight":100}]`) -> Text {
-  "\{\"expedited_kbps\":0,\"markings\":{markings},\"queues\":{queues}\}"
-}
-
 // The code comes second, so that a check of the first marking alone would miss it.
-fn policy_with_code(code: Str) -> Text {
-  raw_policy(`[{"class":"a","dscp":1},{"class":"b","dscp":CODE}]`.replace("CODE", code))
-}
+fn policy_with_code(code: Str) -> Text { policy_json(0, "a=1 b={code}") }
 
 test "the database itself refuses a code that isn't 0 to 63" {
   with_server(() => {
     _ = add_tenant(log_in("owner"), "acme", 500).add_site("oslo")
-    expect outcome_of_publishing("oslo", raw_policy("[]")) == "saved"
+    unmarked = policy_json(0, markings: "")
+    expect outcome_of_publishing("oslo", unmarked) == "saved"
     for code in 0..=63 {
       expect outcome_of_publishing("oslo", policy_with_code("{code}")) == "saved"
     }
 
     codes = ["-1", "64", "70", "100", "146", "46.5", "46.0", `"46"`, "[46]", "null", "1e30"]
     shapes = [`[{"class":"a"}]`, "[46]", `{"class":"a","dscp":46}`, "null"]
-    flawed = codes.map(code => policy_with_code(code)) + shapes.map(shape => raw_policy(shape))
-    for policy in flawed + [raw_policy("[]").replace("markings", "marks")] {
+    flawed =
+      codes.map(code => policy_with_code(code)) + shapes.map(shape => unmarked.replace("[]", shape))
+    for policy in flawed + [unmarked.replace("markings", "marks")] {
       expect outcome_of_publishing("oslo", policy).contains("codes_in_range")
     }
   })
 }
 
 fn policy_with_weights(weights: Str) -> Text {
-  queues = weights.words().list().map(weight => "\{\"name\":\"q\",\"weight\":{weight}\}")
-  raw_policy("[]", "[{queues.join(",")}]")
+  policy_json(0, queues: weights.words().map(weight => "q={weight}").join(" "))
 }
 
 test "the database itself refuses weights that don't sum to 100" {
@@ -1783,9 +1788,9 @@ test "the database itself refuses weights that don't sum to 100" {
 
     lists = ["", "50 49", "50 51", "101 -1", "100 -1", "49.5 50.5", `"100"`, "100 null", "1e30"]
     shapes = [`[{"name":"a","weight":100},{"name":"b"}]`, "[100]", `{"weight":100}`, "null"]
-    flawed =
-      lists.map(list => policy_with_weights(list)) + shapes.map(shape => raw_policy("[]", shape))
-    for policy in flawed + [raw_policy("[]").replace("queues", "lanes")] {
+    flawed = lists.map(list => policy_with_weights(list))
+      + shapes.map(shape => policy_json(0, queues: "").replace("[]", shape))
+    for policy in flawed + [policy_json(0).replace("queues", "lanes")] {
       expect outcome_of_publishing("oslo", policy).contains("weights_sum_to_100")
     }
   })
@@ -1795,7 +1800,7 @@ test "a policy that was saved with an invisible character can still be fetched a
   with_server(() => {
     acme = add_tenant(log_in("owner"), "acme", 500)
     oslo = acme.add_site("oslo")
-    saved = policy_json(1).replace("bulk", "bulk\u{200b}").replace("rest", "rest\u{a0}")
+    saved = policy_json(1, "voice=46 bulk\u{200b}=0", "voice=30 rest\u{a0}=70")
     expect outcome_of_publishing("oslo", saved) == "saved"
     expect acme.roll_back(oslo, 1).status() == 201
     for reply in [acme.add_router(oslo).get("/policy"), acme.admin.get("{oslo}/versions/1")] {
@@ -1809,7 +1814,8 @@ test "the database itself refuses a rollback that isn't the earlier version's co
   with_server(() => {
     acme = add_tenant(log_in("owner"), "acme", 500)
     (oslo, rome) = (acme.add_site("oslo"), acme.add_site("rome"))
-    (first, second, romes) = (policy_json(1, dscp: 10), policy_json(1, dscp: 20), policy_json(1))
+    (first, second, romes) =
+      (policy_json(1, "voice=10 bulk=0"), policy_json(1, "voice=20 bulk=0"), policy_json(1))
     for (site, body) in [(oslo, first), (oslo, second), (rome, romes)] {
       expect acme.publish(site, body).status() == 201
     }
@@ -1827,12 +1833,12 @@ test "the database itself refuses a copy that isn't the policy which it names" {
   with_network(net => {
     Network { staff, acme, oslo, lima, .. } = net
     bolt = add_tenant(staff, "bolt", 1)
-    (bonn, policy) = (bolt.add_site("Bonn"), p_with_backup(0))
+    (bonn, policy) = (bolt.add_site("Bonn"), policy_json(0))
     expect acme.publish(oslo, policy).status() == 201 and bolt.publish(bonn, policy).status() == 201
 
-    reordered = p(0).replace(`[{"class"`, `[{"class":"backup","dscp":8},{"class"`)
+    reordered = policy_json(0, "bulk=0 voice=46")
     flawed: [(Str, Text, Text)] = [
-      ("Lima", p_with_backup(1), copied_from(oslo, 2)),
+      ("Lima", policy_json(1), copied_from(oslo, 2)),
       ("Lima", reordered, copied_from(oslo, 2)),
       ("Lima", policy, copied_from(oslo, 1)),
       ("Lima", policy, copied_from(oslo, 3)),
@@ -2063,12 +2069,12 @@ test "a dry run in the URL is refused, and publishes nothing" {
     staff = log_in("owner")
     acme = add_tenant(staff, "ann", 1_000_000)
     oslo = acme.add_site("Oslo")
-    expect acme.publish(oslo, p(100)).status() == 201
+    expect acme.publish(oslo, policy_json(100)).status() == 201
     issued = post_key(acme.admin, oslo, "edge")
     router = router_with(issued)
     poller = router.with_header("if-none-match", router.get("/policy").header("etag"))
 
-    (keyed, changes) = (acme.with_key("k"), [to_policy(oslo, p(200))])
+    (keyed, changes) = (acme.with_key("k"), [to_policy(oslo, policy_json(200))])
     (rollouts, body) = ("{acme.path}/rollouts", json.object().raw_list("changes", changes).finish())
     for query in ["dry_run=true", "dry_run", "dryrun=1", "dry_run=false"] {
       expect has_unexpected_query(keyed.admin.post("{rollouts}?{query}", body))
@@ -2081,7 +2087,7 @@ test "a dry run in the URL is refused, and publishes nothing" {
 
     others: [(TestClient, Str, Text, Text)] = [
       (acme.admin, "POST", "{rollouts}/1/undo", "\{\}"),
-      (acme.admin, "POST", "{oslo}/versions", p(300)),
+      (acme.admin, "POST", "{oslo}/versions", policy_json(300)),
       (acme.admin, "POST", "{oslo}/rollback", `{"version":1}`),
       (acme.admin, "POST", "{acme.path}/sites", named("Rome")),
       (acme.admin, "DELETE", "{oslo}/keys/{issued.text_at("id")}", ""),
@@ -2096,7 +2102,7 @@ test "a dry run in the URL is refused, and publishes nothing" {
     expect router.get("/policy?x=1").int_at("version") == 2
     expect acme.admin.get(acme.path).int_at("contract_kbps") == 1_000_000
     expect listed(acme.admin, "{acme.path}/sites", "name") == ["Oslo"]
-    expect acme.publish(oslo, p(300)).status() == 201
+    expect acme.publish(oslo, policy_json(300)).status() == 201
     expect listed(acme.admin, "{oslo}/versions", "version") == ["3", "2", "1"]
   })
 }
@@ -2127,7 +2133,7 @@ fn Network.every_write(self) -> List<GoodWrite> {
     (ann, "POST /tenants/:tenant/rollouts", "{tenant}/rollouts", rollout),
     (ann, "POST /tenants/:tenant/rollouts", "{tenant}/rollouts", padded(rollout, 100_000)),
     (ann, "POST /tenants/:tenant/sites", "{tenant}/sites", named("Bonn")),
-    (ann, "POST {site}/versions", "{rome}/versions", p(3)),
+    (ann, "POST {site}/versions", "{rome}/versions", policy_json(3)),
     (ann, "POST {site}/rollback", "{rome}/rollback", `{"version":1}`),
     (ann, "POST {site}/keys", "{oslo}/keys", new_key),
     (ann, "DELETE {site}/keys/:id", "{oslo}/keys/{key}", ""),
@@ -2361,7 +2367,7 @@ test "an admin who is removed while their write waits for a turn changes nothing
       _ = tasks.all(
         () => {
           reply = if is_a_rollout {
-            leaver.roll_out([to_policy(rome, p(1))])
+            leaver.roll_out([to_policy(rome, policy_json(1))])
           } else {
             leaver.publish(rome, policy_json(1))
           }
@@ -2409,7 +2415,7 @@ test "whoever has no write waiting can leave during a rollout, and neither they 
             expect log_in(name).post("/logout", "").status() == 204
             expect log_in(name).post("/password", form.finish()).status() == 200
             expect remove(olga, name).status() == 204
-            for other in others { expect other.publish(bonn, p(1)).status() == 201 }
+            for other in others { expect other.publish(bonn, policy_json(1)).status() == 201 }
             expect Clock.monotonic() - began < 2s
           }
         },
@@ -2450,17 +2456,18 @@ test "a publish whose client hangs up while it waits isn't saved, and its retry 
         wait(1s * at)
         match at {
           0 => expect is_rollout(acme.roll_out([to_kbps(oslo, 2)]), 1)
-          1 => if not is_next_in_line { expect acme.publish(rome, p(1)).status() == 201 }
-          else => expect keyed.admin.with_timeout(5s).post("{lima}/versions", p(111)).end
+          1 => if not is_next_in_line { expect acme.publish(rome, policy_json(1)).status() == 201 }
+          else => expect keyed.admin.with_timeout(5s).post("{lima}/versions", policy_json(111)).end
             is not :status(_)
         }
       })
     })
 
-    expect acme.publish(lima, p(222)).int_at("version") == 1
-    retried = keyed.publish(lima, p(111))
+    expect acme.publish(lima, policy_json(222)).int_at("version") == 1
+    retried = keyed.publish(lima, policy_json(111))
     expect retried.status() == 201 and retried.int_at("version") == 2
-    expect keyed.publish(lima, p(111)).body == retried.body and net.serves(lima, 2, p(111))
+    expect keyed.publish(lima, policy_json(111)).body == retried.body
+      and net.serves(lima, 2, policy_json(111))
   })
 }
 
@@ -2503,7 +2510,7 @@ test "while one tenant's changes are being committed, none of another's writes w
     bolt = add_tenant(net.staff, "bolt", 1000)
     bonn = bolt.set_up_site("Bonn", 0).0
     expect is_rollout(bolt.roll_out([to_kbps(bonn, 0)]), 1)
-    expect net.acme.publish(net.lima, p(0)).status() == 201
+    expect net.acme.publish(net.lima, policy_json(0)).status() == 201
     writes = net.every_write()
     committing: List<Sql> = [
       "update tenant set contract_kbps = 999 where name = 'bolt'",
@@ -2579,13 +2586,13 @@ test "slow uploads of rollouts don't hold up a tenant's other writes" {
   with_server(() => {
     acme = add_tenant(log_in("owner"), "acme", 500)
     oslo = acme.add_site("oslo")
-    body = json.object().raw_list("changes", [to_policy(oslo, p(1))]).finish()
+    body = json.object().raw_list("changes", [to_policy(oslo, policy_json(1))]).finish()
     (slow, sent) = (acme.admin.with_slow_body(20s), padded(body, each(1_000, 100_000)))
     (statuses, version) = tasks.all(
       () => tasks.map_index(4, _ => slow.post("{acme.path}/rollouts", sent).status()),
       () => {
         wait(1s)
-        acme.publish(oslo, p(1)).int_at("version")
+        acme.publish(oslo, policy_json(1)).int_at("version")
       },
     )
 
@@ -2667,7 +2674,7 @@ fn Item.json(self, site: ModelSite, dscp: Int) -> Text {
   }
 
   match @wish {
-    :policy(kbps) => to_policy(site.path, policy_json(kbps, dscp), if_version)
+    :policy(kbps) => to_policy(site.path, policy_json(kbps, "voice={dscp} bulk=0"), if_version)
     :restore(version) => to_version(site.path, version, if_version)
     :bandwidth(kbps) => to_kbps(site.path, kbps, if_version)
   }
@@ -2687,7 +2694,7 @@ fn model_rollout(sites: [ModelSite], tenant: Int, items: [Item], dscp: Int) -> E
     if sites[item.site].tenant != tenant { return :refused("404 changes[{at}]") }
     if item.guard is :behind { return :refused("409 stale changes[{at}]") }
     published = match item.wish {
-      :policy(kbps) => Published { kbps, body: policy_json(kbps, dscp) }
+      :policy(kbps) => Published { kbps, body: policy_json(kbps, "voice={dscp} bulk=0") }
       :restore(version) => history.get(version - 1) else return :refused("404 changes[{at}]")
       :bandwidth(kbps) => {
         current = history.last() else return :refused("409 no_policy changes[{at}]")
@@ -2815,7 +2822,7 @@ fn check_against_model(steps: [Step]) {
           == sites.count(own => own.tenant == site.tenant)
       }
       :publish(kbps) => {
-        body = policy_json(kbps, dscp: number)
+        body = policy_json(kbps, "voice={number} bulk=0")
         fits = kbps <= available
         expect tenant.publish(site.path, body).status() == if fits { 201 } else { 409 }
         if fits { sites[place].history.push(Published { kbps, body }) }
@@ -2929,11 +2936,11 @@ fn set_up_customer(name: Str) -> Customer {
 
   (site, _) = (tenant.add_site("{name} one"), tenant.add_site("{name} two"))
   for kbps in [2, 1] {
-    _ = tenant.publish(site, policy_json(kbps).replace("bulk", "{name} bulk"))
+    _ = tenant.publish(site, policy_json(kbps, "voice=46 {name}-bulk=0"))
   }
 
   _ = tenant.roll_back(site, 1)
-  _ = tenant.roll_out([to_policy(site, p(2).replace("voice", "{name} voice"), if_version: 3)])
+  _ = tenant.roll_out([to_policy(site, policy_json(2, "{name}-voice=46"), if_version: 3)])
   _ = tenant.undo(1, commented("{name} undo"))
   _ = tenant.roll_out([to_kbps(site, 1)], commented("{name} cut"))
   _ = tenant.copy_site("{name} three", site)
