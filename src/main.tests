@@ -21,10 +21,18 @@ with Keys, KeyChecks = FakeKeys.with_keys([("DATABASE_URL", "".bytes)])
 
 fn password_of(name: Str) -> Text { "a password for {name}" }
 
-const owner_settings: [Str] = ["OWNER_NAME=owner", "OWNER_PASSWORD=a password for owner"]
+fn owner_settings(name: Str, password: Str) -> List<Text> {
+  ["OWNER_NAME={name}", "OWNER_PASSWORD={password}"]
+}
 
 fn with_server(scene: fn()) {
-  test_db.run(main, database.Migrations.steps, settings: owner_settings, scene)
+  with_earlier_database(database.Migrations.steps.size, [], scene)
+}
+
+// Starts the server on a database that has had only its first `steps` migrations, and has `rows`.
+fn with_earlier_database(steps: Size, rows: [Sql], scene: fn()) {
+  settings = owner_settings("owner", password_of("owner"))
+  test_db.run(main, database.Migrations.steps[..steps], settings: settings, inserts: rows, scene)
 }
 
 fn try_log_in(name: Str, password: Str) -> Reply {
@@ -41,6 +49,11 @@ fn named(name: Str) -> Text { json.object().put("name", name).finish() }
 
 fn try_join(code: Str, password: Str) -> Reply {
   anonymous().post("/join", json.object().put("code", code).put("password", password).finish())
+}
+
+fn change_password(client: TestClient, new: Str) -> Reply {
+  form = json.object().put("old_password", password_of(client.name)).put("new_password", new)
+  client.post("/password", form.finish())
 }
 
 fn accept(invitation: Reply) -> TestClient {
@@ -92,9 +105,7 @@ test "only the owner adds and removes staff" {
 test "a new password or logging out ends a session" {
   with_server(() => {
     (here, elsewhere) = (log_in("owner"), log_in("owner"))
-    form =
-      json.object().put("old_password", password_of("owner")).put("new_password", "one that's new")
-    renewed = here.with_login(here.post("/password", form.finish()))
+    renewed = here.with_login(change_password(here, "one that's new"))
     expect elsewhere.get("/accounts").status() == 401
     expect try_log_in("owner", "one that's new").status() == 200
     expect renewed.post("/logout", "").status() == 204
@@ -117,13 +128,16 @@ test "staff add a tenant, with a name of its own and a contract that's in range"
     staff = log_in("owner")
     added = post_tenant(staff, "acme", 500)
     expect added.status() == 201 and added.int_at("contract_kbps") == 500
-    expect post_tenant(staff, "acme", 1).text_at("code") == "name_taken"
+    expect refusal_in(post_tenant(staff, "acme", 1)) == "409 name_taken"
     expect post_tenant(staff, "bolt", -1).status() == 400
     expect post_tenant(staff, "bolt", 1_000_000_000_001).status() == 400
   })
 }
 
 data TestTenant { path: Text, admin: TestClient }
+
+// Returns the same tenant, with its requests sent by this client.
+fn TestTenant.by(self, client: TestClient) -> TestTenant { TestTenant { ..self, admin: client } }
 
 fn add_admin(staff: TestClient, tenant_path: Str, name: Str) -> TestClient {
   accept(staff.post("{tenant_path}/admins", named(name)))
@@ -208,9 +222,12 @@ test "a name that's invited for one job can't be invited for another" {
 
 // ## People who have left
 
-fn restart_with_owner(name: Str) {
-  start(["OWNER_NAME={name}", "OWNER_PASSWORD={password_of(name)}"])
+fn restart() {
+  kill()
+  start([])
 }
+
+fn restart_with_owner(name: Str) { start(owner_settings(name, password_of(name))) }
 
 fn account_id(name: Str) -> Text {
   test_db.rows("select id from st_member where name = {name}")[0][0] else panic("an id isn't null")
@@ -218,12 +235,8 @@ fn account_id(name: Str) -> Text {
 
 fn remove(client: TestClient, name: Str) -> Reply { client.delete("/accounts/{account_id(name)}") }
 
-fn is_refused(reply: Reply, code: Str) -> Bool {
-  reply.status() == 403 and reply.text_at("code") == code
-}
-
 fn has_ended(code: Str) -> Bool {
-  is_refused(try_join(code, "a leaver's password"), "bad_code")
+  refusal_in(try_join(code, "a leaver's password")) == "403 bad_code"
 }
 
 fn owners_seen_by(staff: TestClient) -> List<Text> {
@@ -257,7 +270,7 @@ test "an owner is replaced, and whoever has left has no way in" {
     restart_with_owner("olga")
     olga = log_in("olga")
     for (client, name) in [(owner, "olga"), (olga, "olga"), (sam, "owner")] {
-      expect is_refused(remove(client, name), "outranked")
+      expect refusal_in(remove(client, name)) == "403 outranked"
     }
 
     // The new owner removes the old one, and those who have joined stay.
@@ -313,7 +326,7 @@ test "an owner who is added while the clock is behind is still the newest" {
   with_server(() => {
     move_clock(-1h)
     restart_with_owner("olga")
-    expect is_refused(remove(log_in("owner"), "olga"), "outranked")
+    expect refusal_in(remove(log_in("owner"), "olga")) == "403 outranked"
     expect remove(log_in("olga"), "owner").status() == 204
   })
 }
@@ -338,30 +351,24 @@ const earlier_owners: Sql = """
   """
 
 // Starts the server on a database from before it recorded the order of its owners.
-fn with_upgraded_server(rows: [Sql], scene: fn()) {
-  test_db.run(
-    main,
-    database.Migrations.steps[..31],
-    settings: owner_settings,
-    inserts: rows,
-    () => {
-      // A password only matches a hash that was made in the scene.
-      for name in ["owner", "olga"] {
-        hash = account.hash(password_of(name))
-        expect outcome_of("update st_member set stamp = {hash} where name = {name}") == "saved"
-      }
+fn with_earlier_owners(rows: [Sql], scene: fn()) {
+  with_earlier_database(31, [earlier_owners] + rows, () => {
+    // A password only matches a hash that was made in the scene.
+    for name in ["owner", "olga"] {
+      hash = account.hash(password_of(name))
+      expect outcome_of("update st_member set stamp = {hash} where name = {name}") == "saved"
+    }
 
-      scene()
-    },
-  )
+    scene()
+  })
 }
 
 test "owners whom an earlier build added keep their order, and come before a new one" {
-  with_upgraded_server([earlier_owners], () => {
+  with_earlier_owners([], () => {
     restart_with_owner("otto")
     (owner, olga) = (log_in("owner"), log_in("olga"))
-    expect is_refused(remove(owner, "olga"), "outranked")
-    expect is_refused(remove(olga, "otto"), "outranked")
+    expect refusal_in(remove(owner, "olga")) == "403 outranked"
+    expect refusal_in(remove(olga, "otto")) == "403 outranked"
     expect remove(olga, "owner").status() == 204 and owner.get("/tenants").status() == 401
     expect remove(log_in("otto"), "olga").status() == 204
   })
@@ -396,7 +403,7 @@ test "a staff invitation from an earlier build works until any owner is removed"
     insert into st_added_admin values (encode(sha256('Åse b'), 'hex')), (encode(sha256('sue'), 'hex'))
     """
 
-  with_upgraded_server([earlier_owners, earlier_staff, other_starts], () => {
+  with_earlier_owners([earlier_staff, other_starts], () => {
     for name in ["otto", "orla"] { restart_with_owner(name) }
     orla = log_in("orla")
     _ = accept(orla.post("/staff", named("sam")))
@@ -413,7 +420,7 @@ test "a staff invitation from an earlier build works until any owner is removed"
 
 test "a staff invitation from an earlier build ends if an owner was deleted before the upgrade" {
   deletion: Sql = "delete from st_member where name = 'owner'"
-  with_upgraded_server([earlier_owners, earlier_staff, deletion], () => {
+  with_earlier_owners([earlier_staff, deletion], () => {
     expect has_ended(spare_code)
     expect accept(log_in("olga").post("/staff", named("spare"))).get("/accounts").status() == 200
   })
@@ -462,7 +469,7 @@ test "admins from an earlier build show their inviter, unless that was already g
     where account_id in ('m1', 'm2')
     """
 
-  with_upgraded_server([earlier_owners, earlier_admins], () => {
+  with_earlier_owners([earlier_admins], () => {
     (olga, admins) = (log_in("olga"), "/tenants/1/admins")
     expect admins_in(olga.get(admins))
       == ["ann false owner false", "carl true owner false", "dee false - true", "eve true - true"]
@@ -513,7 +520,7 @@ fn password_at(place: Int) -> Text { "password number {place}" }
 
 fn Roster.start_as(edit self, name: Text) {
   place = @people.find_where(person => person.name == name) else @people.size
-  start(["OWNER_NAME={name}", "OWNER_PASSWORD={password_at(place)}"])
+  start(owner_settings(name, password_at(place)))
   if place < @people.size { return }
   login = try_log_in(name, password_at(place))
   session = as_user(name).with_login(login)
@@ -657,7 +664,7 @@ const opening_moves: List<Move> = [
 ]
 
 fn with_roster(scene: fn(edit Roster)) {
-  first_owner: List<Text> = ["OWNER_NAME=owner0", "OWNER_PASSWORD={password_at(0)}"]
+  first_owner = owner_settings("owner0", password_at(0))
   test_db.run(main, database.Migrations.steps, settings: first_owner, () => {
     var roster = Roster {}
     roster.start_as("owner0")
@@ -740,7 +747,7 @@ test "a tenant's sites have different names, and only its admins reach them" {
     (acme, bolt) = (add_tenant(staff, "acme", 500), add_tenant(staff, "bolt", 700))
     (oslo, rome) = (acme.add_site("oslo"), acme.add_site("rome"))
     _ = bolt.add_site("oslo")
-    expect acme.admin.post("{acme.path}/sites", named("oslo")).text_at("code") == "name_taken"
+    expect refusal_in(acme.admin.post("{acme.path}/sites", named("oslo"))) == "409 name_taken"
     expect acme.admin.get(rome).text_at("name") == "rome"
     expect acme.admin.get(oslo).int_at("version") == 0
     expect acme.admin.get("{acme.path}/sites").int_at("items.size") == 2
@@ -787,24 +794,18 @@ test "a database from before ids were random keeps its ids, its order and its hi
     values (1, 2, 1, '\{"expedited_kbps":2,"markings":[],"queues":[\{"name":"q","weight":100\}]\}', '')
     """
 
-  test_db.run(
-    main,
-    database.Migrations.steps[..21],
-    settings: owner_settings,
-    inserts: [rows],
-    () => {
-      staff = log_in("owner")
-      bolt = TestTenant { path: "/tenants/1", admin: add_admin(staff, "/tenants/1", "bolt") }
-      _ = post_tenant(staff, "able", 1)
-      _ = bolt.add_site("bonn")
-      expect listed(staff, "/tenants", "name") == ["bolt", "acme", "able"]
-      expect listed(bolt.admin, "/tenants/1/sites", "name") == ["rome", "oslo", "bonn"]
+  with_earlier_database(21, [rows], () => {
+    staff = log_in("owner")
+    bolt = TestTenant { path: "/tenants/1", admin: add_admin(staff, "/tenants/1", "bolt") }
+    _ = post_tenant(staff, "able", 1)
+    _ = bolt.add_site("bonn")
+    expect listed(staff, "/tenants", "name") == ["bolt", "acme", "able"]
+    expect listed(bolt.admin, "/tenants/1/sites", "name") == ["rome", "oslo", "bonn"]
 
-      expect bolt.roll_back("/tenants/1/sites/2", 1).status() == 201
-      fetched = bolt.add_router("/tenants/1/sites/2").get("/policy")
-      expect fetched.int_at("version") == 2 and fetched.int_at("policy.expedited_kbps") == 2
-    },
-  )
+    expect bolt.roll_back("/tenants/1/sites/2", 1).status() == 201
+    fetched = bolt.add_router("/tenants/1/sites/2").get("/policy")
+    expect fetched.int_at("version") == 2 and fetched.int_at("policy.expedited_kbps") == 2
+  })
 }
 
 // ## Publishing
@@ -860,13 +861,13 @@ test "a policy with a bad code, weight or bandwidth isn't published" {
     acme = add_tenant(log_in("owner"), "acme", 500)
     oslo = acme.add_site("oslo")
     for dscp in [-1, 64] {
-      expect acme.publish(oslo, policy_json(1, "voice={dscp} bulk=0")).text_at("field")
-        == "markings[0].dscp"
+      expect refusal_in(acme.publish(oslo, policy_json(1, "voice={dscp} bulk=0")))
+        == "400 markings[0].dscp"
     }
 
     for weight in [29, 31] {
-      expect acme.publish(oslo, policy_json(1, queues: "voice={weight} rest=70")).text_at("code")
-        == "bad_weights"
+      expect refusal_in(acme.publish(oslo, policy_json(1, queues: "voice={weight} rest=70")))
+        == "400 bad_weights"
     }
 
     negative_weight = policy_json(1, queues: "voice=-1 rest=101")
@@ -874,10 +875,10 @@ test "a policy with a bad code, weight or bandwidth isn't published" {
       expect acme.publish(oslo, body).status() == 400
     }
 
-    expect acme.publish(oslo, policy_json(1, "voice=46 voice=0")).text_at("code")
-      == "repeated_class"
-    expect acme.publish(oslo, policy_json(1, queues: "voice=30 voice=70")).text_at("code")
-      == "repeated_queue"
+    expect refusal_in(acme.publish(oslo, policy_json(1, "voice=46 voice=0")))
+      == "400 repeated_class"
+    expect refusal_in(acme.publish(oslo, policy_json(1, queues: "voice=30 voice=70")))
+      == "400 repeated_queue"
     expect acme.admin.get(oslo).int_at("version") == 0
   })
 }
@@ -905,7 +906,7 @@ test "a tenant's sites can share all of its contract, and no more" {
     expect bolt.publish(bolt.add_site("bonn"), policy_json(500)).status() == 201
     expect acme.publish(oslo, policy_json(300)).status() == 201
     refused = acme.publish(rome, policy_json(201))
-    expect refused.text_at("code") == "over_contract" and refused.contains("leaves 200 kbps")
+    expect refusal_in(refused) == "409 over_contract" and refused.contains("leaves 200 kbps")
     expect acme.publish(rome, policy_json(200)).int_at("version") == 1
 
     for client in [staff, acme.admin] {
@@ -914,7 +915,7 @@ test "a tenant's sites can share all of its contract, and no more" {
 
     // Only a site's current policy counts.
     expect acme.publish(oslo, policy_json(300, "voice=40 bulk=0")).status() == 201
-    expect set_contract(staff, acme, 499).text_at("code") == "below_reserved"
+    expect refusal_in(set_contract(staff, acme, 499)) == "409 below_reserved"
     expect acme.publish(oslo, policy_json(299)).status() == 201
     expect staff.get(acme.path).int_at("reserved_kbps") == 499
     expect set_contract(staff, acme, 499).status() == 204
@@ -974,7 +975,7 @@ test "a rollback can't take back bandwidth that another site now has" {
     _ = acme.publish(oslo, policy_json(400))
     _ = acme.publish(oslo, policy_json(100))
     _ = acme.publish(rome, policy_json(101))
-    expect acme.roll_back(oslo, 1).text_at("code") == "over_contract"
+    expect refusal_in(acme.roll_back(oslo, 1)) == "409 over_contract"
     expect acme.admin.get(oslo).int_at("version") == 2
   })
 }
@@ -986,7 +987,7 @@ test "whatever fails, a rollback that's retried makes one version" {
     oslo = acme.add_site("oslo")
     for kbps in [400, 100] { _ = acme.publish(oslo, policy_json(kbps)) }
 
-    retrying = TestTenant { ..acme, admin: acme.admin.with_header("idempotency-key", "k") }
+    retrying = acme.with_key("k")
     _ = simulate(() => retrying.roll_back(oslo, 1))
     expect retrying.roll_back(oslo, 1).int_at("version") == 3
     expect acme.admin.get("{oslo}/versions").int_at("items.size") == 3
@@ -1000,7 +1001,8 @@ fn id_in(site: Str) -> Int {
   site.cut_last('/').1?.to_int() else panic("a path ends with an id")
 }
 
-fn change_of(site: Str, if_version: Int?) -> json.Writer {
+// Begins a rollout's change, which still has to say what the site gets.
+fn change_of(site: Str, if_version: Int? = none) -> json.Writer {
   change = json.object().put("site_id", id_in(site))
   if if_version is some(version) { change.put("if_version", version) } else { change }
 }
@@ -1018,7 +1020,11 @@ fn to_kbps(site: Str, kbps: Int, if_version: Int? = none) -> Text {
 }
 
 fn TestTenant.roll_out(self, changes: [Text], take more: json.Writer = json.object()) -> Reply {
-  @admin.post("{@path}/rollouts", more.raw_list("changes", changes).finish())
+  @admin.post("{@path}/rollouts", rollout_json(changes, more))
+}
+
+fn rollout_json(changes: [Text], take more: json.Writer = json.object()) -> Text {
+  more.raw_list("changes", changes).finish()
 }
 
 fn commented(comment: Str) -> json.Writer { json.object().put("comment", comment) }
@@ -1029,9 +1035,14 @@ fn refusal_in(reply: Reply) -> Text {
   (["{reply.status()}"] + ["code", "field"].filter_map(name => body.at(name).opt_text())).join(" ")
 }
 
+// Begins an object that names a version of a site.
+fn site_version(site: Str, version: Int) -> json.Writer {
+  json.object().put("site_id", id_in(site)).put("version", version)
+}
+
 // Returns a change as a reply shows it.
 fn made(site: Str, version: Int, kbps: Int, restored_from: Int? = none) -> Text {
-  change = change_of(site, none).put("version", version).put("expedited_kbps", kbps)
+  change = site_version(site, version).put("expedited_kbps", kbps)
   (if restored_from is some(from) { change.put("restored_from", from) } else { change }).finish()
 }
 
@@ -1157,7 +1168,7 @@ test "a tenant's rollouts are listed newest first, and each reads as it did when
 fn as_dry_run() -> json.Writer { json.object().put("dry_run", true) }
 
 fn TestTenant.with_key(self, key: Str) -> TestTenant {
-  TestTenant { ..self, admin: @admin.with_header("idempotency-key", key) }
+  @by(@admin.with_header("idempotency-key", key))
 }
 
 // All that a rollout could change.
@@ -1241,7 +1252,7 @@ test "a rollout's body may be 1 MiB, a policy in it 64 KiB, and any other body 6
     largest = policy_of_size(65_536)
     expect largest.size == 65_536
     spelled_out = largest.replace(",", ", ").replace("é", `\u00e9`)
-    body = json.object().raw_list("changes", [to_policy(oslo, spelled_out)]).finish()
+    body = rollout_json([to_policy(oslo, spelled_out)])
     expect acme.admin.post(rollouts, padded(body, 1_048_577)).status() == 413
     expect acme.admin.post(rollouts, padded(body, 1_048_576)).status() == 201
     expect net.serves(oslo, 2, largest)
@@ -1261,7 +1272,7 @@ test "a rollout's body may be 1 MiB, a policy in it 64 KiB, and any other body 6
   })
 }
 
-// The ticket's first seven cases, which go on in order. test/two-copies.py has the eighth.
+// Each part goes on from the one before. test/two-copies.py has rollouts of 1,000 sites.
 test "a tenant moves bandwidth by rollouts, tries them first and undoes them" {
   with_network(net => {
     beta = add_tenant(net.staff, "bob", 1)
@@ -1277,9 +1288,7 @@ test "a tenant moves bandwidth by rollouts, tries them first and undoes them" {
 
 fn Network.check_first_rollout(self) -> Reply {
   Network { acme, oslo, rome, .. } = self
-  polling = [oslo, rome].map(site => {
-    @routers[site].with_header("if-none-match", @routers[site].get("/policy").header("etag"))
-  })
+  polling = [oslo, rome].map(site => up_to_date(@routers[site]))
 
   changes = [to_kbps(oslo, 900, if_version: 1), to_policy(rome, other_policy(100), if_version: 1)]
   figures = [made(oslo, 2, 900), made(rome, 2, 100)]
@@ -1317,8 +1326,8 @@ fn Network.check_refusals(self, others_site: Str) {
     ([to_kbps(oslo, 800, if_version: 1), to_policy(rome, light)], "400 bad_weights changes[1]"),
     ([to_kbps(others_site, 0)], "404 changes[0]"),
     ([], "400 changes"),
-    ([change_of(oslo, none).finish()], "400 changes[0]"),
-    ([change_of(oslo, none).put("restore", 1).put("expedited_kbps", 1).finish()], "400 changes[0]"),
+    ([change_of(oslo).finish()], "400 changes[0]"),
+    ([change_of(oslo).put("restore", 1).put("expedited_kbps", 1).finish()], "400 changes[0]"),
   ]
 
   for more in [json.object(), as_dry_run()] {
@@ -1365,8 +1374,7 @@ fn Network.check_retry_and_history(self, first: Reply) {
   changes = [to_policy(lima, policy_json(50), if_version: 0)]
   sixth = acme.with_key("k").roll_out(changes)
   expect is_rollout(sixth, 6) and sixth.int_at("reserved_kbps") == 250
-  kill()
-  start([])
+  restart()
   repeat = acme.with_key("k").roll_out(changes)
   expect repeat.status() == 201 and repeat.body == sixth.body and @serves(lima, 1, policy_json(50))
   expect refusal_in(acme.undo(6)) == "409 no_policy changes[0]"
@@ -1380,7 +1388,7 @@ fn Network.check_retry_and_history(self, first: Reply) {
 fn Network.check_outsiders(self, beta: TestTenant, own_site: Str) {
   expect is_rollout(beta.roll_out([to_policy(own_site, policy_json(1))]), 1)
   for (client, status) in [(beta.admin, 404), (@staff, 404), (@routers[@oslo], 401)] {
-    outsider = TestTenant { ..@acme, admin: client }
+    outsider = @acme.by(client)
     replies = [
       client.get("{@acme.path}/sites"),
       client.get("{@acme.path}/rollouts"),
@@ -1437,7 +1445,7 @@ test "whatever fails, a rollout or an undo changes all of its sites or none, and
 test "of a rollout, an undo, a publish and a new contract that race, those that clash are refused" {
   with_network(net => {
     Network { staff, acme, oslo, rome, .. } = net
-    colleague = TestTenant { ..acme, admin: add_admin(staff, acme.path, "cy") }
+    colleague = acme.by(add_admin(staff, acme.path, "cy"))
     expect acme.roll_out([to_kbps(oslo, 100), to_kbps(rome, 100)]).status() == 201
 
     // Each of the four rules out the other three.
@@ -1498,9 +1506,7 @@ fn TestTenant.added(self, reply: Reply, version: Int, kbps: Int) -> Text {
   site
 }
 
-fn copied_from(site: Str, version: Int) -> Text {
-  change_of(site, none).put("version", version).finish()
-}
+fn copied_from(site: Str, version: Int) -> Text { site_version(site, version).finish() }
 
 // Returns where a version says that it came from, by each of the fields that can.
 fn origin_in(version: Str) -> Text {
@@ -1515,16 +1521,20 @@ fn TestTenant.has_version(self, site: Str, version: Int, policy: Str, origin: St
   shown.json_at("policy") == policy and origin_in(shown.body) == origin
 }
 
+// Returns the router, which now sends the ETag of the policy that it has just fetched.
 fn up_to_date(router: TestClient) -> TestClient {
-  router.with_header("if-none-match", router.get("/policy").header("etag"))
+  holding(router, router.get("/policy").header("etag"))
 }
 
-// The ticket's six cases, which go on in order.
+fn holding(router: TestClient, etag: Str) -> TestClient {
+  router.with_header("if-none-match", etag)
+}
+
 test "a site starts as a copy of another, and then each goes its own way" {
   with_server(() => {
     staff = log_in("owner")
     ann = add_tenant(staff, "ann", 10_000)
-    amy = TestTenant { ..ann, admin: add_admin(staff, ann.path, "amy") }.with_key("k")
+    amy = ann.by(add_admin(staff, ann.path, "amy")).with_key("k")
     (oslo, lima, sites) = (ann.add_site("Oslo"), ann.add_site("Lima"), "{ann.path}/sites")
     for policy in [other_policy(100), policy_json(600)] { _ = ann.publish(oslo, policy) }
     at_oslo = up_to_date(ann.add_router(oslo))
@@ -1540,15 +1550,14 @@ test "a site starts as a copy of another, and then each goes its own way" {
     expect ann.has_version(bergen, 1, policy_json(600), from_oslo)
     router = ann.add_router(bergen)
     expect router.get("/policy").body
-      == change_of(bergen, none).put("version", 1).raw("policy", policy_json(600)).finish()
+      == site_version(bergen, 1).raw("policy", policy_json(600)).finish()
     expect at_oslo.get("/policy").status() == 304
 
     // A change to the original reaches neither the copy nor a repeat of its request.
     at_bergen = up_to_date(router)
     expect ann.publish(oslo, other_policy(50)).status() == 201
       and at_bergen.get("/policy").status() == 304
-    kill()
-    start([])
+    restart()
     repeat = amy.copy_site("Bergen", oslo)
     expect repeat.status() == 201 and repeat.body == first.body
     expect ann.admin.get(sites).int_at("items.size") == 3
@@ -1968,7 +1977,7 @@ test "a router gets its own site's current policy, as soon as that's published" 
     ]
     routers = sites.map(((tenant, site)) => tenant.add_router(site))
     for at, (tenant, site) in sites {
-      expect routers[at].get("/policy").text_at("code") == "no_policy"
+      expect refusal_in(routers[at].get("/policy")) == "404 no_policy"
       _ = tenant.publish(site, policy_json(at))
     }
 
@@ -1996,14 +2005,14 @@ test "a router that has the current version gets 304" {
     _ = acme.publish(oslo, policy_json(100))
     router = acme.add_router(oslo)
     etag = router.get("/policy").header("etag")
-    polling = router.with_header("if-none-match", etag)
+    polling = holding(router, etag)
 
     _ = acme.publish(rome, policy_json(200))
     unchanged = polling.get("/policy")
     expect unchanged.status() == 304 and unchanged.header("etag") == etag and unchanged.body == ""
 
     // A router that's moved to another site can't mistake that site's version 1 for its own.
-    expect acme.add_router(rome).with_header("if-none-match", etag).get("/policy").status() == 200
+    expect holding(acme.add_router(rome), etag).get("/policy").status() == 200
 
     _ = acme.roll_back(oslo, 1)
     expect polling.get("/policy").int_at("version") == 2
@@ -2026,7 +2035,7 @@ test "a key works for nothing but fetching, and only until it's revoked" {
     expect router.post("{oslo}/versions", policy_json(0)).status() == 401
     expect acme.admin.get("/policy").status() == 401 and anonymous().get("/policy").status() == 401
 
-    polling = router.with_header("if-none-match", router.get("/policy").header("etag"))
+    polling = up_to_date(router)
     _ = acme.admin.delete("{oslo}/keys/{issued.text_at("id")}")
     expect router.get("/policy").status() == 401 and polling.get("/policy").status() == 401
 
@@ -2040,7 +2049,7 @@ test "a key works for nothing but fetching, and only until it's revoked" {
 test "while the database is down, a router is told to try again" {
   with_server(() => {
     (_, router) = add_tenant(log_in("owner"), "acme", 500).set_up_site("oslo", 1)
-    polling = router.with_header("if-none-match", router.get("/policy").header("etag"))
+    polling = up_to_date(router)
     set_peer("sql", :down)
     expect router.get("/policy").status() == 503 and polling.get("/policy").status() == 503
     set_peer("sql", :ok)
@@ -2062,8 +2071,6 @@ test "the health check refuses a body of over 64 KiB, and doesn't depend on the 
 
 // ## A write with a query in its URL
 
-fn has_unexpected_query(reply: Reply) -> Bool { refusal_in(reply) == "400 unexpected_query" }
-
 test "a dry run in the URL is refused, and publishes nothing" {
   with_server(() => {
     staff = log_in("owner")
@@ -2072,12 +2079,12 @@ test "a dry run in the URL is refused, and publishes nothing" {
     expect acme.publish(oslo, policy_json(100)).status() == 201
     issued = post_key(acme.admin, oslo, "edge")
     router = router_with(issued)
-    poller = router.with_header("if-none-match", router.get("/policy").header("etag"))
+    poller = up_to_date(router)
 
     (keyed, changes) = (acme.with_key("k"), [to_policy(oslo, policy_json(200))])
-    (rollouts, body) = ("{acme.path}/rollouts", json.object().raw_list("changes", changes).finish())
+    (rollouts, body) = ("{acme.path}/rollouts", rollout_json(changes))
     for query in ["dry_run=true", "dry_run", "dryrun=1", "dry_run=false"] {
-      expect has_unexpected_query(keyed.admin.post("{rollouts}?{query}", body))
+      expect refusal_in(keyed.admin.post("{rollouts}?{query}", body)) == "400 unexpected_query"
     }
 
     expect acme.admin.get(rollouts).int_at("items.size") == 0
@@ -2096,7 +2103,7 @@ test "a dry run in the URL is refused, and publishes nothing" {
     ]
 
     for (client, method, path, sent) in others {
-      expect has_unexpected_query(client.call(method, "{path}?dry_run=true", sent))
+      expect refusal_in(client.call(method, "{path}?dry_run=true", sent)) == "400 unexpected_query"
     }
 
     expect router.get("/policy?x=1").int_at("version") == 2
@@ -2127,7 +2134,7 @@ fn Network.every_write(self) -> List<GoodWrite> {
   joining = json.object().put("code", code).put("password", password).finish()
   login = json.object().put("name", "ann").put("password", password).finish()
   change = json.object().put("old_password", password).put("new_password", password).finish()
-  rollout = json.object().raw_list("changes", [to_kbps(rome, 2)]).finish()
+  rollout = rollout_json([to_kbps(rome, 2)])
   listing: [(TestClient, Text, Text, Text)] = [
     (ann, "POST /tenants/:tenant/rollouts/:number/undo", "{tenant}/rollouts/1/undo", "\{\}"),
     (ann, "POST /tenants/:tenant/rollouts", "{tenant}/rollouts", rollout),
@@ -2177,7 +2184,7 @@ test "no write with a query in its URL saves anything, or uses up its key" {
     for write in net.every_write() {
       before = saved_rows()
       for query in ["dry_run=true", "x", "after=", "&", "=", "?", "%20", "%zz"] {
-        expect has_unexpected_query(write.send(write.client, "?{query}"))
+        expect refusal_in(write.send(write.client, "?{query}")) == "400 unexpected_query"
       }
 
       expect saved_rows() == before
@@ -2266,7 +2273,7 @@ test "whichever of a tenant's writes are held up, they wait, and nobody else doe
           () => {
             wait(1s)
             statuses = tasks.map_index(16, at => {
-              tenant = TestTenant { ..acme, admin: admins[at] }
+              tenant = acme.by(admins[at])
               reply = match write {
                 :add_site => tenant.admin.post("{acme.path}/sites", named("site{at}"))
                 :publish => tenant.publish(oslo, policy_json(at))
@@ -2316,7 +2323,7 @@ fn behind_a_backlog(tenant: TestTenant, site: Str, late: concurrent fn()) {
 
 test "a rollout or an undo may take longer than other requests" {
   with_network(net => {
-    patient = TestTenant { ..net.acme, admin: net.acme.admin.with_timeout(2m) }
+    patient = net.acme.by(net.acme.admin.with_timeout(2m))
     while_locked("Oslo", 90s, () => {
       expect is_rollout(patient.roll_out([to_kbps(net.oslo, 1)]), 1)
     })
@@ -2333,7 +2340,7 @@ test "a write that gets no turn is refused as busy, and isn't done later" {
       // One that's too large doesn't wait to be told so.
       expect acme.publish(rome, padded(policy_json(1), 65_537)).status() == 413
       refused = acme.publish(rome, policy_json(1))
-      expect refused.status() == 503 and refused.text_at("code") == "busy"
+      expect refusal_in(refused) == "503 busy"
       expect refused.header("retry-after") != ""
     }))
 
@@ -2344,7 +2351,7 @@ test "a write that gets no turn is refused as busy, and isn't done later" {
 test "a rollout waits in the same line as other writes, unless it's too large" {
   with_network(net => {
     Network { acme, oslo, rome, .. } = net
-    body = json.object().raw_list("changes", [to_kbps(rome, 1)]).finish()
+    body = rollout_json([to_kbps(rome, 1)])
     rollouts = "{acme.path}/rollouts"
     while_locked("Oslo", 29s, () => behind_a_backlog(acme, oslo, () => {
       expect acme.admin.post(rollouts, padded(body, 1_048_577)).status() == 413
@@ -2362,7 +2369,7 @@ test "an admin who is removed while their write waits for a turn changes nothing
     acme = add_tenant(staff, "acme", 500)
     (oslo, rome) = (acme.add_site("oslo"), acme.add_site("rome"))
     invitation = staff.post("{acme.path}/admins", named("cy"))
-    leaver = TestTenant { ..acme, admin: accept(invitation) }
+    leaver = acme.by(accept(invitation))
     while_locked("oslo", 20s, () => behind_a_backlog(acme, oslo, () => {
       _ = tasks.all(
         () => {
@@ -2392,8 +2399,8 @@ test "whoever has no write waiting can leave during a rollout, and neither they 
     sam = accept(owner.post("/staff", named("sam")))
     (acme, bolt) = (add_tenant(sam, "acme", 500), add_tenant(owner, "bolt", 500))
     (oslo, bonn) = (acme.set_up_site("oslo", 1).0, bolt.add_site("bonn"))
-    writers = [acme, TestTenant { ..acme, admin: add_admin(owner, acme.path, "ann") }]
-    others = [bolt, TestTenant { ..bolt, admin: add_admin(sam, bolt.path, "bob") }]
+    writers = [acme, acme.by(add_admin(owner, acme.path, "ann"))]
+    others = [bolt, bolt.by(add_admin(sam, bolt.path, "bob"))]
     for (name, tenant) in [("cy", acme), ("dee", bolt)] { _ = add_admin(sam, tenant.path, name) }
     invitation = sam.post("{acme.path}/admins", named("eve"))
     restart_with_owner("olga")
@@ -2409,11 +2416,8 @@ test "whoever has no write waiting can leave during a rollout, and neither they 
           expect try_join(invitation.text_at("code"), password_of("eve")).status() == 204
           for name in ["cy", "dee", "eve", "sam", "owner"] {
             began = Clock.monotonic()
-            form = json.object()
-              .put("old_password", password_of(name))
-              .put("new_password", "one that's new")
             expect log_in(name).post("/logout", "").status() == 204
-            expect log_in(name).post("/password", form.finish()).status() == 200
+            expect change_password(log_in(name), "one that's new").status() == 200
             expect remove(olga, name).status() == 204
             for other in others { expect other.publish(bonn, policy_json(1)).status() == 201 }
             expect Clock.monotonic() - began < 2s
@@ -2432,7 +2436,7 @@ test "a logout that gives up on waiting for a rollout leaves the session alone" 
       _ = tasks.map_index(4, at => {
         wait(1s * at)
         match at {
-          0 => expect is_rollout(TestTenant { ..acme, admin: ann }.roll_out([to_kbps(oslo, 1)]), 1)
+          0 => expect is_rollout(acme.by(ann).roll_out([to_kbps(oslo, 1)]), 1)
           1 => _ = set_contract(staff.with_timeout(2m), acme, 2000)
           2 => expect staff.with_timeout(1s).post("/logout", "").status() == 503
           else => expect ann.post("/logout", "").status() == 503
@@ -2480,7 +2484,7 @@ test "no write whose client hangs up while it waits saves anything, or uses up i
   with_network(net => {
     for write in net.every_write() {
       if not prompt_writes.has(write.route) {
-        acme = TestTenant { ..net.acme, admin: log_in("ann") }
+        acme = net.acme.by(log_in("ann"))
         before = saved_rows()
         while_locked("Oslo", 10s, () => {
           _ = tasks.all(
@@ -2538,7 +2542,7 @@ test "while one tenant's changes are being committed, none of another's writes w
     ]
 
     while_open(committing, 20s, () => {
-      hasty = TestTenant { ..net.acme, admin: net.acme.admin.with_timeout(1s) }
+      hasty = net.acme.by(net.acme.admin.with_timeout(1s))
       expect hasty.copy_site("Quito", net.lima).end is :status(201)
       for write in writes {
         expect write.send(write.client.with_timeout(1s)).end is :status(200..=204)
@@ -2564,10 +2568,7 @@ test "a version or a site that had to wait is dated by when it was saved" {
 
     published_at = acme.admin.get("{oslo}/versions/1").text_at("published_at")
     expect time.parse(published_at) is some(moment) and moment >= freed_at
-    with db.Pool = db.new_pool(), db.Db = test_db.of_scene() {
-      expect db.all<Text>(db.unchecked("select name from site where created_at >= {freed_at}"))
-        == ["rome"]
-    }
+    expect test_db.rows("select name from site where created_at >= {freed_at}") == [["rome"]]
   })
 }
 
@@ -2575,7 +2576,7 @@ test "slow uploads don't hold up a tenant's other writes" {
   with_server(() => {
     acme = add_tenant(log_in("owner"), "acme", 500)
     oslo = acme.add_site("oslo")
-    slow = TestTenant { ..acme, admin: acme.admin.with_slow_body(20s) }
+    slow = acme.by(acme.admin.with_slow_body(20s))
     behind_a_backlog(slow, oslo, () => {
       expect acme.publish(oslo, policy_json(1)).int_at("version") == 1
     })
@@ -2586,7 +2587,7 @@ test "slow uploads of rollouts don't hold up a tenant's other writes" {
   with_server(() => {
     acme = add_tenant(log_in("owner"), "acme", 500)
     oslo = acme.add_site("oslo")
-    body = json.object().raw_list("changes", [to_policy(oslo, policy_json(1))]).finish()
+    body = rollout_json([to_policy(oslo, policy_json(1))])
     (slow, sent) = (acme.admin.with_slow_body(20s), padded(body, each(1_000, 100_000)))
     (statuses, version) = tasks.all(
       () => tasks.map_index(4, _ => slow.post("{acme.path}/rollouts", sent).status()),
@@ -2649,7 +2650,7 @@ fn check_fetch(site: ModelSite, at: Int, seen: [Tagged]) -> Tagged? {
 
   // Only the current version's ETag gets 304. An older one, or another site's, makes no difference.
   for tag in seen {
-    polled = router.with_header("if-none-match", tag.etag).get("/policy")
+    polled = holding(router, tag.etag).get("/policy")
     if tag.site == at and tag.version == site.history.size {
       expect polled.status() == 304 and polled.header("etag") == tag.etag
     } else {
@@ -2847,10 +2848,7 @@ fn check_against_model(steps: [Step]) {
         expect tenant.admin.delete("{site.path}/keys/{site.key.text_at("id")}").status() == 204
         expect router_with(site.key).get("/policy").status() == 401
       }
-      :restart => {
-        kill()
-        start([])
-      }
+      :restart => restart()
     }
 
     if attempt is some((reply, expected, dry_run))
@@ -3011,9 +3009,9 @@ test "no reply to a tenant depends on another tenant's sites, policies, rollouts
       expect acme.publish(site, policy_json(0)).status() == 404
       expect acme.roll_back(site, 1).status() == 404
       expect post_key(acme.admin, site, "edge").status() == 404
-      expect TestTenant { ..tenant, admin: acme.admin }.copy_site("oslo 2", site).status() == 404
+      expect tenant.by(acme.admin).copy_site("oslo 2", site).status() == 404
       for change in [to_version(site, 1), to_kbps(site, 0, if_version: 1)] {
-        expect TestTenant { ..tenant, admin: acme.admin }.roll_out([change]).status() == 404
+        expect tenant.by(acme.admin).roll_out([change]).status() == 404
       }
     }
   })
