@@ -1,6 +1,5 @@
 // These tests run the real server beside an empty database, on a simulated network and clock.
 import json
-import keys { FakeKeys }
 import sql
 import tasks
 import time
@@ -9,58 +8,25 @@ import server/account
 import server/db { Schema }
 import server/request_search
 import server/scenarios {
-  Reply, TestClient, anonymous, as_user, becomes_true, kill, move_clock, set_peer, start, wait,
+  Reply, TestClient, anonymous, as_user, becomes_true, move_clock, set_peer, start, wait,
 }
 import server/test_db
 import server/two_worlds
-
-with scenarios
-
-// The test database accepts any client, so its password is empty.
-with Keys, KeyChecks = FakeKeys.with_keys([("DATABASE_URL", "".bytes)])
-
-fn password_of(name: Str) -> Text { "a password for {name}" }
-
-fn owner_settings(name: Str, password: Str) -> List<Text> {
-  ["OWNER_NAME={name}", "OWNER_PASSWORD={password}"]
+import ./scenes/helpers/bodies {
+  as_dry_run, change_of, commented, id_in, named, other_policy, padded, policy_json, rollout_json,
+  to_kbps, to_policy, to_version,
+}
+import ./scenes/helpers/people {
+  accept, account_id, change_password, has_ended, log_in, remove, try_join, try_log_in,
+}
+import ./scenes/helpers/replies {
+  admins_in, copied_from, has_changes, is_over_by, is_rollout, listed, made, origin_in, refusal_in,
+  site_version,
 }
 
-fn with_server(scene: fn()) {
-  with_earlier_database(database.Migrations.steps.size, [], scene)
-}
-
-// Starts the server on a database that has had only its first `steps` migrations, and has `rows`.
-fn with_earlier_database(steps: Size, rows: [Sql], scene: fn()) {
-  settings = owner_settings("owner", password_of("owner"))
-  test_db.run(main, database.Migrations.steps[..steps], settings: settings, inserts: rows, scene)
-}
-
-fn try_log_in(name: Str, password: Str) -> Reply {
-  anonymous().post("/login", json.object().put("name", name).put("password", password).finish())
-}
-
-fn log_in(name: Str) -> TestClient {
-  as_user(name).with_login(try_log_in(name, password_of(name)))
-}
+with main
 
 // ## Accounts
-
-fn named(name: Str) -> Text { json.object().put("name", name).finish() }
-
-fn try_join(code: Str, password: Str) -> Reply {
-  anonymous().post("/join", json.object().put("code", code).put("password", password).finish())
-}
-
-fn change_password(client: TestClient, new: Str) -> Reply {
-  form = json.object().put("old_password", password_of(client.name)).put("new_password", new)
-  client.post("/password", form.finish())
-}
-
-fn accept(invitation: Reply) -> TestClient {
-  name = invitation.text_at("name")
-  expect try_join(invitation.text_at("code"), password_of(name)).status() == 204
-  log_in(name)
-}
 
 test "an invitation works once, and inviting again ends the last code" {
   with_server(() => {
@@ -222,23 +188,6 @@ test "a name that's invited for one job can't be invited for another" {
 
 // ## People who have left
 
-fn restart() {
-  kill()
-  start([])
-}
-
-fn restart_with_owner(name: Str) { start(owner_settings(name, password_of(name))) }
-
-fn account_id(name: Str) -> Text {
-  test_db.rows("select id from st_member where name = {name}")[0][0] else panic("an id isn't null")
-}
-
-fn remove(client: TestClient, name: Str) -> Reply { client.delete("/accounts/{account_id(name)}") }
-
-fn has_ended(code: Str) -> Bool {
-  refusal_in(try_join(code, "a leaver's password")) == "403 bad_code"
-}
-
 fn owners_seen_by(staff: TestClient) -> List<Text> {
   roles = listed(staff, "/accounts", "role")
   var owners = List<Text>()
@@ -247,15 +196,6 @@ fn owners_seen_by(staff: TestClient) -> List<Text> {
   }
 
   owners
-}
-
-data ListedAdmin is json.Json { name: Text, invited: Bool, invited_by: Text?, inviter_left: Bool }
-
-// Returns each item's fields in a line, with a dash for one that's left out.
-fn admins_in(page: Reply) -> List<Text> {
-  expect page.status() == 200 and not page.body.contains(`"invited_by":null`)
-  json.decode<List<ListedAdmin>>(page.json_at("items"))
-    .map(admin => "{admin.name} {admin.invited} {admin.invited_by else "-"} {admin.inviter_left}")
 }
 
 test "an owner is replaced, and whoever has left has no way in" {
@@ -758,16 +698,6 @@ test "a tenant's sites have different names, and only its admins reach them" {
   })
 }
 
-// Follows a list to its end, two items at a time.
-fn listed(client: TestClient, path: Str, field: Str) -> List<Text> {
-  var values = List<Text>(), page = client.get("{path}?limit=2")
-  loop {
-    for at in 0..page.int_at("items.size") { values.push(page.text_at("items.{at}.{field}")) }
-    next = json.parse(page.body).at("next").opt_text() else return values
-    page = client.get("{path}?limit=2&after={next}")
-  }
-}
-
 const unsorted_names: List<Text> = ["e", "b", "g", "a", "f", "c", "d"]
 
 test "tenants and sites are listed oldest first, and their ids don't count them" {
@@ -809,30 +739,6 @@ test "a database from before ids were random keeps its ids, its order and its hi
 }
 
 // ## Publishing
-
-// Markings and queues are written as `name=value`, with spaces between them. A value may be any
-// JSON. By default, neither list is in the order of its names.
-fn policy_json(
-  kbps: Int,
-  markings: Str = "voice=46 bulk=0",
-  queues: Str = "voice=30 rest=70",
-) -> Text {
-  json.object()
-    .put("expedited_kbps", kbps)
-    .raw_list("markings", entries(markings, "class", "dscp"))
-    .raw_list("queues", entries(queues, "name", "weight"))
-    .finish()
-}
-
-fn entries(pairs: Str, name_field: Str, value_field: Str) -> List<Text> {
-  pairs.words().map(pair => {
-    (name, value) = pair.cut('=')
-    json.object().put(name_field, name).raw(value_field, value else panic("= is missing")).finish()
-  })
-}
-
-// Both its markings and its queues differ from the default ones.
-fn other_policy(kbps: Int) -> Text { policy_json(kbps, "voice=40", "default=100") }
 
 fn TestTenant.publish(self, site: Str, body: Str) -> Reply { @admin.post("{site}/versions", body) }
 
@@ -997,58 +903,8 @@ test "whatever fails, a rollback that's retried makes one version" {
 
 // ## Rollouts
 
-fn id_in(site: Str) -> Int {
-  site.cut_last('/').1?.to_int() else panic("a path ends with an id")
-}
-
-// Begins a rollout's change, which still has to say what the site gets.
-fn change_of(site: Str, if_version: Int? = none) -> json.Writer {
-  change = json.object().put("site_id", id_in(site))
-  if if_version is some(version) { change.put("if_version", version) } else { change }
-}
-
-fn to_policy(site: Str, policy: Str, if_version: Int? = none) -> Text {
-  change_of(site, if_version).raw("policy", policy).finish()
-}
-
-fn to_version(site: Str, version: Int, if_version: Int? = none) -> Text {
-  change_of(site, if_version).put("restore", version).finish()
-}
-
-fn to_kbps(site: Str, kbps: Int, if_version: Int? = none) -> Text {
-  change_of(site, if_version).put("expedited_kbps", kbps).finish()
-}
-
 fn TestTenant.roll_out(self, changes: [Text], take more: json.Writer = json.object()) -> Reply {
   @admin.post("{@path}/rollouts", rollout_json(changes, more))
-}
-
-fn rollout_json(changes: [Text], take more: json.Writer = json.object()) -> Text {
-  more.raw_list("changes", changes).finish()
-}
-
-fn commented(comment: Str) -> json.Writer { json.object().put("comment", comment) }
-
-// Returns a refusal's status, and its code and its field if it has them.
-fn refusal_in(reply: Reply) -> Text {
-  body = json.parse(reply.body)
-  (["{reply.status()}"] + ["code", "field"].filter_map(name => body.at(name).opt_text())).join(" ")
-}
-
-// Begins an object that names a version of a site.
-fn site_version(site: Str, version: Int) -> json.Writer {
-  json.object().put("site_id", id_in(site)).put("version", version)
-}
-
-// Returns a change as a reply shows it.
-fn made(site: Str, version: Int, kbps: Int, restored_from: Int? = none) -> Text {
-  change = site_version(site, version).put("expedited_kbps", kbps)
-  (if restored_from is some(from) { change.put("restored_from", from) } else { change }).finish()
-}
-
-fn has_changes(reply: Reply, reserved_kbps: Int, changes: [Text]) -> Bool {
-  reply.int_at("reserved_kbps") == reserved_kbps
-    and reply.json_at("changes") == json.raw_list(changes)
 }
 
 // Acme has a contract of 1000, and a router at each site. Oslo has 600 kbps, and Rome 400.
@@ -1165,8 +1021,6 @@ test "a tenant's rollouts are listed newest first, and each reads as it did when
   })
 }
 
-fn as_dry_run() -> json.Writer { json.object().put("dry_run", true) }
-
 fn TestTenant.with_key(self, key: Str) -> TestTenant {
   @by(@admin.with_header("idempotency-key", key))
 }
@@ -1243,8 +1097,6 @@ fn policy_of_size(size: Int) -> Text {
   short.replace("NAME", "x".repeat(size - short.size + 4))
 }
 
-fn padded(body: Str, size: Int) -> Text { " ".repeat(size - body.size) + body }
-
 test "a rollout's body may be 1 MiB, a policy in it 64 KiB, and any other body 64 KiB" {
   with_network(net => {
     Network { acme, oslo, rome, .. } = net
@@ -1304,14 +1156,6 @@ fn Network.check_first_rollout(self) -> Reply {
   expect acme.admin.get("{oslo}/versions/2").int_at("rollout") == 1
   expect not acme.admin.get("{oslo}/versions/1").contains("rollout")
   first
-}
-
-fn is_rollout(reply: Reply, number: Int) -> Bool {
-  reply.status() == 201 and reply.int_at("number") == number
-}
-
-fn is_over_by(reply: Reply, kbps: Int) -> Bool {
-  refusal_in(reply) == "409 over_contract" and reply.contains(" {kbps} kbps over")
 }
 
 fn Network.check_refusals(self, others_site: Str) {
@@ -1504,16 +1348,6 @@ fn TestTenant.added(self, reply: Reply, version: Int, kbps: Int) -> Text {
   expect reply.status() == 201 and reply.body == @admin.get(site).body
   expect reply.int_at("version") == version and reply.int_at("expedited_kbps") == kbps
   site
-}
-
-fn copied_from(site: Str, version: Int) -> Text { site_version(site, version).finish() }
-
-// Returns where a version says that it came from, by each of the fields that can.
-fn origin_in(version: Str) -> Text {
-  ["copied_from", "restored_from", "rollout"]
-    .filter(name => version.contains("\"{name}\":"))
-    .map(name => "{name} {json.parse(version).at(name).json()}")
-    .join(", ")
 }
 
 fn TestTenant.has_version(self, site: Str, version: Int, policy: Str, origin: Str = "") -> Bool {
