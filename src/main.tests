@@ -16,12 +16,20 @@ import ./scenes/helpers/bodies {
   as_dry_run, change_of, commented, id_in, named, other_policy, padded, policy_json, rollout_json,
   to_kbps, to_policy, to_version,
 }
+import ./scenes/helpers/network { Network, with_network }
+import ./scenes/helpers/other_program {
+  outcome_of, outcome_of_publishing, rows_in_brief, saved_rows, while_locked, while_open,
+}
 import ./scenes/helpers/people {
   accept, account_id, change_password, has_ended, log_in, remove, try_join, try_log_in,
 }
 import ./scenes/helpers/replies {
   admins_in, copied_from, has_changes, is_over_by, is_rollout, listed, made, origin_in, refusal_in,
   site_version,
+}
+import ./scenes/helpers/test_tenant {
+  TestTenant, add_admin, add_tenant, holding, post_key, post_tenant, router_with, set_contract,
+  unsorted_names, up_to_date,
 }
 
 with main
@@ -81,11 +89,6 @@ test "a new password or logging out ends a session" {
 
 // ## Tenants
 
-fn post_tenant(client: TestClient, name: Str, contract_kbps: Int) -> Reply {
-  body = json.object().put("name", name).put("contract_kbps", contract_kbps).finish()
-  client.post("/tenants", body)
-}
-
 test "staff add a tenant, with a name of its own and a contract that's in range" {
   with_server(() => {
     expect try_log_in("owner", "a wrong password").status() == 401
@@ -98,21 +101,6 @@ test "staff add a tenant, with a name of its own and a contract that's in range"
     expect post_tenant(staff, "bolt", -1).status() == 400
     expect post_tenant(staff, "bolt", 1_000_000_000_001).status() == 400
   })
-}
-
-data TestTenant { path: Text, admin: TestClient }
-
-// Returns the same tenant, with its requests sent by this client.
-fn TestTenant.by(self, client: TestClient) -> TestTenant { TestTenant { ..self, admin: client } }
-
-fn add_admin(staff: TestClient, tenant_path: Str, name: Str) -> TestClient {
-  accept(staff.post("{tenant_path}/admins", named(name)))
-}
-
-// Its admin has the same name.
-fn add_tenant(staff: TestClient, name: Str, contract_kbps: Int) -> TestTenant {
-  path = "/tenants/{post_tenant(staff, name, contract_kbps).int_at("id")}"
-  TestTenant { path, admin: add_admin(staff, path, name) }
 }
 
 test "staff see every tenant, and an admin only their own" {
@@ -660,15 +648,6 @@ test "the server agrees with the roster when a name is invited twice, and either
 
 // ## Contracts and sites
 
-fn set_contract(client: TestClient, tenant: TestTenant, kbps: Int) -> Reply {
-  client.put("{tenant.path}/contract", json.object().put("contract_kbps", kbps).finish())
-}
-
-// Returns the site's path.
-fn TestTenant.add_site(self, name: Str) -> Text {
-  "{@path}/sites/{@admin.post("{@path}/sites", named(name)).int_at("id")}"
-}
-
 test "only staff set a contract" {
   with_server(() => {
     staff = log_in("owner")
@@ -697,8 +676,6 @@ test "a tenant's sites have different names, and only its admins reach them" {
     expect bolt.admin.post("{acme.path}/sites", named("bonn")).status() == 404
   })
 }
-
-const unsorted_names: List<Text> = ["e", "b", "g", "a", "f", "c", "d"]
 
 test "tenants and sites are listed oldest first, and their ids don't count them" {
   with_server(() => {
@@ -739,8 +716,6 @@ test "a database from before ids were random keeps its ids, its order and its hi
 }
 
 // ## Publishing
-
-fn TestTenant.publish(self, site: Str, body: Str) -> Reply { @admin.post("{site}/versions", body) }
 
 test "each site numbers its versions from 1, and keeps them all" {
   with_server(() => {
@@ -850,10 +825,6 @@ test "two admins and staff who act at once can't overrun the contract" {
 
 // ## Rolling back
 
-fn TestTenant.roll_back(self, site: Str, version: Int) -> Reply {
-  @admin.post("{site}/rollback", json.object().put("version", version).finish())
-}
-
 test "rolling back publishes the earlier content as a new version" {
   with_server(() => {
     acme = add_tenant(log_in("owner"), "acme", 500)
@@ -902,40 +873,6 @@ test "whatever fails, a rollback that's retried makes one version" {
 }
 
 // ## Rollouts
-
-fn TestTenant.roll_out(self, changes: [Text], take more: json.Writer = json.object()) -> Reply {
-  @admin.post("{@path}/rollouts", rollout_json(changes, more))
-}
-
-// Acme has a contract of 1000, and a router at each site. Oslo has 600 kbps, and Rome 400.
-data Network {
-  staff: TestClient,
-  acme: TestTenant,
-  oslo: Text,
-  rome: Text,
-  lima: Text,
-  routers: Map<Text, TestClient>,
-}
-
-fn with_network(scene: fn(Network)) {
-  with_server(() => {
-    staff = log_in("owner")
-    acme = add_tenant(staff, "ann", 1000)
-    (oslo, rome, lima) = (acme.add_site("Oslo"), acme.add_site("Rome"), acme.add_site("Lima"))
-    routers = Map.of([oslo, rome, lima], site => (site, acme.add_router(site)))
-    for (site, kbps) in [(oslo, 600), (rome, 400)] {
-      expect acme.publish(site, policy_json(kbps)).status() == 201
-    }
-
-    scene(Network { staff, acme, oslo, rome, lima, routers })
-  })
-}
-
-// Whether the site's router gets this version and this policy.
-fn Network.serves(self, site: Str, version: Int, policy: Str) -> Bool {
-  fetched = @routers[site].get("/policy")
-  fetched.int_at("version") == version and fetched.json_at("policy") == policy
-}
 
 test "a rollout gives each site a new policy, an earlier one or a new bandwidth" {
   with_network(net => {
@@ -1021,18 +958,6 @@ test "a tenant's rollouts are listed newest first, and each reads as it did when
   })
 }
 
-fn TestTenant.with_key(self, key: Str) -> TestTenant {
-  @by(@admin.with_header("idempotency-key", key))
-}
-
-// All that a rollout could change.
-fn Network.state(self) -> List<Text> {
-  lists: List<Text> = ["{@acme.path}/sites", "{@acme.path}/rollouts"]
-  (lists + [@oslo, @rome, @lima].map(site => "{site}/versions")).map(
-    list => copy @acme.admin.get(list).body
-  )
-}
-
 test "a dry run of a rollout says what would result, and uses up no number and no key" {
   with_network(net => {
     Network { acme, oslo, rome, .. } = net
@@ -1053,10 +978,6 @@ test "a dry run of a rollout says what would result, and uses up no number and n
     expect refusal_in(keyed.roll_out(changes[..1], as_dry_run())) == "409 key_reused"
     expect net.serves(rome, 2, policy_json(300))
   })
-}
-
-fn TestTenant.undo(self, number: Int, take body: json.Writer = json.object()) -> Reply {
-  @admin.post("{@path}/rollouts/{number}/undo", body.finish())
 }
 
 test "undoing a rollout can be tried first, has a comment of its own, and is safe to retry" {
@@ -1258,17 +1179,6 @@ fn Network.check_race(self) {
   expect refusal_in(acme.undo(7)) == "409 stale changes[1]" and @serves(oslo, 7, policy_json(200))
 }
 
-// Each site's version and bandwidth, and how many versions it has, with the number of rollouts.
-fn rows_in_brief() -> Text {
-  rows = test_db.rows("""
-    select string_agg(
-      concat_ws(':', version, expedited_kbps, (select count(*) from policy_version where site_id = site.id)),
-      ' ' order by created_at) || ', ' || (select count(*) from rollout)
-    from site
-    """)
-  rows[0][0] else panic("there are sites")
-}
-
 test "whatever fails, a rollout or an undo changes all of its sites or none, and a retry adds nothing" {
   set_time_limit(10m)
   is_undo = each(false, true)
@@ -1332,37 +1242,6 @@ test "routers get none of a rollout's versions until they can get them all" {
 }
 
 // ## Copying a site
-
-// `copy_from` is JSON.
-fn TestTenant.post_site(self, name: Str, copy_from: Str) -> Reply {
-  @admin.post("{@path}/sites", json.object().put("name", name).raw("copy_from", copy_from).finish())
-}
-
-fn TestTenant.copy_site(self, name: Str, original: Str) -> Reply {
-  @post_site(name, "{id_in(original)}")
-}
-
-// Returns the path of the site that was added, which has to show this version and bandwidth.
-fn TestTenant.added(self, reply: Reply, version: Int, kbps: Int) -> Text {
-  site = "{@path}/sites/{reply.int_at("id")}"
-  expect reply.status() == 201 and reply.body == @admin.get(site).body
-  expect reply.int_at("version") == version and reply.int_at("expedited_kbps") == kbps
-  site
-}
-
-fn TestTenant.has_version(self, site: Str, version: Int, policy: Str, origin: Str = "") -> Bool {
-  shown = @admin.get("{site}/versions/{version}")
-  shown.json_at("policy") == policy and origin_in(shown.body) == origin
-}
-
-// Returns the router, which now sends the ETag of the policy that it has just fetched.
-fn up_to_date(router: TestClient) -> TestClient {
-  holding(router, router.get("/policy").header("etag"))
-}
-
-fn holding(router: TestClient, etag: Str) -> TestClient {
-  router.with_header("if-none-match", etag)
-}
 
 test "a site starts as a copy of another, and then each goes its own way" {
   with_server(() => {
@@ -1518,17 +1397,6 @@ test "a copy that waits for a change to its original takes the new policy" {
 
 // ## Writes that don't come from the server
 
-// Returns why the database refused this statement, or "saved".
-fn outcome_of(statement: Sql) -> Text {
-  with db.Pool = db.new_pool(), db.Db = test_db.of_scene() {
-    db.transaction(tx => tx.execute(db.unchecked(statement))) catch e {
-      return e.operator_message()
-    }
-  }
-
-  "saved"
-}
-
 test "the database itself keeps the contract and the history" {
   with_server(() => {
     acme = add_tenant(log_in("owner"), "acme", 500)
@@ -1575,25 +1443,6 @@ test "the database itself keeps a site with its tenant, and under its id" {
 
     for (statement, expected) in writes { expect outcome_of(statement).contains(expected) }
   })
-}
-
-// Gives the site its next version as another program might, with all of its rows in step.
-fn outcome_of_publishing(
-  site_name: Str,
-  policy: Str,
-  restored_from: Int? = none,
-  original: Text? = none,
-) -> Text {
-  outcome_of("""
-    with raised as (
-      update site
-      set version = version + 1, expedited_kbps = ({policy}::text::jsonb ->> 'expedited_kbps')::bigint
-      where name = {site_name} returning *)
-    insert into policy_version
-      (tenant_id, site_id, version, policy, restored_from, copied_from, published_by)
-    select tenant_id, id, version, {policy}::text::jsonb, {restored_from}, {original}::text::jsonb, 'psql'
-    from raised
-    """)
 }
 
 // The code comes second, so that a check of the first marking alone would miss it.
@@ -1732,11 +1581,6 @@ test "the database itself keeps rollouts whole and in order, and an undo away fr
 
 // ## Routers' keys
 
-fn post_key(admin: TestClient, site: Str, label: Str) -> Reply {
-  form = json.object().put("label", label).put("password", password_of(admin.name))
-  admin.post("{site}/keys", form.finish())
-}
-
 test "an admin who gives their password gets a key, which is shown only once" {
   with_server(() => {
     acme = add_tenant(log_in("owner"), "acme", 500)
@@ -1791,14 +1635,6 @@ test "a dismissed admin's keys are those whose maker isn't in the list of admins
 }
 
 // ## Fetching
-
-fn router_with(issued: Reply) -> TestClient {
-  as_user(issued.text_at("label")).with_header("authorization", "Bearer {issued.text_at("key")}")
-}
-
-fn TestTenant.add_router(self, site: Str) -> TestClient {
-  router_with(post_key(@admin, site, "edge"))
-}
 
 test "a router gets its own site's current policy, as soon as that's published" {
   with_server(() => {
@@ -1948,71 +1784,6 @@ test "a dry run in the URL is refused, and publishes nothing" {
   })
 }
 
-data GoodWrite { client: TestClient, route: Text, path: Text, body: Text }
-
-fn GoodWrite.send(self, client: TestClient, after_path: Str = "") -> Reply {
-  client.call(@route.cut(' ').0, "{@path}{after_path}", @body)
-}
-
-// Returns a request for each route that writes, and fails if one is missing. Each has an
-// idempotency key of its own, and they all succeed if they're sent in this order.
-fn Network.every_write(self) -> List<GoodWrite> {
-  Network { staff, acme, oslo, rome, .. } = self
-  (ann, tenant, site) = (acme.admin, acme.path, "/tenants/:tenant/sites/:site")
-  expect is_rollout(acme.roll_out([to_kbps(rome, 1)]), 1)
-  key = post_key(ann, oslo, "spare").text_at("id")
-  code = staff.post("{tenant}/admins", named("cy")).text_at("code")
-
-  password = password_of("ann")
-  new_key = json.object().put("label", "new").put("password", password).finish()
-  joining = json.object().put("code", code).put("password", password).finish()
-  login = json.object().put("name", "ann").put("password", password).finish()
-  change = json.object().put("old_password", password).put("new_password", password).finish()
-  rollout = rollout_json([to_kbps(rome, 2)])
-  listing: [(TestClient, Text, Text, Text)] = [
-    (ann, "POST /tenants/:tenant/rollouts/:number/undo", "{tenant}/rollouts/1/undo", "\{\}"),
-    (ann, "POST /tenants/:tenant/rollouts", "{tenant}/rollouts", rollout),
-    (ann, "POST /tenants/:tenant/rollouts", "{tenant}/rollouts", padded(rollout, 100_000)),
-    (ann, "POST /tenants/:tenant/sites", "{tenant}/sites", named("Bonn")),
-    (ann, "POST {site}/versions", "{rome}/versions", policy_json(3)),
-    (ann, "POST {site}/rollback", "{rome}/rollback", `{"version":1}`),
-    (ann, "POST {site}/keys", "{oslo}/keys", new_key),
-    (ann, "DELETE {site}/keys/:id", "{oslo}/keys/{key}", ""),
-    (staff, "PUT /tenants/:tenant/contract", "{tenant}/contract", `{"contract_kbps":2000}`),
-    (staff, "POST /tenants/:tenant/admins", "{tenant}/admins", named("dee")),
-    (staff, "POST /tenants", "/tenants", `{"name":"Beta","contract_kbps":1}`),
-    (staff, "POST /staff", "/staff", named("sam")),
-    (anonymous(), "POST /join", "/join", joining),
-    (anonymous(), "POST /login", "/login", login),
-    (log_in("ann"), "POST /logout", "/logout", ""),
-    (ann, "POST /password", "/password", change),
-    (staff, "DELETE /accounts/:id", "/accounts/{account_id("ann")}", ""),
-  ]
-
-  var writes = List<GoodWrite>()
-  for at, (client, route, path, body) in listing {
-    keyed = client.with_header("idempotency-key", "write {at}")
-    writes.push(GoodWrite { client: keyed, route, path, body })
-  }
-
-  for (method, pattern) in scenarios.served_routes() {
-    expect method is "GET" | "HEAD" or writes.any(write => write.route == "{method} {pattern}")
-  }
-
-  writes
-}
-
-// A session's row changes whenever it's used, so this has only its id.
-fn saved_rows() -> List<List<Text?>> {
-  test_db.rows("""
-    select t::text from tenant t union all select t::text from tenant_admin t
-    union all select t::text from site t union all select t::text from policy_version t
-    union all select t::text from rollout t union all select t::text from st_key t
-    union all select t::text from st_member t union all select t::text from st_reset_code t
-    union all select sum::text from st_session order by 1
-    """)
-}
-
 test "no write with a query in its URL saves anything, or uses up its key" {
   with_network(net => {
     for write in net.every_write() {
@@ -2030,31 +1801,6 @@ test "no write with a query in its URL saves anything, or uses up its key" {
 }
 
 // ## A tenant whose writes are held up
-
-// Runs `scene` while another program keeps every site of this name locked for `span`.
-fn while_locked(site_name: Str, span: Duration, scene: fn()) {
-  while_open(["select id from site where name = {site_name} for update"], span, scene)
-}
-
-// Runs `scene` while another program has sent these, and waits for `span` before it commits.
-fn while_open(statements: [Sql], span: Duration, scene: fn()) {
-  _ = tasks.all(
-    () => {
-      wait(1s)
-      scene()
-    },
-    () => {
-      var other_program = test_db.of_scene()
-      other_program.idle_transaction_timeout = none
-      with db.Pool = db.new_pool(), db.Db = other_program {
-        db.transaction_no_retry(tx => {
-          for statement in statements { _ = tx.execute_and_count(db.unchecked(statement)) }
-          wait(span)
-        })
-      }
-    },
-  )
-}
 
 test "a tenant can revoke a key while another's publishes wait for a lock" {
   with_server(() => {
@@ -2851,13 +2597,6 @@ test "no sequence of requests breaks a rule or gets a 500" (seed: request_search
 }
 
 // ## What one tenant can learn of another
-
-// Returns the site's path, and its router.
-fn TestTenant.set_up_site(self, name: Str, kbps: Int) -> (Text, TestClient) {
-  site = @add_site(name)
-  expect @publish(site, policy_json(kbps)).status() == 201
-  (site, @add_router(site))
-}
 
 // After the scene, this tries every route with each id and word that it has seen. So each one
 // that's added here makes it much slower.
