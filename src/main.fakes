@@ -10,8 +10,10 @@ with scenarios
 // The test database accepts any client, so its password is empty.
 with Keys, KeyChecks = FakeKeys.with_keys([("DATABASE_URL", "".bytes)])
 
-pub fn with_server(scene: fn()) {
-  with_earlier_database(database.Migrations.steps.size, [], scene)
+pub fn with_server(scene: fn()) { with_first_owner("owner", password_of("owner"), scene) }
+
+pub fn with_first_owner(name: Str, password: Str, scene: fn()) {
+  test_db.run(main, database.Migrations.steps, settings: owner_settings(name, password), scene)
 }
 
 // Starts the server on a database that has had only its first `steps` migrations, and has `rows`.
