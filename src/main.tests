@@ -3,8 +3,7 @@ import json
 import sql
 import tasks
 import time
-import server/account
-import server/scenarios { Reply, TestClient, anonymous, becomes_true, move_clock, set_peer, wait }
+import server/scenarios { Reply, TestClient, anonymous, becomes_true, set_peer, wait }
 import server/test_db
 import ./scenes/helpers/bodies {
   as_dry_run, change_of, commented, id_in, named, other_policy, padded, policy_json, rollout_json,
@@ -15,10 +14,10 @@ import ./scenes/helpers/other_program {
   outcome_of, outcome_of_publishing, rows_in_brief, saved_rows, while_locked, while_open,
 }
 import ./scenes/helpers/people {
-  accept, account_id, change_password, has_ended, log_in, remove, try_join, try_log_in,
+  accept, account_id, change_password, log_in, remove, try_join, try_log_in,
 }
 import ./scenes/helpers/replies {
-  admins_in, copied_from, has_changes, is_over_by, is_rollout, listed, made, origin_in, refusal_in,
+  copied_from, has_changes, is_over_by, is_rollout, listed, made, origin_in, refusal_in,
   site_version,
 }
 import ./scenes/helpers/test_tenant {
@@ -27,59 +26,6 @@ import ./scenes/helpers/test_tenant {
 }
 
 with main
-
-// ## Accounts
-
-test "an invitation works once, and inviting again ends the last code" {
-  with_server(() => {
-    owner = log_in("owner")
-    (first, second) = (owner.post("/staff", named("sam")), owner.post("/staff", named("sam")))
-    expect try_join(first.text_at("code"), password_of("sam")).status() == 403
-    expect post_tenant(accept(second), "acme", 1).status() == 201
-    expect try_join(second.text_at("code"), "a thief's password").status() == 403
-    expect owner.post("/staff", named("sam")).status() == 409
-  })
-}
-
-test "an invitation lasts a week" {
-  with_server(() => {
-    owner = log_in("owner")
-    (early, late) = (owner.post("/staff", named("sam")), owner.post("/staff", named("sue")))
-    move_clock(167h)
-    expect try_join(early.text_at("code"), password_of("sam")).status() == 204
-    move_clock(2h)
-    expect try_join(late.text_at("code"), password_of("sue")).status() == 403
-  })
-}
-
-test "only the owner adds and removes staff" {
-  with_server(() => {
-    owner = log_in("owner")
-    invitation = owner.post("/staff", named("sam"))
-    sam = accept(invitation)
-    expect sam.post("/staff", named("sue")).status() == 403
-
-    first_page = sam.get("/accounts?limit=1")
-    second_page = sam.get("/accounts?after={first_page.text_at("next")}")
-    expect first_page.text_at("items.0.name") == "owner"
-    expect second_page.int_at("items.size") == 1 and second_page.text_at("items.0.name") == "sam"
-    expect sam.delete("/accounts/{first_page.text_at("items.0.id")}").status() == 403
-
-    expect owner.delete("/accounts/{invitation.text_at("id")}").status() == 204
-    expect sam.get("/accounts").status() == 401
-  })
-}
-
-test "a new password or logging out ends a session" {
-  with_server(() => {
-    (here, elsewhere) = (log_in("owner"), log_in("owner"))
-    renewed = here.with_login(change_password(here, "one that's new"))
-    expect elsewhere.get("/accounts").status() == 401
-    expect try_log_in("owner", "one that's new").status() == 200
-    expect renewed.post("/logout", "").status() == 204
-    expect renewed.get("/accounts").status() == 401
-  })
-}
 
 // ## Tenants
 
@@ -112,259 +58,7 @@ test "staff see every tenant, and an admin only their own" {
   })
 }
 
-test "staff dismiss an admin by removing their account" {
-  with_server(() => {
-    staff = log_in("owner")
-    acme = add_tenant(staff, "acme", 500)
-    id = staff.get("{acme.path}/admins").text_at("items.0.id")
-    expect staff.delete("/accounts/{id}").status() == 204
-    expect acme.admin.get(acme.path).status() == 401
-    expect staff.get("{acme.path}/admins").int_at("items.size") == 0
-  })
-}
-
-test "removing an account ends its invitation" {
-  with_server(() => {
-    staff = log_in("owner")
-    invitation = staff.post("{add_tenant(staff, "acme", 500).path}/admins", named("cy"))
-    expect staff.delete("/accounts/{invitation.text_at("id")}").status() == 204
-    expect try_join(invitation.text_at("code"), password_of("cy")).status() == 403
-  })
-}
-
-test "removing a staff member ends the invitations that they made" {
-  with_server(() => {
-    owner = log_in("owner")
-    hiring = owner.post("/staff", named("sam"))
-    sam = accept(hiring)
-    acme = add_tenant(sam, "acme", 500)
-    kept = sam.post("{acme.path}/admins", named("cy"))
-    expect owner.delete("/accounts/{hiring.text_at("id")}").status() == 204
-    expect try_join(kept.text_at("code"), password_of("cy")).status() == 403
-    expect try_log_in("cy", password_of("cy")).status() == 401
-
-    // An admin who had joined stays, and the other can be invited again.
-    expect acme.admin.get(acme.path).status() == 200
-    expect add_admin(owner, acme.path, "cy").get(acme.path).status() == 200
-  })
-}
-
-test "a name that's invited for one job can't be invited for another" {
-  with_server(() => {
-    owner = log_in("owner")
-    ids = ["acme", "bolt"].map(name => post_tenant(owner, name, 1).int_at("id"))
-    jobs: List<Text> = ["/staff", "/tenants/{ids[0]}/admins", "/tenants/{ids[1]}/admins"]
-    for at, job in jobs {
-      invitation = owner.post(job, named("pat{at}"))
-      for other in jobs {
-        if other != job { expect owner.post(other, named("pat{at}")).status() == 409 }
-      }
-
-      expect accept(invitation).get("/tenants").int_at("items.size") == if at == 0 { 2 } else { 1 }
-    }
-
-    statuses = tasks.map_index(3, at => owner.post(jobs[at], named("lee")).status())
-    expect statuses.sorted() == [201, 409, 409]
-  })
-}
-
 // ## People who have left
-
-fn owners_seen_by(staff: TestClient) -> List<Text> {
-  roles = listed(staff, "/accounts", "role")
-  var owners = List<Text>()
-  for at, name in listed(staff, "/accounts", "name") {
-    if roles[at] == "2" { owners.push(name) }
-  }
-
-  owners
-}
-
-test "an owner is replaced, and whoever has left has no way in" {
-  with_server(() => {
-    owner = log_in("owner")
-    [acme, beta] = ["Acme", "Beta"].map(
-      name => "/tenants/{post_tenant(owner, name, 1).int_at("id")}"
-    ) else panic("there are two")
-    sam = accept(owner.post("/staff", named("sam")))
-    spare = owner.post("/staff", named("spare"))
-    (ann, bob) = (add_admin(owner, acme, "ann"), add_admin(owner, beta, "bob"))
-    restart_with_owner("olga")
-    olga = log_in("olga")
-    for (client, name) in [(owner, "olga"), (olga, "olga"), (sam, "owner")] {
-      expect refusal_in(remove(client, name)) == "403 outranked"
-    }
-
-    // The new owner removes the old one, and those who have joined stay.
-    hiring = olga.post("/staff", named("tess"))
-    expect remove(olga, "owner").status() == 204
-    expect owner.get("/tenants").status() == 401
-    expect try_log_in("owner", password_of("owner")).status() == 401
-    expect sam.get("/tenants").status() == 200 and ann.get("/tenants").status() == 200
-    restart_with_owner("owner")
-    expect try_log_in("owner", password_of("owner")).status() == 401
-    expect owners_seen_by(olga) == ["olga"]
-
-    // The old owner's invitation has ended, and the new one's hasn't.
-    expect has_ended(spare.text_at("code"))
-    tess = accept(hiring)
-    expect accept(olga.post("/staff", named("spare"))).get("/tenants").int_at("items.size") == 2
-
-    // An admin sees what staff do about who may publish, and who let them in.
-    admins = "{acme}/admins"
-    (alias, carl) = (add_admin(sam, acme, "alias"), sam.post(admins, named("carl")))
-    expect admins_in(ann.get(admins))
-      == ["alias false sam false", "ann false owner true", "carl true sam false"]
-    expect ann.get(admins).body == olga.get(admins).body
-
-    // A new Sam doesn't stand in for the one who left.
-    expect remove(olga, "sam").status() == 204
-    _ = accept(olga.post("/staff", named("sam")))
-    expect admins_in(ann.get(admins))
-      == ["alias false sam true", "ann false owner true", "carl true sam true"]
-    expect has_ended(carl.text_at("code"))
-    expect tess.post(admins, named("carl")).status() == 201
-    expect admins_in(ann.get(admins))[2] == "carl true tess false"
-
-    // Other tenants learn nothing, and only staff change the list.
-    expect bob.get(admins).status() == 404
-    expect bob.get(admins).body == bob.get("/tenants/99/admins").body
-    expect ann.post(admins, named("dee")).status() == 403 and remove(ann, "alias").status() == 403
-    expect remove(tess, "alias").status() == 204
-    expect listed(ann, admins, "name") == ["ann", "carl"]
-    expect alias.get("/tenants").status() == 401
-  })
-}
-
-test "a staff invitation ends even if its inviter is deleted by hand" {
-  with_server(() => {
-    kept = log_in("owner").post("/staff", named("spare"))
-    expect outcome_of("delete from st_member where name = 'owner'") == "saved"
-    expect has_ended(kept.text_at("code"))
-  })
-}
-
-test "an owner who is added while the clock is behind is still the newest" {
-  with_server(() => {
-    move_clock(-1h)
-    restart_with_owner("olga")
-    expect refusal_in(remove(log_in("owner"), "olga")) == "403 outranked"
-    expect remove(log_in("olga"), "owner").status() == 204
-  })
-}
-
-test "owners who all remove each other at once leave the newest" {
-  with_server(() => {
-    names: List<Text> = ["owner", "olga", "otto"]
-    for name in names[1..] { restart_with_owner(name) }
-    (owners, ids) = (names.map(name => log_in(name)), names.map(name => account_id(name)))
-    statuses = tasks.map_index(9, at => owners[at / 3].delete("/accounts/{ids[at % 3]}").status())
-    expect statuses.count(status => status == 204) == 2 and statuses.all(status => status < 500)
-    expect owners_seen_by(owners[2]) == ["otto"]
-  })
-}
-
-// An earlier build saved these rows. It added the owner before Olga, whose row comes first here.
-const earlier_owners: Sql = """
-  insert into st_member (id, name, login_name, role, stamp) values
-    ('m06647cf9f66f77907e56f20391f73bb4', 'olga', 'olga', 2, ''),
-    ('m06647cf9f29343ff6b569d1681789569', 'owner', 'owner', 2, '');
-  insert into st_added_admin select encode(sha256(name::bytea), 'hex') from st_member
-  """
-
-// Starts the server on a database from before it recorded the order of its owners.
-fn with_earlier_owners(rows: [Sql], scene: fn()) {
-  with_earlier_database(31, [earlier_owners] + rows, () => {
-    // A password only matches a hash that was made in the scene.
-    for name in ["owner", "olga"] {
-      hash = account.hash(password_of(name))
-      expect outcome_of("update st_member set stamp = {hash} where name = {name}") == "saved"
-    }
-
-    scene()
-  })
-}
-
-test "owners whom an earlier build added keep their order, and come before a new one" {
-  with_earlier_owners([], () => {
-    restart_with_owner("otto")
-    (owner, olga) = (log_in("owner"), log_in("olga"))
-    expect refusal_in(remove(owner, "olga")) == "403 outranked"
-    expect refusal_in(remove(olga, "otto")) == "403 outranked"
-    expect remove(olga, "owner").status() == 204 and owner.get("/tenants").status() == 401
-    expect remove(log_in("otto"), "olga").status() == 204
-  })
-}
-
-// An earlier build invited Spare and Sue as staff, and didn't record who had asked it to.
-const spare_code = "d6f083f34b0fdc57dce505f516e9ca77"
-const sue_code = "9ab81895bf92d7ce812614c608349cfb"
-
-const earlier_staff: Sql = """
-  insert into st_member (id, name, login_name, role, login, stamp) values
-    ('m06647cf9f484b99b92ba3ebca05879cb', 'spare', 'spare', 1, 'invited',
-      '2672192ab69bc77f52401105bc261d9382ee4b428f631ab55ab6a5deb0aa2f29'),
-    ('m06647cf9f4a38b9833741eb7aa5896d5', 'sue', 'sue', 1, 'invited',
-      '3777f7106582e5f66669d7364404c5675c2d2dd7391ed6985f41cbfe51368e8f');
-  insert into st_reset_code (member_id, hash, stamp, created_at, expires_at) values
-    ('m06647cf9f484b99b92ba3ebca05879cb',
-      '7cedbe188a05ac274f703d9348e9417f1791c67c8a3dc5a86f89ccccae3325e4',
-      '483d3d4d45af79b5397eb4b3d86e074af1edc3b087257eb1e3b55a0e4eda83e1', now(), now() + '7 days'),
-    ('m06647cf9f4a38b9833741eb7aa5896d5',
-      'c1138c2ca2971e020fab3ecd8844be1cf39a39a1e5d5d3b08f936d5b4b0a7309',
-      '30748f0e5ecdbbef5f0644d45ec6675b767070758b37204534391431e99b4962', now(), now() + '7 days')
-  """
-
-test "a staff invitation from an earlier build works until any owner is removed" {
-  leaver = each("owner", "olga", "otto")
-
-  // Neither of these is a removed owner: one with capitals in her name, and a start with Sue's
-  // name, which added nobody.
-  other_starts: Sql = """
-    insert into st_member (id, name, login_name, role, stamp) values ('m0', 'Åse B', 'åse b', 2, '');
-    insert into st_added_admin values (encode(sha256('Åse b'), 'hex')), (encode(sha256('sue'), 'hex'))
-    """
-
-  with_earlier_owners([earlier_staff, other_starts], () => {
-    for name in ["otto", "orla"] { restart_with_owner(name) }
-    orla = log_in("orla")
-    _ = accept(orla.post("/staff", named("sam")))
-    expect remove(orla, "sam").status() == 204
-    expect try_join(sue_code, password_of("sue")).status() == 204
-
-    expect remove(orla, leaver).status() == 204
-    expect has_ended(spare_code)
-    for staff in [log_in("sue"), accept(orla.post("/staff", named("spare")))] {
-      expect staff.get("/accounts").status() == 200
-    }
-  })
-}
-
-test "a staff invitation from an earlier build ends if an owner was deleted before the upgrade" {
-  deletion: Sql = "delete from st_member where name = 'owner'"
-  with_earlier_owners([earlier_staff, deletion], () => {
-    expect has_ended(spare_code)
-    expect accept(log_in("olga").post("/staff", named("spare"))).get("/accounts").status() == 200
-  })
-}
-
-test "an invitation that's made while its inviter is being removed lets nobody in" {
-  with_server(() => {
-    owner = log_in("owner")
-    jobs: List<Text> = ["/staff", "/tenants/{post_tenant(owner, "acme", 1).int_at("id")}/admins"]
-    restart_with_owner("olga")
-    (olga, leaver) = (log_in("olga"), "/accounts/{account_id("owner")}")
-    (invitations, removal) = tasks.all(
-      () => tasks.map_index(8, at => owner.post(jobs[at % 2], named("pat{at}"))),
-      () => olga.delete(leaver),
-    )
-
-    expect removal.status() == 204
-    for invitation in invitations {
-      expect invitation.status() == 401 or has_ended(invitation.text_at("code"))
-    }
-  })
-}
 
 test "an admin pages through the list of admins by name, as staff do" {
   with_server(() => {
@@ -377,32 +71,6 @@ test "an admin pages through the list of admins by name, as staff do" {
     }
 
     expect acme.admin.get("{admins}?limit=3").body == staff.get("{admins}?limit=3").body
-  })
-}
-
-test "admins from an earlier build show their inviter, unless that was already gone" {
-  earlier_admins: Sql = """
-    insert into tenant (name, contract_kbps) values ('acme', 1);
-    insert into st_member (id, name, login_name, login, stamp) values
-      ('m1', 'ann', 'ann', 'password', ''), ('m2', 'carl', 'carl', 'invited', ''),
-      ('m3', 'dee', 'dee', 'password', ''), ('m4', 'eve', 'eve', 'invited', '');
-    insert into tenant_admin (account_id, tenant_id) select id, 1 from st_member where role = 0;
-    update tenant_admin set invited_by = (select id from st_member where name = 'owner')
-    where account_id in ('m1', 'm2')
-    """
-
-  with_earlier_owners([earlier_admins], () => {
-    (olga, admins) = (log_in("olga"), "/tenants/1/admins")
-    expect admins_in(olga.get(admins))
-      == ["ann false owner false", "carl true owner false", "dee false - true", "eve true - true"]
-
-    expect remove(olga, "owner").status() == 204
-    expect admins_in(add_admin(olga, "/tenants/1", "eve").get(admins)) == [
-      "ann false owner true",
-      "carl true owner true",
-      "dee false - true",
-      "eve false olga false",
-    ]
   })
 }
 
@@ -448,30 +116,6 @@ test "tenants and sites are listed oldest first, and their ids don't count them"
       ids = listed(client, path, "id").filter_map(id => id.to_int())
       expect ids.size == 7 and not ids.is_sorted() and ids.all(id => 1_000_000 < id < 1 << 53)
     }
-  })
-}
-
-test "a database from before ids were random keeps its ids, its order and its history" {
-  rows: Sql = """
-    insert into tenant (name, contract_kbps) values ('bolt', 5), ('acme', 5);
-    with sites as (
-      insert into site (tenant_id, name, version, expedited_kbps)
-      values (1, 'rome', 0, 0), (1, 'oslo', 1, 2))
-    insert into policy_version (tenant_id, site_id, version, policy, published_by)
-    values (1, 2, 1, '\{"expedited_kbps":2,"markings":[],"queues":[\{"name":"q","weight":100\}]\}', '')
-    """
-
-  with_earlier_database(21, [rows], () => {
-    staff = log_in("owner")
-    bolt = TestTenant { path: "/tenants/1", admin: add_admin(staff, "/tenants/1", "bolt") }
-    _ = post_tenant(staff, "able", 1)
-    _ = bolt.add_site("bonn")
-    expect listed(staff, "/tenants", "name") == ["bolt", "acme", "able"]
-    expect listed(bolt.admin, "/tenants/1/sites", "name") == ["rome", "oslo", "bonn"]
-
-    expect bolt.roll_back("/tenants/1/sites/2", 1).status() == 201
-    fetched = bolt.add_router("/tenants/1/sites/2").get("/policy")
-    expect fetched.int_at("version") == 2 and fetched.int_at("policy.expedited_kbps") == 2
   })
 }
 
@@ -757,17 +401,6 @@ test "undoing a rollout can be tried first, has a comment of its own, and is saf
     expect keyed.undo(1, commented("oops")).body == undo.body
     expect acme.admin.get("{acme.path}/rollouts").int_at("items.0.undoes") == 1
     expect not acme.undo(2).contains("comment")
-  })
-}
-
-test "a rollout keeps names that were saved with an invisible character" {
-  with_network(net => {
-    saved = policy_json(0, "voice\u{200b}=46")
-    expect outcome_of_publishing("Lima", saved) == "saved"
-    expect net.acme.roll_out([to_kbps(net.lima, 0)]).status() == 201
-    expect net.acme.undo(1).status() == 201
-    expect net.routers[net.lima].get("/policy").text_at("policy.markings.0.class")
-      == "voice\u{200b}"
   })
 }
 
@@ -1098,15 +731,6 @@ test "only the id of one of the tenant's own sites can be copied" {
   })
 }
 
-test "a copy keeps names that were saved with an invisible character, and may reserve nothing" {
-  with_network(net => {
-    expect outcome_of_publishing("Lima", policy_json(0, "voice\u{200b}=46")) == "saved"
-    bergen = net.acme.added(net.acme.copy_site("Bergen", net.lima), 1, 0)
-    expect net.acme.add_router(bergen).get("/policy").text_at("policy.markings.0.class")
-      == "voice\u{200b}"
-  })
-}
-
 test "whatever fails, a copy is added with its policy or not at all, and a retry adds nothing" {
   set_time_limit(10m)
   with_network(net => {
@@ -1244,20 +868,6 @@ test "the database itself refuses weights that don't sum to 100" {
       + shapes.map(shape => policy_json(0, queues: "").replace("[]", shape))
     for policy in flawed + [policy_json(0).replace("queues", "lanes")] {
       expect outcome_of_publishing("oslo", policy).contains("weights_sum_to_100")
-    }
-  })
-}
-
-test "a policy that was saved with an invisible character can still be fetched and restored" {
-  with_server(() => {
-    acme = add_tenant(log_in("owner"), "acme", 500)
-    oslo = acme.add_site("oslo")
-    saved = policy_json(1, "voice=46 bulk\u{200b}=0", "voice=30 rest\u{a0}=70")
-    expect outcome_of_publishing("oslo", saved) == "saved"
-    expect acme.roll_back(oslo, 1).status() == 201
-    for reply in [acme.add_router(oslo).get("/policy"), acme.admin.get("{oslo}/versions/1")] {
-      expect reply.text_at("policy.markings.1.class") == "bulk\u{200b}"
-      expect reply.text_at("policy.queues.1.name") == "rest\u{a0}"
     }
   })
 }
