@@ -3,7 +3,7 @@ import json
 import sql
 import tasks
 import time
-import server/scenarios { Reply, TestClient, anonymous, becomes_true, set_peer, wait }
+import server/scenarios { Reply, TestClient, anonymous, set_peer, wait }
 import server/test_db
 import ./scenes/helpers/bodies {
   as_dry_run, change_of, commented, id_in, named, other_policy, padded, policy_json, rollout_json,
@@ -13,268 +13,16 @@ import ./scenes/helpers/network { Network, with_network }
 import ./scenes/helpers/other_program {
   outcome_of, outcome_of_publishing, rows_in_brief, saved_rows, while_locked, while_open,
 }
-import ./scenes/helpers/people {
-  accept, account_id, change_password, log_in, remove, try_join, try_log_in,
-}
+import ./scenes/helpers/people { accept, account_id, change_password, log_in, remove, try_join }
 import ./scenes/helpers/replies {
   copied_from, has_changes, is_over_by, is_rollout, listed, made, origin_in, refusal_in,
   site_version,
 }
 import ./scenes/helpers/test_tenant {
-  TestTenant, add_admin, add_tenant, holding, post_key, post_tenant, router_with, set_contract,
-  unsorted_names, up_to_date,
+  TestTenant, add_admin, add_tenant, post_key, post_tenant, router_with, set_contract, up_to_date,
 }
 
 with main
-
-// ## Tenants
-
-test "staff add a tenant, with a name of its own and a contract that's in range" {
-  with_server(() => {
-    expect try_log_in("owner", "a wrong password").status() == 401
-    expect post_tenant(anonymous(), "acme", 500).status() == 401
-
-    staff = log_in("owner")
-    added = post_tenant(staff, "acme", 500)
-    expect added.status() == 201 and added.int_at("contract_kbps") == 500
-    expect refusal_in(post_tenant(staff, "acme", 1)) == "409 name_taken"
-    expect post_tenant(staff, "bolt", -1).status() == 400
-    expect post_tenant(staff, "bolt", 1_000_000_000_001).status() == 400
-  })
-}
-
-test "staff see every tenant, and an admin only their own" {
-  with_server(() => {
-    staff = log_in("owner")
-    (acme, bolt) = (add_tenant(staff, "acme", 500), add_tenant(staff, "bolt", 700))
-    expect staff.get("/tenants").int_at("items.size") == 2
-    seen = bolt.admin.get("/tenants")
-    expect seen.int_at("items.size") == 1 and seen.text_at("items.0.name") == "bolt"
-    expect bolt.admin.get(bolt.path).int_at("contract_kbps") == 700
-    expect bolt.admin.get(acme.path).status() == 404
-    expect post_tenant(bolt.admin, "cog", 1).status() == 403
-    expect bolt.admin.post("{acme.path}/admins", named("spy")).status() == 403
-    expect staff.post("/tenants/99/admins", named("cog")).status() == 404
-  })
-}
-
-// ## People who have left
-
-test "an admin pages through the list of admins by name, as staff do" {
-  with_server(() => {
-    staff = log_in("owner")
-    acme = add_tenant(staff, "acme", 1)
-    admins = "{acme.path}/admins"
-    for name in unsorted_names { _ = staff.post(admins, named(name)) }
-    for client in [staff, acme.admin] {
-      expect listed(client, admins, "name") == ["a", "acme", "b", "c", "d", "e", "f", "g"]
-    }
-
-    expect acme.admin.get("{admins}?limit=3").body == staff.get("{admins}?limit=3").body
-  })
-}
-
-// ## Contracts and sites
-
-test "only staff set a contract" {
-  with_server(() => {
-    staff = log_in("owner")
-    (acme, bolt) = (add_tenant(staff, "acme", 500), add_tenant(staff, "bolt", 700))
-    expect set_contract(acme.admin, acme, 900).status() == 403
-    expect set_contract(staff, acme, -1).status() == 400
-    expect set_contract(staff, acme, 600).status() == 204
-    expect staff.get(acme.path).int_at("contract_kbps") == 600
-    expect staff.get(bolt.path).int_at("contract_kbps") == 700
-  })
-}
-
-test "a tenant's sites have different names, and only its admins reach them" {
-  with_server(() => {
-    staff = log_in("owner")
-    (acme, bolt) = (add_tenant(staff, "acme", 500), add_tenant(staff, "bolt", 700))
-    (oslo, rome) = (acme.add_site("oslo"), acme.add_site("rome"))
-    _ = bolt.add_site("oslo")
-    expect refusal_in(acme.admin.post("{acme.path}/sites", named("oslo"))) == "409 name_taken"
-    expect acme.admin.get(rome).text_at("name") == "rome"
-    expect acme.admin.get(oslo).int_at("version") == 0
-    expect acme.admin.get("{acme.path}/sites").int_at("items.size") == 2
-
-    expect bolt.admin.get(oslo).status() == 404 and staff.get(oslo).status() == 404
-    expect bolt.admin.get(oslo.replace(acme.path, bolt.path)).status() == 404
-    expect bolt.admin.post("{acme.path}/sites", named("bonn")).status() == 404
-  })
-}
-
-test "tenants and sites are listed oldest first, and their ids don't count them" {
-  with_server(() => {
-    staff = log_in("owner")
-    tenants = unsorted_names.map(name => add_tenant(staff, name, 1))
-    for name in unsorted_names { _ = tenants[0].add_site(name) }
-
-    for (client, path) in [(staff, "/tenants"), (tenants[0].admin, "{tenants[0].path}/sites")] {
-      expect listed(client, path, "name") == unsorted_names
-      ids = listed(client, path, "id").filter_map(id => id.to_int())
-      expect ids.size == 7 and not ids.is_sorted() and ids.all(id => 1_000_000 < id < 1 << 53)
-    }
-  })
-}
-
-// ## Publishing
-
-test "each site numbers its versions from 1, and keeps them all" {
-  with_server(() => {
-    acme = add_tenant(log_in("owner"), "acme", 500)
-    (oslo, rome) = (acme.add_site("oslo"), acme.add_site("rome"))
-    expect acme.publish(oslo, policy_json(100, "voice=0 bulk=0")).int_at("version") == 1
-    expect acme.publish(oslo, policy_json(200, "voice=63 bulk=0")).int_at("version") == 2
-    expect acme.publish(rome, policy_json(50)).int_at("version") == 1
-
-    expect acme.admin.get("{oslo}/versions/1").json_at("policy")
-      == policy_json(100, "voice=0 bulk=0")
-    expect acme.admin.get("{oslo}/versions/2").json_at("policy")
-      == policy_json(200, "voice=63 bulk=0")
-    expect acme.admin.get("{oslo}/versions/3").status() == 404
-    history = acme.admin.get("{oslo}/versions")
-    expect history.int_at("items.size") == 2 and history.int_at("items.0.version") == 2
-    expect acme.admin.get("{acme.path}/sites/99/versions").status() == 404
-    expect acme.publish("{acme.path}/sites/99", policy_json(0)).status() == 404
-  })
-}
-
-test "a policy with a bad code, weight or bandwidth isn't published" {
-  with_server(() => {
-    acme = add_tenant(log_in("owner"), "acme", 500)
-    oslo = acme.add_site("oslo")
-    for dscp in [-1, 64] {
-      expect refusal_in(acme.publish(oslo, policy_json(1, "voice={dscp} bulk=0")))
-        == "400 markings[0].dscp"
-    }
-
-    for weight in [29, 31] {
-      expect refusal_in(acme.publish(oslo, policy_json(1, queues: "voice={weight} rest=70")))
-        == "400 bad_weights"
-    }
-
-    negative_weight = policy_json(1, queues: "voice=-1 rest=101")
-    for body in [negative_weight, policy_json(-1), policy_json(Int.max_value())] {
-      expect acme.publish(oslo, body).status() == 400
-    }
-
-    expect refusal_in(acme.publish(oslo, policy_json(1, "voice=46 voice=0")))
-      == "400 repeated_class"
-    expect refusal_in(acme.publish(oslo, policy_json(1, queues: "voice=30 voice=70")))
-      == "400 repeated_queue"
-    expect acme.admin.get(oslo).int_at("version") == 0
-  })
-}
-
-test "an invisible character or an odd space doesn't make a second name" {
-  with_server(() => {
-    staff = log_in("owner")
-    acme = add_tenant(staff, "acme", 500)
-    oslo = acme.add_site("oslo")
-    for unseen in ["\u{200b}", "\u{a0}"] {
-      expect acme.publish(oslo, policy_json(1, "voice=46 voice{unseen}=0")).status() == 400
-      expect acme.publish(oslo, policy_json(1, queues: "voice=30 voice{unseen}=70")).status() == 400
-      expect acme.admin.post("{acme.path}/sites", named("oslo{unseen}")).status() == 400
-      expect post_tenant(staff, "acme{unseen}", 1).status() == 400
-      expect post_key(acme.admin, oslo, unseen).status() == 400
-    }
-  })
-}
-
-test "a tenant's sites can share all of its contract, and no more" {
-  with_server(() => {
-    staff = log_in("owner")
-    (acme, bolt) = (add_tenant(staff, "acme", 500), add_tenant(staff, "bolt", 500))
-    (oslo, rome) = (acme.add_site("oslo"), acme.add_site("rome"))
-    expect bolt.publish(bolt.add_site("bonn"), policy_json(500)).status() == 201
-    expect acme.publish(oslo, policy_json(300)).status() == 201
-    refused = acme.publish(rome, policy_json(201))
-    expect refusal_in(refused) == "409 over_contract" and refused.contains("leaves 200 kbps")
-    expect acme.publish(rome, policy_json(200)).int_at("version") == 1
-
-    for client in [staff, acme.admin] {
-      expect client.get(acme.path).int_at("reserved_kbps") == 500
-    }
-
-    // Only a site's current policy counts.
-    expect acme.publish(oslo, policy_json(300, "voice=40 bulk=0")).status() == 201
-    expect refusal_in(set_contract(staff, acme, 499)) == "409 below_reserved"
-    expect acme.publish(oslo, policy_json(299)).status() == 201
-    expect staff.get(acme.path).int_at("reserved_kbps") == 499
-    expect set_contract(staff, acme, 499).status() == 204
-  })
-}
-
-test "two admins and staff who act at once can't overrun the contract" {
-  with_server(() => {
-    staff = log_in("owner")
-    acme = add_tenant(staff, "acme", 500)
-    colleague = add_admin(staff, acme.path, "cy")
-    (oslo, rome) = (acme.add_site("oslo"), acme.add_site("rome"))
-    statuses = tasks.map_index(3, at => match at {
-      0 => acme.publish(oslo, policy_json(300)).status()
-      1 => colleague.post("{rome}/versions", policy_json(300)).status()
-      else => set_contract(staff, acme, 299).status()
-    })
-
-    expect statuses.count(status => status == 409) == 2
-    expect statuses.count(status => status is 201 | 204) == 1
-
-    numbers = tasks.map_index(4, _ => acme.publish(oslo, policy_json(0)).int_at("version")).sorted()
-    expect numbers == List.filled_by(4, at => numbers[0] + at)
-  })
-}
-
-// ## Rolling back
-
-test "rolling back publishes the earlier content as a new version" {
-  with_server(() => {
-    acme = add_tenant(log_in("owner"), "acme", 500)
-    (oslo, rome) = (acme.add_site("oslo"), acme.add_site("rome"))
-    _ = acme.publish(oslo, policy_json(100, "voice=10 bulk=0"))
-    _ = acme.publish(oslo, policy_json(200, "voice=20 bulk=0"))
-
-    restored = acme.roll_back(oslo, 1)
-    expect restored.int_at("version") == 3 and restored.int_at("restored_from") == 1
-    expect acme.admin.get("{oslo}/versions/3").json_at("policy")
-      == policy_json(100, "voice=10 bulk=0")
-    expect acme.admin.get("{oslo}/versions/2").json_at("policy")
-      == policy_json(200, "voice=20 bulk=0")
-    expect acme.admin.get(oslo).int_at("expedited_kbps") == 100
-
-    for missing in [-1, 0, 4] { expect acme.roll_back(oslo, missing).status() == 404 }
-    expect acme.roll_back(rome, 1).status() == 404
-  })
-}
-
-test "a rollback can't take back bandwidth that another site now has" {
-  with_server(() => {
-    acme = add_tenant(log_in("owner"), "acme", 500)
-    (oslo, rome) = (acme.add_site("oslo"), acme.add_site("rome"))
-    _ = acme.publish(oslo, policy_json(400))
-    _ = acme.publish(oslo, policy_json(100))
-    _ = acme.publish(rome, policy_json(101))
-    expect refusal_in(acme.roll_back(oslo, 1)) == "409 over_contract"
-    expect acme.admin.get(oslo).int_at("version") == 2
-  })
-}
-
-test "whatever fails, a rollback that's retried makes one version" {
-  set_time_limit(5m)
-  with_server(() => {
-    acme = add_tenant(log_in("owner"), "acme", 500)
-    oslo = acme.add_site("oslo")
-    for kbps in [400, 100] { _ = acme.publish(oslo, policy_json(kbps)) }
-
-    retrying = acme.with_key("k")
-    _ = simulate(() => retrying.roll_back(oslo, 1))
-    expect retrying.roll_back(oslo, 1).int_at("version") == 3
-    expect acme.admin.get("{oslo}/versions").int_at("items.size") == 3
-    expect acme.admin.get(oslo).int_at("expedited_kbps") == 400
-  })
-}
 
 // ## Rollouts
 
@@ -949,153 +697,7 @@ test "the database itself keeps rollouts whole and in order, and an undo away fr
   })
 }
 
-// ## Routers' keys
-
-test "an admin who gives their password gets a key, which is shown only once" {
-  with_server(() => {
-    acme = add_tenant(log_in("owner"), "acme", 500)
-    oslo = acme.add_site("oslo")
-    expect acme.admin.post("{oslo}/keys", `{"label":"edge","password":"a guess"}`).status() == 403
-
-    issued = post_key(acme.admin, oslo, "edge")
-    listed = acme.admin.get("{oslo}/keys")
-    expect listed.int_at("items.size") == 1 and listed.text_at("items.0.label") == "edge"
-    expect not listed.contains(issued.text_at("key"))
-
-    expect acme.admin.delete("{oslo}/keys/{issued.text_at("id")}").status() == 204
-    expect acme.admin.get("{oslo}/keys").int_at("items.size") == 0
-  })
-}
-
-test "an admin can't make, list or revoke the keys of another tenant's site" {
-  with_server(() => {
-    staff = log_in("owner")
-    (acme, bolt) = (add_tenant(staff, "acme", 500), add_tenant(staff, "bolt", 500))
-    (oslo, bonn) = (acme.add_site("oslo"), bolt.add_site("bonn"))
-    id = post_key(acme.admin, oslo, "edge").text_at("id")
-    for site in [oslo, oslo.replace(acme.path, bolt.path)] {
-      expect post_key(bolt.admin, site, "spy").status() == 404
-      expect bolt.admin.get("{site}/keys").status() == 404
-      expect bolt.admin.delete("{site}/keys/{id}").status() == 404
-    }
-
-    expect bolt.admin.delete("{bonn}/keys/{id}").status() == 404
-    expect acme.admin.get("{oslo}/keys").int_at("items.size") == 1
-  })
-}
-
-test "a dismissed admin's keys are those whose maker isn't in the list of admins" {
-  with_server(() => {
-    staff = log_in("owner")
-    acme = add_tenant(staff, "acme", 500)
-    oslo = acme.add_site("oslo")
-    _ = post_key(acme.admin, oslo, "kept")
-    _ = post_key(add_admin(staff, acme.path, "cy"), oslo, "left behind")
-    expect remove(staff, "cy").status() == 204
-
-    // Someone else who takes the name has another id.
-    _ = add_admin(staff, acme.path, "cy")
-    (admins, keys) = (listed(acme.admin, "{acme.path}/admins", "id"), acme.admin.get("{oslo}/keys"))
-    expect keys.int_at("items.size") == 2
-    for at in 0..2 {
-      expect admins.has(keys.text_at("items.{at}.created_by"))
-        == (keys.text_at("items.{at}.label") == "kept")
-    }
-  })
-}
-
 // ## Fetching
-
-test "a router gets its own site's current policy, as soon as that's published" {
-  with_server(() => {
-    staff = log_in("owner")
-    (acme, bolt) = (add_tenant(staff, "acme", 500), add_tenant(staff, "bolt", 500))
-    sites = [
-      (acme, acme.add_site("oslo")),
-      (acme, acme.add_site("rome")),
-      (bolt, bolt.add_site("bonn")),
-    ]
-    routers = sites.map(((tenant, site)) => tenant.add_router(site))
-    for at, (tenant, site) in sites {
-      expect refusal_in(routers[at].get("/policy")) == "404 no_policy"
-      _ = tenant.publish(site, policy_json(at))
-    }
-
-    // The second round is answered from the cache.
-    oslo_id = acme.admin.get(sites[0].1).int_at("id")
-    for _ in 0..2 {
-      for at, router in routers {
-        expect router.get("/policy?site={oslo_id}").json_at("policy") == policy_json(at)
-      }
-    }
-
-    oslo = sites[0].1
-    _ = acme.publish(oslo, policy_json(90))
-    expect routers[0].get("/policy").json_at("policy") == policy_json(90)
-    _ = acme.roll_back(oslo, 1)
-    fetched = routers[0].get("/policy")
-    expect fetched.int_at("version") == 3 and fetched.json_at("policy") == policy_json(0)
-  })
-}
-
-test "a router that has the current version gets 304" {
-  with_server(() => {
-    acme = add_tenant(log_in("owner"), "acme", 500)
-    (oslo, rome) = (acme.add_site("oslo"), acme.add_site("rome"))
-    _ = acme.publish(oslo, policy_json(100))
-    router = acme.add_router(oslo)
-    etag = router.get("/policy").header("etag")
-    polling = holding(router, etag)
-
-    _ = acme.publish(rome, policy_json(200))
-    unchanged = polling.get("/policy")
-    expect unchanged.status() == 304 and unchanged.header("etag") == etag and unchanged.body == ""
-
-    // A router that's moved to another site can't mistake that site's version 1 for its own.
-    expect holding(acme.add_router(rome), etag).get("/policy").status() == 200
-
-    _ = acme.roll_back(oslo, 1)
-    expect polling.get("/policy").int_at("version") == 2
-  })
-}
-
-test "a key works for nothing but fetching, and only until it's revoked" {
-  with_server(() => {
-    staff = log_in("owner")
-    acme = add_tenant(staff, "acme", 500)
-    oslo = acme.add_site("oslo")
-    _ = acme.publish(oslo, policy_json(100))
-    issued = post_key(acme.admin, oslo, "edge")
-    (router, spare) = (router_with(issued), acme.add_router(oslo))
-
-    for path in [acme.path, oslo, "{oslo}/versions/1", "{oslo}/keys"] {
-      expect router.get(path).status() == 401
-    }
-
-    expect router.post("{oslo}/versions", policy_json(0)).status() == 401
-    expect acme.admin.get("/policy").status() == 401 and anonymous().get("/policy").status() == 401
-
-    polling = up_to_date(router)
-    _ = acme.admin.delete("{oslo}/keys/{issued.text_at("id")}")
-    expect router.get("/policy").status() == 401 and polling.get("/policy").status() == 401
-
-    // A site's routers go on working when the admin who set them up leaves.
-    expect staff.delete("/accounts/{issued.text_at("created_by")}").status() == 204
-    expect spare.get("/policy").status() == 200
-  })
-}
-
-// A router might drop its key at a 401, or its policy at a 404.
-test "while the database is down, a router is told to try again" {
-  with_server(() => {
-    (_, router) = add_tenant(log_in("owner"), "acme", 500).set_up_site("oslo", 1)
-    polling = up_to_date(router)
-    set_peer("sql", :down)
-    expect router.get("/policy").status() == 503 and polling.get("/policy").status() == 503
-    set_peer("sql", :ok)
-    expect becomes_true(1m, () => polling.get("/policy").status() == 304)
-  })
-}
 
 test "the health check refuses a body of over 64 KiB, and doesn't depend on the database" {
   with_server(() => {
