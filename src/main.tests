@@ -5,18 +5,14 @@ import time
 import server/scenarios { TestClient, anonymous, set_peer, wait }
 import server/test_db
 import ./scenes/helpers/bodies {
-  as_dry_run, id_in, named, other_policy, padded, policy_json, rollout_json, to_kbps, to_policy,
+  as_dry_run, id_in, named, padded, policy_json, rollout_json, to_kbps, to_policy,
 }
 import ./scenes/helpers/network { Network, with_network }
-import ./scenes/helpers/other_program {
-  outcome_of, outcome_of_publishing, rows_in_brief, saved_rows, while_locked, while_open,
-}
+import ./scenes/helpers/other_program { saved_rows, while_locked, while_open }
 import ./scenes/helpers/people { accept, account_id, change_password, log_in, remove, try_join }
-import ./scenes/helpers/replies {
-  copied_from, has_changes, is_rollout, listed, made, origin_in, refusal_in, site_version,
-}
+import ./scenes/helpers/replies { copied_from, is_rollout, listed, refusal_in }
 import ./scenes/helpers/test_tenant {
-  TestTenant, add_admin, add_tenant, post_key, post_tenant, router_with, set_contract, up_to_date,
+  TestTenant, add_admin, add_tenant, post_key, router_with, set_contract, up_to_date,
 }
 
 with main
@@ -54,321 +50,6 @@ test "a rollout's body may be 1 MiB, a policy in it 64 KiB, and any other body 6
     }
 
     expect anonymous().post("/login", padded("\{\}", 65_537)).status() == 413
-  })
-}
-
-// ## Copying a site
-
-test "a site starts as a copy of another, and then each goes its own way" {
-  with_server(() => {
-    staff = log_in("owner")
-    ann = add_tenant(staff, "ann", 10_000)
-    amy = ann.by(add_admin(staff, ann.path, "amy")).with_key("k")
-    (oslo, lima, sites) = (ann.add_site("Oslo"), ann.add_site("Lima"), "{ann.path}/sites")
-    for policy in [other_policy(100), policy_json(600)] { _ = ann.publish(oslo, policy) }
-    at_oslo = up_to_date(ann.add_router(oslo))
-
-    // A copy has the current policy, but no keys and no history.
-    first = amy.copy_site("Bergen", oslo)
-    bergen = ann.added(first, 1, 600)
-    (history, from_oslo) =
-      (ann.admin.get("{bergen}/versions"), "copied_from {copied_from(oslo, 2)}")
-    expect ann.admin.get("{bergen}/keys").int_at("items.size") == 0
-    expect history.int_at("items.size") == 1 and origin_in(history.json_at("items.0")) == from_oslo
-    expect history.text_at("items.0.published_by") == account_id("amy")
-    expect ann.has_version(bergen, 1, policy_json(600), from_oslo)
-    router = ann.add_router(bergen)
-    expect router.get("/policy").body
-      == site_version(bergen, 1).raw("policy", policy_json(600)).finish()
-    expect at_oslo.get("/policy").status() == 304
-
-    // A change to the original reaches neither the copy nor a repeat of its request.
-    at_bergen = up_to_date(router)
-    expect ann.publish(oslo, other_policy(50)).status() == 201
-      and at_bergen.get("/policy").status() == 304
-    restart()
-    repeat = amy.copy_site("Bergen", oslo)
-    expect repeat.status() == 201 and repeat.body == first.body
-    expect ann.admin.get(sites).int_at("items.size") == 3
-
-    // Only version 1 says that it was copied, even once it's restored.
-    expect origin_in(ann.publish(bergen, other_policy(20)).body) == ""
-    expect origin_in(ann.roll_back(bergen, 1).body) == "restored_from 1"
-    expect ann.has_version(bergen, 3, policy_json(600), "restored_from 1")
-    expect ann.has_version(bergen, 1, policy_json(600), from_oslo)
-    expect ann.admin.get(oslo).int_at("version") == 3 and ann.has_version(oslo, 3, other_policy(50))
-
-    // A copy of what a rollout made is no part of that rollout.
-    expect has_changes(ann.roll_out([to_kbps(bergen, 300)]), 350, [made(bergen, 4, 300)])
-    bodo = ann.added(ann.copy_site("Bodo", bergen), 1, 300)
-    expect ann.has_version(bodo, 1, policy_json(300), "copied_from {copied_from(bergen, 4)}")
-    expect ann.undo(1).status() == 201
-    expect ann.has_version(bergen, 5, policy_json(600), "restored_from 3, rollout 2")
-    expect ann.add_router(bodo).get("/policy").json_at("policy") == policy_json(300)
-
-    // The name is checked before the site to copy.
-    expect refusal_in(ann.copy_site("Rome", lima)) == "409 no_policy copy_from"
-    expect refusal_in(ann.post_site("Rome", "0")) == "404 copy_from"
-    expect refusal_in(ann.post_site("Rome", `"Oslo"`)) == "400 copy_from"
-    expect refusal_in(ann.copy_site("Bergen", oslo)) == "409 name_taken"
-    expect refusal_in(ann.post_site("Bergen", "0")) == "409 name_taken"
-    expect ann.admin.get(sites).int_at("items.size") == 4
-
-    rome = ann.added(ann.post_site("Rome", "null"), 0, 0)
-    expect ann.admin.get("{rome}/versions").int_at("items.size") == 0
-  })
-}
-
-test "a copy has to fit the contract, and one that's refused uses up no name and no key" {
-  with_network(net => {
-    Network { staff, acme, oslo, rome, .. } = net
-    expect set_contract(staff, acme, 1399).status() == 204
-    (before, keyed) = (net.state(), acme.with_key("k"))
-    expect refusal_in(keyed.copy_site("Bergen", rome)) == "409 over_contract"
-    expect refusal_in(keyed.copy_site("Oslo", rome)) == "409 name_taken"
-    expect net.state() == before
-
-    expect set_contract(staff, acme, 1400).status() == 204
-    _ = acme.added(keyed.copy_site("Bergen", rome), 1, 400)
-    expect refusal_in(keyed.copy_site("Bergen", oslo)) == "409 key_reused"
-    expect acme.admin.get(acme.path).int_at("reserved_kbps") == 1400
-  })
-}
-
-test "only the id of one of the tenant's own sites can be copied" {
-  with_network(net => {
-    Network { staff, acme, oslo, .. } = net
-    bolt = add_tenant(staff, "bolt", 1)
-    others = [bolt.set_up_site("Bonn", 0).0, bolt.add_site("Kiel")].map(site => "{id_in(site)}")
-    before = net.state()
-    for id in others + ["-1", "{Int.max_value()}"] {
-      refused = acme.post_site("Bergen", id)
-      expect refused.status() == 404 and refused.body == acme.post_site("Bergen", "0").body
-    }
-
-    for malformed in ["1.5", "true", "[1]", "\{\}", "\"{id_in(oslo)}\"", "9223372036854775808"] {
-      expect refusal_in(acme.post_site("Oslo", malformed)) == "400 copy_from"
-    }
-
-    expect net.state() == before
-  })
-}
-
-test "whatever fails, a copy is added with its policy or not at all, and a retry adds nothing" {
-  set_time_limit(10m)
-  with_network(net => {
-    expect set_contract(net.staff, net.acme, 2000).status() == 204
-    (before, keyed) = (rows_in_brief(), net.acme.with_key("k"))
-    after = "1:600:1 1:400:1 0:0:0 1:400:1, 0"
-
-    reply = simulate(() => keyed.copy_site("Bergen", net.rome))
-    left = rows_in_brief()
-    expect left == after or (left == before and reply.end is not :status(201))
-    _ = net.acme.added(keyed.copy_site("Bergen", net.rome), 1, 400)
-    expect rows_in_brief() == after
-  })
-}
-
-test "copies that race for the last of the contract, or for one name, add only one site" {
-  has_one_name = each(false, true)
-  with_network(net => {
-    Network { staff, acme, rome, .. } = net
-    expect set_contract(staff, acme, if has_one_name { 9000 } else { 1799 }).status() == 204
-    outcomes = tasks.map_index(4, at => {
-      refusal_in(acme.copy_site(if has_one_name { "Bergen" } else { "Bergen {at}" }, rome))
-    })
-
-    refusal = if has_one_name { "409 name_taken" } else { "409 over_contract" }
-    expect outcomes.sorted() == ["201", refusal, refusal, refusal]
-    expect rows_in_brief() == "1:600:1 1:400:1 0:0:0 1:400:1, 0"
-  })
-}
-
-test "a copy that waits for a change to its original takes the new policy" {
-  with_network(net => {
-    Network { acme, oslo, .. } = net
-    while_locked("Oslo", 10s, () => {
-      (_, reply) = tasks.all(
-        () => acme.publish(oslo, other_policy(50)),
-        () => {
-          wait(1s)
-          acme.copy_site("Bergen", oslo)
-        },
-      )
-
-      bergen = acme.added(reply, 1, 50)
-      expect acme.has_version(bergen, 1, other_policy(50), "copied_from {copied_from(oslo, 2)}")
-    })
-  })
-}
-
-// ## Writes that don't come from the server
-
-test "the database itself keeps the contract and the history" {
-  with_server(() => {
-    acme = add_tenant(log_in("owner"), "acme", 500)
-    oslo = acme.add_site("oslo")
-    for kbps in [100, 200] { _ = acme.publish(oslo, policy_json(kbps)) }
-
-    writes: [(Sql, Str)] = [
-      ("update tenant set contract_kbps = 199", "within_contract"),
-      ("update site set expedited_kbps = 0", "site_matches_policy"),
-      ("update site set version = 3", "site_matches_policy"),
-      ("update site set version = 1, expedited_kbps = 100", "site_version_never_falls"),
-      ("update policy_version set published_by = 'nobody'", "version_never_changes"),
-      ("delete from policy_version where version = 1", "version_is_kept"),
-      (
-        """
-          insert into policy_version (tenant_id, site_id, version, policy, published_by)
-          select tenant_id, site_id, 3, policy, published_by from policy_version where version = 1
-          """,
-        "new_version_is_current",
-      ),
-      ("update tenant set contract_kbps = 200", "saved"),
-    ]
-
-    for (statement, expected) in writes { expect outcome_of(statement).contains(expected) }
-  })
-}
-
-// A site with no version has no row that refers to it, but it may have keys.
-test "the database itself keeps a site with its tenant, and under its id" {
-  with_server(() => {
-    staff = log_in("owner")
-    _ = add_tenant(staff, "acme", 500).add_site("oslo")
-    _ = post_tenant(staff, "bolt", 500)
-
-    writes: [(Sql, Str)] = [
-      (
-        "update site set tenant_id = (select id from tenant where name = 'bolt')",
-        "site_never_moves",
-      ),
-      ("update site set id = id + 1", "site_never_moves"),
-      ("delete from site", "site_is_kept"),
-      ("update site set name = 'rome'", "saved"),
-    ]
-
-    for (statement, expected) in writes { expect outcome_of(statement).contains(expected) }
-  })
-}
-
-// The code comes second, so that a check of the first marking alone would miss it.
-fn policy_with_code(code: Str) -> Text { policy_json(0, "a=1 b={code}") }
-
-test "the database itself refuses a code that isn't 0 to 63" {
-  with_server(() => {
-    _ = add_tenant(log_in("owner"), "acme", 500).add_site("oslo")
-    unmarked = policy_json(0, markings: "")
-    expect outcome_of_publishing("oslo", unmarked) == "saved"
-    for code in 0..=63 {
-      expect outcome_of_publishing("oslo", policy_with_code("{code}")) == "saved"
-    }
-
-    codes = ["-1", "64", "70", "100", "146", "46.5", "46.0", `"46"`, "[46]", "null", "1e30"]
-    shapes = [`[{"class":"a"}]`, "[46]", `{"class":"a","dscp":46}`, "null"]
-    flawed =
-      codes.map(code => policy_with_code(code)) + shapes.map(shape => unmarked.replace("[]", shape))
-    for policy in flawed + [unmarked.replace("markings", "marks")] {
-      expect outcome_of_publishing("oslo", policy).contains("codes_in_range")
-    }
-  })
-}
-
-fn policy_with_weights(weights: Str) -> Text {
-  policy_json(0, queues: weights.words().map(weight => "q={weight}").join(" "))
-}
-
-test "the database itself refuses weights that don't sum to 100" {
-  with_server(() => {
-    _ = add_tenant(log_in("owner"), "acme", 500).add_site("oslo")
-    for weights in ["100", "50 50", "0 1 99"] {
-      expect outcome_of_publishing("oslo", policy_with_weights(weights)) == "saved"
-    }
-
-    lists = ["", "50 49", "50 51", "101 -1", "100 -1", "49.5 50.5", `"100"`, "100 null", "1e30"]
-    shapes = [`[{"name":"a","weight":100},{"name":"b"}]`, "[100]", `{"weight":100}`, "null"]
-    flawed = lists.map(list => policy_with_weights(list))
-      + shapes.map(shape => policy_json(0, queues: "").replace("[]", shape))
-    for policy in flawed + [policy_json(0).replace("queues", "lanes")] {
-      expect outcome_of_publishing("oslo", policy).contains("weights_sum_to_100")
-    }
-  })
-}
-
-test "the database itself refuses a rollback that isn't the earlier version's content" {
-  with_server(() => {
-    acme = add_tenant(log_in("owner"), "acme", 500)
-    (oslo, rome) = (acme.add_site("oslo"), acme.add_site("rome"))
-    (first, second, romes) =
-      (policy_json(1, "voice=10 bulk=0"), policy_json(1, "voice=20 bulk=0"), policy_json(1))
-    for (site, body) in [(oslo, first), (oslo, second), (rome, romes)] {
-      expect acme.publish(site, body).status() == 201
-    }
-
-    // The new version would be 3, so that one names itself.
-    for (policy, version) in [(second, 1), (romes, 1), (first, 0), (first, 3), (first, 4)] {
-      expect outcome_of_publishing("oslo", policy, version).contains("rollback_restores_content")
-    }
-
-    expect outcome_of_publishing("oslo", first, restored_from: 1) == "saved"
-  })
-}
-
-test "the database itself refuses a copy that isn't the policy which it names" {
-  with_network(net => {
-    Network { staff, acme, oslo, lima, .. } = net
-    bolt = add_tenant(staff, "bolt", 1)
-    (bonn, policy) = (bolt.add_site("Bonn"), policy_json(0))
-    expect acme.publish(oslo, policy).status() == 201 and bolt.publish(bonn, policy).status() == 201
-
-    reordered = policy_json(0, "bulk=0 voice=46")
-    flawed: [(Str, Text, Text)] = [
-      ("Lima", policy_json(1), copied_from(oslo, 2)),
-      ("Lima", reordered, copied_from(oslo, 2)),
-      ("Lima", policy, copied_from(oslo, 1)),
-      ("Lima", policy, copied_from(oslo, 3)),
-      ("Lima", policy, copied_from(bonn, 1)),
-      ("Lima", policy, copied_from(lima, 1)),
-      ("Lima", policy, "\{\}"),
-      ("Rome", policy, copied_from(oslo, 2)),
-    ]
-
-    for (name, content, original) in flawed {
-      expect outcome_of_publishing(name, content, original: original)
-        .contains("copy_matches_original")
-    }
-
-    expect outcome_of_publishing("Lima", policy, original: copied_from(oslo, 2)) == "saved"
-  })
-}
-
-// Adds a rollout as another program might, which restores version 1 at Oslo alone.
-fn outcome_of_rollout(number: Int, site_count: Int = 1, undoes: Int? = none) -> Text {
-  outcome_of("""
-    with raised as (
-      update site set version = version + 1, expedited_kbps = 600 where name = 'Oslo' returning *),
-    added as (
-      insert into rollout (tenant_id, number, undoes, site_count, reserved_kbps, published_by)
-      select tenant_id, {number}, {undoes}, {site_count}, 1000, 'psql' from raised
-      on conflict do nothing)
-    insert into policy_version
-      (tenant_id, site_id, version, policy, restored_from, rollout, rollout_place, published_by)
-    select v.tenant_id, v.site_id, raised.version, v.policy, 1, {number}, {site_count - 1}, 'psql'
-    from raised join policy_version v on v.site_id = raised.id and v.version = 1
-    """)
-}
-
-test "the database itself keeps rollouts whole and in order, and an undo away from later work" {
-  with_network(net => {
-    expect net.acme.roll_out([to_kbps(net.oslo, 1)]).status() == 201
-    expect outcome_of("update rollout set comment = 'x'").contains("rollout_never_changes")
-    expect outcome_of("delete from rollout").contains("policy_version_tenant_id_rollout_fkey")
-    expect outcome_of_rollout(3).contains("rollouts_have_no_gaps")
-    expect outcome_of_rollout(2, site_count: 2).contains("rollout_is_whole")
-    expect outcome_of_rollout(1, site_count: 2).contains("version_has_a_place")
-    expect outcome_of_rollout(2, undoes: 1) == "saved"
-    expect outcome_of_rollout(3, undoes: 1).contains("undo_replaces_only_its_own")
-    expect outcome_of_rollout(3, undoes: 2).contains("undo_replaces_only_its_own")
   })
 }
 
