@@ -1,6 +1,7 @@
 // Starts the real server beside an empty database, on a simulated network and clock. A file of
 // scenes says `with main` to get these fakes.
 import keys { FakeKeys }
+import sql
 import server/db { Schema }
 import server/scenarios { kill, start }
 import server/test_db
