@@ -1,4 +1,10 @@
-// These tests run the real server beside an empty database, on a simulated network and clock.
+// The scenes of what holds for many routes alike. Those of each subject are in src/scenes/:
+// - accounts, leavers, tenants, publishing, copies, rollouts and routers, by what's asked for.
+// - waiting, for who waits behind a tenant's writes, and for clients that hang up.
+// - database_rules, for what Postgres refuses, and upgrades, for what an earlier build saved.
+// - registry_model and roster_model, which compare the server with plain models.
+// - isolation, which searches every route for a way to another tenant's data.
+// src/main.fakes starts the server, and src/scenes/helpers/ has what several files share.
 import server/scenarios { TestClient, anonymous, set_peer }
 import ./scenes/helpers/bodies {
   as_dry_run, named, padded, policy_json, rollout_json, to_kbps, to_policy,
@@ -11,7 +17,7 @@ import ./scenes/helpers/test_tenant { add_tenant, post_key, router_with, up_to_d
 
 with main
 
-// ## Rollouts
+// ## The size of a body
 
 // Returns a policy of exactly this many bytes, some of which are in two-byte characters.
 fn policy_of_size(size: Int) -> Text {
@@ -46,8 +52,6 @@ test "a rollout's body may be 1 MiB, a policy in it 64 KiB, and any other body 6
     expect anonymous().post("/login", padded("\{\}", 65_537)).status() == 413
   })
 }
-
-// ## Fetching
 
 test "the health check refuses a body of over 64 KiB, and doesn't depend on the database" {
   with_server(() => {
