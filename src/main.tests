@@ -5,11 +5,12 @@
 // - registry_model and roster_model, which compare the server with plain models.
 // - isolation, which searches every route for a way to another tenant's data.
 // src/main.fakes starts the server, and src/scenes/helpers/ has what several files share.
+import json
 import server/scenarios { TestClient, anonymous, set_peer }
 import ./scenes/helpers/bodies {
-  as_dry_run, named, padded, policy_json, rollout_json, to_kbps, to_policy,
+  as_dry_run, change_of, named, padded, policy_json, rollout_json, to_kbps, to_policy,
 }
-import ./scenes/helpers/network { Network, with_network }
+import ./scenes/helpers/network { Network, OneSite, with_network, with_one_site }
 import ./scenes/helpers/other_program { saved_rows }
 import ./scenes/helpers/people { account_id, log_in }
 import ./scenes/helpers/replies { is_rollout, listed, refusal_in }
@@ -62,6 +63,54 @@ test "the health check refuses a body of over 64 KiB, and doesn't depend on the 
         expect client.call("GET", "/healthz", " ".repeat(size)).status() == status
       }
     }
+  })
+}
+
+// ## What a body or a query may say
+
+test "a whole number of up to 15 digits may end in .0" {
+  with_one_site(one => {
+    OneSite { acme, oslo, router, .. } = one
+    published = acme.publish(oslo, policy_json(100, "voice=46.0"))
+    expect published.status() == 201 and published.int_at("version") == 2
+    expect router.get("/policy").body.contains(`"dscp":46}`)
+    for dscp in ["46.5", "4.6e1"] {
+      expect refusal_in(acme.publish(oslo, policy_json(100, "voice={dscp}")))
+        == "400 markings[0].dscp"
+    }
+
+    expect refusal_in(acme.post_site("Bergen", "1.0")) == "404 copy_from"
+    expect refusal_in(acme.post_site("Bergen", "999999999999999.0")) == "404 copy_from"
+    expect refusal_in(acme.post_site("Bergen", "1000000000000000.0")) == "400 copy_from"
+  })
+}
+
+test "a body with a field that its route doesn't take is refused, and saves nothing" {
+  with_one_site(one => {
+    OneSite { acme, oslo, .. } = one
+    for (field, value) in [("dry_run", "true"), ("if_version", "1")] {
+      body = "\{\"{field}\":{value},{policy_json(100)[1..]}"
+      expect refusal_in(acme.publish(oslo, body)) == "400 unknown_name {field}"
+    }
+
+    expect refusal_in(acme.roll_out([to_kbps(oslo, 5)], json.object().put("dryrun", true)))
+      == "400 unknown_name dryrun"
+    misspelled = change_of(oslo).put("expedited_kbps", 5).put("ifversion", 9).finish()
+    expect refusal_in(acme.roll_out([misspelled])) == "400 unknown_name changes[0].ifversion"
+    expect acme.admin.get(oslo).int_at("version") == 1
+    expect acme.admin.get("{acme.path}/rollouts").int_at("items.size") == 0
+  })
+}
+
+test "a page has 1 to 100 items, and only starts after a real cursor" {
+  with_one_site(one => {
+    (admin, history) = (one.acme.admin, "{one.oslo}/versions")
+    expect admin.get("{history}?limit=100").status() == 200
+    for limit in [0, 101] {
+      expect refusal_in(admin.get("{history}?limit={limit}")) == "400 limit"
+    }
+
+    expect admin.get("{history}?after=zz").status() == 400
   })
 }
 

@@ -3,7 +3,8 @@ import tasks
 import server/scenarios { move_clock }
 import /src/main { password_of, with_server }
 import ./helpers/bodies { named }
-import ./helpers/people { accept, change_password, log_in, try_join, try_log_in }
+import ./helpers/network { with_one_site }
+import ./helpers/people { accept, change_password, has_ended, log_in, try_join, try_log_in }
 import ./helpers/test_tenant { post_tenant }
 
 with main
@@ -16,6 +17,16 @@ test "an invitation works once, and inviting again ends the last code" {
     expect post_tenant(accept(second), "acme", 1).status() == 201
     expect try_join(second.text_at("code"), "a thief's password").status() == 403
     expect owner.post("/staff", named("sam")).status() == 409
+  })
+}
+
+test "an invitation that's sent again gets a new code, even with the same idempotency key" {
+  with_one_site(one => {
+    staff = one.staff.with_header("idempotency-key", "k")
+    invitations = List.filled_by(2, _ => staff.post("{one.acme.path}/admins", named("cy")))
+    expect invitations.all(invitation => invitation.status() == 201)
+    expect has_ended(invitations[0].text_at("code"))
+    expect try_join(invitations[1].text_at("code"), password_of("cy")).status() == 204
   })
 }
 

@@ -6,8 +6,8 @@ import /src/main { restart }
 import ./helpers/bodies {
   as_dry_run, change_of, commented, other_policy, policy_json, to_kbps, to_policy, to_version,
 }
-import ./helpers/network { Network, with_network }
-import ./helpers/other_program { rows_in_brief, while_locked }
+import ./helpers/network { Network, OneSite, with_network, with_one_site }
+import ./helpers/other_program { rows_in_brief, saved_rows, while_locked }
 import ./helpers/people { account_id }
 import ./helpers/replies { has_changes, is_over_by, is_rollout, listed, made, refusal_in }
 import ./helpers/test_tenant { TestTenant, add_admin, add_tenant, set_contract, up_to_date }
@@ -69,6 +69,21 @@ test "a malformed rollout gets 400, before any change is looked at" {
 
     expect refusal_in(acme.roll_out([])) == "400 changes"
     expect refusal_in(acme.roll_out([stale], commented("a".repeat(201)))) == "400 comment"
+  })
+}
+
+test "a null in a rollout counts as left out, except for dry_run" {
+  with_one_site(one => {
+    OneSite { acme, oslo, .. } = one
+    var change = change_of(oslo).put("expedited_kbps", 5)
+    for field in ["if_version", "policy", "restore"] { change = change.raw(field, "null") }
+    reply = acme.roll_out([change.finish()], json.object().raw("comment", "null"))
+    expect is_rollout(reply, 1) and has_changes(reply, 5, [made(oslo, 2, 5)])
+    expect not reply.contains("comment") and acme.admin.get(oslo).int_at("version") == 2
+
+    before = saved_rows()
+    refused = acme.roll_out([to_kbps(oslo, 6)], json.object().raw("dry_run", "null"))
+    expect refusal_in(refused) == "400 dry_run" and saved_rows() == before
   })
 }
 

@@ -1,10 +1,14 @@
 // Routers' keys, and the policies that they fetch.
-import server/scenarios { anonymous, becomes_true, set_peer }
+import json
+import server/scenarios { Reply, anonymous, becomes_true, set_peer }
 import /src/main { with_server }
 import ./helpers/bodies { policy_json }
+import ./helpers/network { OneSite, with_one_site }
 import ./helpers/people { log_in, remove }
 import ./helpers/replies { listed, refusal_in }
-import ./helpers/test_tenant { add_admin, add_tenant, holding, post_key, router_with, up_to_date }
+import ./helpers/test_tenant {
+  TestTenant, add_admin, add_tenant, holding, post_key, router_with, up_to_date,
+}
 
 with main
 
@@ -23,6 +27,38 @@ test "an admin who gives their password gets a key, which is shown only once" {
 
     expect acme.admin.delete("{oslo}/keys/{issued.text_at("id")}").status() == 204
     expect acme.admin.get("{oslo}/keys").int_at("items.size") == 0
+  })
+}
+
+test "a key is listed as used once it has fetched" {
+  with_one_site(one => {
+    OneSite { acme, oslo, .. } = one
+    issued = post_key(acme.admin, oslo, "second")
+    expect not listed_key(acme, oslo, issued).contains("last_used_at")
+    expect router_with(issued).get("/policy").status() == 200
+    expect listed_key(acme, oslo, issued).contains("last_used_at")
+  })
+}
+
+// Returns the key's item in its site's list.
+fn listed_key(tenant: TestTenant, site: Str, issued: Reply) -> Text {
+  keys = json.decode<List<json.RawJson>>(tenant.admin.get("{site}/keys").json_at("items"))
+  keys.map(key => copy key.text()).first_where(key => key.contains(issued.text_at("id")))
+    else panic("the key isn't listed")
+}
+
+test "a request for a key that's sent again makes another key" {
+  with_one_site(one => {
+    OneSite { acme, oslo, .. } = one
+    _ = acme.add_router(oslo)
+    issued = List.filled_by(2, _ => post_key(acme.with_key("k").admin, oslo, "edge"))
+    expect issued[0].text_at("key") != issued[1].text_at("key")
+    for reply in issued {
+      expect reply.status() == 201
+      expect router_with(reply).get("/policy").json_at("policy") == policy_json(100)
+    }
+
+    expect acme.admin.get("{oslo}/keys").int_at("items.size") == 4
   })
 }
 
@@ -141,6 +177,18 @@ test "a router that has the current version gets 304" {
 
     _ = acme.roll_back(oslo, 1)
     expect polling.get("/policy").int_at("version") == 2
+  })
+}
+
+test "an ETag also gets 304 if it's weak or in a list, and so does a star" {
+  with_one_site(one => {
+    etag = one.router.get("/policy").header("etag")
+    for held in ["W/{etag}", "\"x\", {etag}", "*"] {
+      expect holding(one.router, held).get("/policy").status() == 304
+    }
+
+    fetched = holding(one.router, `"x"`).get("/policy")
+    expect fetched.status() == 200 and fetched.int_at("version") == 1
   })
 }
 

@@ -2,6 +2,7 @@
 import server/scenarios { anonymous }
 import /src/main { with_server }
 import ./helpers/bodies { named, policy_json }
+import ./helpers/network { OneSite, with_one_site }
 import ./helpers/people { log_in, try_log_in }
 import ./helpers/replies { listed, refusal_in }
 import ./helpers/test_tenant { add_tenant, post_key, post_tenant, set_contract, unsorted_names }
@@ -93,6 +94,19 @@ test "tenants and sites are listed oldest first, and their ids don't count them"
       ids = listed(client, path, "id").filter_map(id => id.to_int())
       expect ids.size == 7 and not ids.is_sorted() and ids.all(id => 1_000_000 < id < 1 << 53)
     }
+  })
+}
+
+test "names that differ in case, or in how an accent was typed, are different" {
+  with_one_site(one => {
+    OneSite { acme, oslo, .. } = one
+    sites = "{acme.path}/sites"
+    for name in ["oslo", "Z\u{fc}rich", "Zu\u{308}rich"] {
+      expect acme.admin.post(sites, named(name)).status() == 201
+    }
+
+    expect refusal_in(acme.admin.post(sites, named("Oslo"))) == "409 name_taken"
+    expect acme.publish(oslo, policy_json(100, "voice=46 Voice=0")).status() == 201
   })
 }
 

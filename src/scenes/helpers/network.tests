@@ -1,4 +1,4 @@
-// A tenant that already has three sites, which many scenes start from.
+// Tenants that already have sites and routers, which many scenes start from.
 import json
 import server/scenarios { Reply, TestClient, anonymous }
 import /src/main { password_of, with_server }
@@ -6,6 +6,24 @@ import ./bodies { named, padded, policy_json, rollout_json, to_kbps }
 import ./people { account_id, log_in }
 import ./replies { is_rollout }
 import ./test_tenant { TestTenant, add_tenant, post_key }
+
+// ## One site
+
+// Acme has a contract of 1000. Oslo is at version 1, with 100 kbps, and its router has fetched
+// that.
+pub data OneSite { staff: TestClient, acme: TestTenant, oslo: Text, router: TestClient }
+
+pub fn with_one_site(scene: fn(OneSite)) {
+  with_server(() => {
+    staff = log_in("owner")
+    acme = add_tenant(staff, "ann", 1000)
+    (oslo, router) = acme.set_up_site("Oslo", 100)
+    expect router.get("/policy").int_at("version") == 1
+    scene(OneSite { staff, acme, oslo, router })
+  })
+}
+
+// ## Three sites
 
 // Acme has a contract of 1000, and a router at each site. Oslo has 600 kbps, and Rome 400.
 pub data Network {
