@@ -132,6 +132,30 @@ fn allocation_key(tenant: owned.TenantOf<Customer>) -> db_group.Key {
   db_group.owned_tables(Tenants.writable(tenant)).with_table(Sites.writable(tenant)).key([])
 }
 
+// ## Whom an account works for
+
+// Whoever isn't a tenant's admin is staff. Knowing a team gives no access to its rows.
+pub type Team = staff | admins_of(Int)
+
+data Employer is Row { tenant_id: Int }
+
+fn team_from(employer: Employer?) -> Team {
+  if employer is some(found) { :admins_of(found.tenant_id) } else { :staff }
+}
+
+pub fn team_of(account: Str) -> Team {
+  team_from(Admins.whole().any_owner_lookup<Employer>("account_id", account))
+}
+
+// The same, in a transaction of staff's.
+pub fn team_of_in(edit tx: Tx, staff: Staff<Text>, account: Str) -> Team {
+  team_from(
+    tx.one<Employer>(
+      "select tenant_id from {Admins.whole().for_staff(staff)} where account_id = {account}"
+    )
+  )
+}
+
 // ## The owners
 
 pub fn add_owner(edit tx: Tx, owner: members.NewMember) {
@@ -199,13 +223,6 @@ pub fn Admin.versions(self) -> sql.Writable<Versions> { Versions.writable(@tenan
 
 pub fn Admin.rollouts(self) -> sql.Writable<Rollouts> { Rollouts.writable(@tenant) }
 
-data Employer is Row { tenant_id: Int }
-
-// Returns the id of the tenant that this caller is an admin of. It gives no access to its rows.
-pub fn employer_of(caller: Str) -> Int? {
-  Admins.whole().any_owner_lookup<Employer>("account_id", caller)?.tenant_id
-}
-
 // ## What routers reach
 
 pub data RouterVersion is Row { id: Text, site_id: Int, version: Int, policy: json.AsText<Policy> }
@@ -249,13 +266,6 @@ pub fn allocation_key_for_staff(edit tx: Tx, staff: Staff<Text>, tenant: Int) ->
 pub fn admins_for_staff(edit tx: Tx, staff: Staff<Text>, tenant: Int) -> sql.Writable<Admins> {
   tables.any_owner_references<Admins>()  // An account has no tenant until a row here gives it one.
   Admins.writable(tenant_for_staff(edit tx, staff, tenant))
-}
-
-// Returns the id of the tenant that this account is an admin of.
-pub fn tenant_of_account(edit tx: Tx, staff: Staff<Text>, account: Str) -> Int? {
-  tx.one<Int>(
-    "select tenant_id from {Admins.whole().for_staff(staff)} where account_id = {account}"
-  )
 }
 
 // ## What both staff and admins reach

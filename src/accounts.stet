@@ -76,7 +76,7 @@ fn invite_staff(owner: access.Owner, edit tx: Tx, invitation: Invitation) -> Res
   member = password_reset.invite_by_hand(edit tx, invitation.name, code, permission, accounts)
 
   // A name that's invited again keeps its account, so that mustn't have been meant for a tenant.
-  if access.tenant_of_account(edit tx, owner.staff, member.id) is not none { fail name_taken() }
+  if access.team_of_in(edit tx, owner.staff, member.id) is :admins_of(_) { fail name_taken() }
   members.set_role(edit tx, member.id, access.staff_role, permission, accounts)
   owner.record_invitation(edit tx, member.id)
   Member { ..member, role: access.staff_role }.to_response(201).with_token("code", code)
@@ -109,8 +109,7 @@ fn remove_account(staff: Staff<Text>, edit tx: Tx, id: Str) {
     }
   }
 
-  // Whoever isn't an admin is staff.
-  if access.tenant_of_account(edit tx, staff, id) is none {
+  if access.team_of_in(edit tx, staff, id) is :staff {
     _ = tx.one<Text>("select set_config('lock_timeout', {turns.staff_patience.ms()}::text, true)")
   }
 

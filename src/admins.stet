@@ -26,12 +26,12 @@ fn invite_admin(staff: Staff<Text>, edit tx: Tx, tenant: Int, invitation: Invita
     password_reset.invite_by_hand(edit tx, invitation.name, code, permission, database.accounts)
 
   // A name that's invited again keeps its account, so that mustn't have been meant for another job.
-  employer = access.tenant_of_account(edit tx, staff, member.id)
-  if member.role >= access.staff_role or (employer is some(other) and other != tenant) {
+  team = access.team_of_in(edit tx, staff, member.id)
+  if member.role >= access.staff_role or (team is :admins_of(other) and other != tenant) {
     fail accounts.name_taken()
   }
 
-  if employer is none {
+  if team is not :admins_of(_) {
     tx.execute("insert into {admins} (account_id) values ({member.id})")
   }
 
@@ -49,7 +49,7 @@ pub fn has_left(edit tx: Tx, inviter: Str?) -> Bool {
   tx.one<Text>("select id from {members_sql.member_names()} where id = {inviter}") is none
 }
 
-data Admin is Json, Row {
+data ListedAdmin is Json, Row {
   id: Text,
   name: Text,
   invited: Bool,
@@ -62,9 +62,9 @@ fn list_admins(
   edit tx: Tx,
   tenant: Int,
   paging: owned.Wanted<100>,
-) -> Page<Admin> {
+) -> Page<ListedAdmin> {
   admins = access.visible_admins(edit tx, user, tenant)
-  rows: sql.Rows<Admin> = """
+  rows: sql.Rows<ListedAdmin> = """
     select person.id, person.name, not has_joined as invited, inviter_name as invited_by,
       not exists (
         select 1 from {members_sql.member_names()} inviter where inviter.id = tenant_admin.invited_by
@@ -73,5 +73,5 @@ fn list_admins(
     join {members_sql.member_names()} person on person.id = tenant_admin.account_id
     """
 
-  tx.page<Admin>(rows, "name, id", paging.page())
+  tx.page<ListedAdmin>(rows, "name, id", paging.page())
 }

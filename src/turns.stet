@@ -60,7 +60,7 @@ fn line_for(edit arrived: Arrived<Text>, route: http.Match) -> Text? {
 // The caller isn't admitted yet, so a line goes by their own tenant as well, and an outsider can
 // neither lengthen another's line nor learn of it.
 fn line_of(caller: Str, tenant: Int) -> Text {
-  employer = access.employer_of(caller) else return "staff to {tenant}"
+  :admins_of(employer) = access.team_of(caller) else return "staff to {tenant}"
 
   // A write to another tenant gets 404, but it may first wait for its caller's logout.
   if employer == tenant { "admins of {employer}" } else { "admins of {employer} to others" }
@@ -85,7 +85,7 @@ fn sign_out_lines(edit arrived: Arrived<Text>, route: http.Match) -> (Text, Text
 }
 
 fn colleagues_of(account: Str) -> Text {
-  if access.employer_of(account) is some(employer) { "admins of {employer}" } else { "staff" }
+  if access.team_of(account) is :admins_of(employer) { "admins of {employer}" } else { "staff" }
 }
 
 // ## The route whose body is over the server's limit
