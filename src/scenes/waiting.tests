@@ -256,24 +256,28 @@ test "slow uploads of rollouts don't hold up a tenant's other writes" {
 
 // ## Signing out
 
+// A rollout may run long, so the library checks its caller again, at a random moment that's at
+// least 15 s in. If that comes before its turn, it ends with 504 there and then.
 test "an admin who is removed while their write waits for a turn changes nothing" {
-  is_a_rollout = each(false, true)
+  (is_a_rollout, span) = (each(false, true), each(10s, 20s))
   with_server(() => {
     staff = log_in("owner")
     acme = add_tenant(staff, "acme", 500)
     (oslo, rome) = (acme.add_site("oslo"), acme.add_site("rome"))
     invitation = staff.post("{acme.path}/admins", named("cy"))
     leaver = acme.by(accept(invitation))
-    while_locked("oslo", 20s, () => behind_a_backlog(acme, oslo, () => {
+    while_locked("oslo", span, () => behind_a_backlog(acme, oslo, () => {
       _ = tasks.all(
         () => {
+          began = Clock.monotonic()
           reply = if is_a_rollout {
             leaver.roll_out([to_policy(rome, policy_json(1))])
           } else {
             leaver.publish(rome, policy_json(1))
           }
 
-          expect reply.status() == 401
+          may_be_checked_again = is_a_rollout and Clock.monotonic() - began >= 15s
+          expect reply.status() == 401 or (may_be_checked_again and reply.status() == 504)
         },
         () => {
           wait(1s)
