@@ -7,10 +7,12 @@ limits src/main.stet
 
   // One file says which rows a statement can reach.
   only src/access may use server/tables
-  only src/access may use owned.Whole.any_owner_lookup, owned.Whole.any_owner_lookup_in
+  only src/access may use owned.Whole.any_owner_lookup
   only src/access may use owned.Whole.any_owner_read
   only src/access may use owned.owner_by_row_in, tables.any_owner_references
   only src/access may use api_keys_sql.by_api_key
+  only src/owners may use src/access.succession, src/access.staff_invitations
+  only src/joining may use src/access.row_of_admin
   only src/allocation may use db_group.update, db_group.update_several, db_group.update_each
 
   only src/accounts, src/admins may use password_reset.invite_by_hand

@@ -8,13 +8,11 @@ import server/auth
 import server/db { Tx }
 import server/db_group
 import server/http { MaybeStaff, SignedIn, Staff }
-import server/members
 import server/members_sql
 import server/owned
 import server/row_ids
 import server/tables
 import server/verbs
-import ./admins
 import ./database { accounts }
 import ./policy { Policy }
 
@@ -121,11 +119,12 @@ Rollouts is tables.OfTenant {
 }
 
 // The owners, oldest first. A removed one leaves a row with no id.
-type Succession {}
+pub type Succession {}
 Succession is tables.Shared { name = "succession" }
 
-// Which owner last invited each member of staff. An admin's inviter is in `Admins`.
-type StaffInvitations {}
+// Which owner last invited each member of staff, or null once that owner is removed. An admin's
+// inviter is in `Admins`.
+pub type StaffInvitations {}
 StaffInvitations is tables.Shared { name = "staff_invitation" }
 
 fn allocation_key(tenant: owned.TenantOf<Customer>) -> db_group.Key {
@@ -156,44 +155,19 @@ pub fn team_of_in(edit tx: Tx, staff: Staff<Text>, account: Str) -> Team {
   )
 }
 
-// ## The owners
+// ## What's reached without a caller
+// The first start and a joining have none, so package.stet says which file may call each of these.
 
-pub fn add_owner(edit tx: Tx, owner: members.NewMember) {
-  tx.execute("insert into {Succession.rows()} (owner_id) values ({owner.id})")
+pub fn succession() -> sql.Writable<Succession, sql.Everyone> { Succession.rows() }
+
+pub fn staff_invitations() -> sql.Writable<StaffInvitations, sql.Everyone> {
+  StaffInvitations.rows()
 }
 
-// A later owner has a higher place, and any other account has none.
-pub fn place_of_owner(edit tx: Tx, account: Str) -> Int? {
-  tx.one<Int>("select place from {Succession.rows()} where owner_id = {account}")
-}
-
-// ## Invitations
-
-pub fn Owner.record_invitation(self, edit tx: Tx, account: Str) {
-  tx.execute("""
-    insert into {StaffInvitations.rows()} (account_id, invited_by) values ({account}, {@staff.id})
-    on conflict (account_id) do update set invited_by = excluded.invited_by
-    """)
-}
-
-data Inviter is Row { invited_by: Text? }
-
-// Whether whoever last invited this account has since been removed.
-pub fn has_lost_inviter(edit tx: Tx, account: Str) -> Bool {
-  recorded = Admins.whole().any_owner_lookup_in<Inviter>(edit tx, "account_id", account)
-    else tx.one<Inviter>("select * from {StaffInvitations.rows()} where account_id = {account}")
-  if recorded is some(inviter) { return admins.has_left(edit tx, inviter.invited_by) }
-
-  // An earlier build didn't record who invited staff, so it may have been any owner.
-  tx.one<Int>("select place from {Succession.rows()} where owner_id is null limit 1") is not none
-}
-
-// The library doesn't let a statement read whether an account has joined, so an admin's row says.
-pub fn record_joining(edit tx: Tx, account: Str) {
-  tenant = owned.owner_by_row_in(edit tx, Admins.whole(), "account_id", account) else return
-  tx.must_change(
-    "update {Admins.writable(tenant)} set has_joined = true where account_id = {account}"
-  )
+// Returns just this account's row among its tenant's admins, or none for staff.
+pub fn row_of_admin(edit tx: Tx, account: Str) -> sql.Writable<Admins>? {
+  tenant = try owned.owner_by_row_in(edit tx, Admins.whole(), "account_id", account)
+  Admins.writable(tenant).where("account_id = {account}")
 }
 
 // ## What admins reach

@@ -1,4 +1,4 @@
-// Accounts and sessions. Nobody signs up: each person is invited, and chooses their own password.
+// Accounts and sessions. Nobody signs up: each person is invited, and joins in src/joining.stet.
 import error
 import json { Json }
 import tasks
@@ -13,15 +13,12 @@ import server/password_reset
 import server/verbs { Verbs }
 import ./access
 import ./database { accounts }
+import ./owners
 import ./turns
 
 // src/main.stet adds the route for `change_password`.
 pub fn add_routes(edit router: http.Router<Text>) {
-  router.with(members.slow, group => {
-    group.write("POST /join", join)
-    group.write("POST /login", log_in)
-  })
-
+  router.with(members.slow, group => group.write("POST /login", log_in))
   router.write("POST /logout", log_out)
   router.read("GET /accounts", list_accounts)
   router.change("DELETE /accounts/:id", remove_account)
@@ -31,22 +28,8 @@ pub fn add_routes(edit router: http.Router<Text>) {
 }
 
 // ## A person's own account
-// The library slows down wrong guesses itself, so the public routes need no limit.
 
-data Joining is Json { code: Text, password: Password }
-
-fn join(_: Anyone<NoLimit>, request: Request, form: Joining) -> Response {
-  password_reset.finish(request, form.code, form.password, accounts, (tx, member) => {
-    // Otherwise someone who has left the staff could use a code that they'd kept.
-    if access.has_lost_inviter(edit tx, member.id) {
-      fail error.forbidden("whoever invited you has left, so ask for a new code", code: "bad_code")
-    }
-
-    access.record_joining(edit tx, member.id)
-    http.empty(204)
-  })
-}
-
+// The library slows down wrong guesses itself, so this needs no limit.
 fn log_in(_: Anyone<NoLimit>, request: Request) -> Response {
   members.log_in_by_name(request, accounts)
 }
@@ -78,7 +61,7 @@ fn invite_staff(owner: access.Owner, edit tx: Tx, invitation: Invitation) -> Res
   // A name that's invited again keeps its account, so that mustn't have been meant for a tenant.
   if access.team_of_in(edit tx, owner.staff, member.id) is :admins_of(_) { fail name_taken() }
   members.set_role(edit tx, member.id, access.staff_role, permission, accounts)
-  owner.record_invitation(edit tx, member.id)
+  owners.record_invitation(edit tx, owner, member.id)
   Member { ..member, role: access.staff_role }.to_response(201).with_token("code", code)
 }
 
@@ -102,8 +85,8 @@ fn list_accounts(_: Staff<Text>, paging: owned.Wanted<100>) -> AccountPage {
 fn remove_account(staff: Staff<Text>, edit tx: Tx, id: Str) {
   claim before members.remove_account(_, removed, _, _) { removed == id }
   claim before members.allowed_by_app() {
-    any access.place_of_owner(_, remover) returned some(later) {
-      any access.place_of_owner(_, removed) returned some(earlier) {
+    any owners.place_of(_, remover) returned some(later) {
+      any owners.place_of(_, removed) returned some(earlier) {
         remover == staff.id and removed == id and earlier < later
       }
     }
@@ -113,8 +96,8 @@ fn remove_account(staff: Staff<Text>, edit tx: Tx, id: Str) {
     _ = tx.one<Text>("select set_config('lock_timeout', {turns.staff_patience.ms()}::text, true)")
   }
 
-  is_predecessor = access.place_of_owner(edit tx, id) is some(theirs)
-    and access.place_of_owner(edit tx, staff.id) is some(own)
+  is_predecessor = owners.place_of(edit tx, id) is some(theirs)
+    and owners.place_of(edit tx, staff.id) is some(own)
     and theirs < own
 
   permission = if is_predecessor { members.allowed_by_app() } else { members.as_staff(staff) }

@@ -9,8 +9,9 @@ import server/members
 import server/members_sql
 import server/owned
 import server/password_reset
+import server/row
 import server/verbs { Verbs }
-import ./access
+import ./access { Admins }
 import ./accounts { Invitation }
 import ./database
 
@@ -44,17 +45,24 @@ fn invite_admin(staff: Staff<Text>, edit tx: Tx, tenant: Int, invitation: Invita
   member.to_response(201).with_token("code", code)
 }
 
-// An account's id is never used again. An earlier build cleared it when its inviter was removed.
-pub fn has_left(edit tx: Tx, inviter: Str?) -> Bool {
-  tx.one<Text>("select id from {members_sql.member_names()} where id = {inviter}") is none
-}
-
 data ListedAdmin is Json, Row {
   id: Text,
   name: Text,
   invited: Bool,
   invited_by: Text?,
   inviter_left: Bool,
+}
+
+// An account's id is never used again. An earlier build cleared `invited_by` at a removal.
+fn as_listed(admins: sql.Rows<Admins>) -> sql.Rows<ListedAdmin> {
+  """
+    select person.id, person.name, not has_joined as invited, inviter_name as invited_by,
+      not exists (
+        select 1 from {members_sql.member_names()} inviter where inviter.id = tenant_admin.invited_by
+      ) as inviter_left
+    from {admins}
+    join {members_sql.member_names()} person on person.id = tenant_admin.account_id
+    """
 }
 
 fn list_admins(
@@ -64,14 +72,17 @@ fn list_admins(
   paging: owned.Wanted<100>,
 ) -> Page<ListedAdmin> {
   admins = access.visible_admins(edit tx, user, tenant)
-  rows: sql.Rows<ListedAdmin> = """
-    select person.id, person.name, not has_joined as invited, inviter_name as invited_by,
-      not exists (
-        select 1 from {members_sql.member_names()} inviter where inviter.id = tenant_admin.invited_by
-      ) as inviter_left
-    from {admins}
-    join {members_sql.member_names()} person on person.id = tenant_admin.account_id
-    """
+  tx.page<ListedAdmin>(as_listed(admins), "name, id", paging.page())
+}
 
-  tx.page<ListedAdmin>(rows, "name, id", paging.page())
+// ## Joining
+
+// Whether whoever last invited this admin has since been removed.
+pub fn has_inviter_left(edit tx: Tx, admin: sql.Writable<Admins>) -> Bool {
+  row.required(tx.one<Bool>("select inviter_left from {as_listed(admin.read_only())}"))
+}
+
+// The library doesn't let a statement read whether an account has joined, so an admin's row says.
+pub fn record_joining(edit tx: Tx, admin: sql.Writable<Admins>) {
+  tx.must_change("update {admin} set has_joined = true")
 }

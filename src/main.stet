@@ -19,6 +19,8 @@ import ./admins
 import ./allocation
 import ./database
 import ./fetch
+import ./joining
+import ./owners
 import ./rollouts
 import ./router_keys
 import ./sites
@@ -35,9 +37,9 @@ claim never uses Db.write except [
   rollouts.add_rollout,
   tenants.add_tenant,
   admins.invite_admin,
-  access.add_owner,
-  access.Owner.record_invitation,
-  access.record_joining,
+  admins.record_joining,
+  owners.add,
+  owners.record_invitation,
 ]
 
 claim never uses allocation.update except [allocation.update_sites, allocation.update_contract]
@@ -73,6 +75,7 @@ fn add_routes(edit router: http.Router<Text>, impatient: Database) {
 
   // A write may wait long. If its client gives up, it mustn't be saved later, over newer work.
   router.with(http.Options { cancel_on_disconnect: true }, group => {
+    joining.add_routes(edit group)
     accounts.add_routes(edit group)
     add_password_route(edit group, impatient)
     tenants.add_routes(edit group)
@@ -119,7 +122,7 @@ fn main() {
       "OWNER_PASSWORD",
       database.accounts,
       access.owner_role,
-      (tx, owner) => access.add_owner(edit tx, owner),
+      (tx, owner) => owners.add(edit tx, owner),
     )
   }
 
