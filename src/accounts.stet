@@ -16,12 +16,19 @@ import ./database { accounts }
 import ./owners
 import ./turns
 
-// src/main.stet adds the route for `change_password`.
+const logout_route = "POST /logout"
+pub const password_route = "POST /password"  // src/main.stet adds this one.
+const removal_route = "DELETE /accounts/:id"
+
+// These end the sessions of the account in `:id`, or else the caller's, so src/order.stet lines
+// them up.
+pub const sign_out_routes: [Str] = [logout_route, password_route, removal_route]
+
 pub fn add_routes(edit router: http.Router<Text>) {
   router.with(members.slow, group => group.write("POST /login", log_in))
-  router.write("POST /logout", log_out)
+  router.write(logout_route, log_out)
   router.read("GET /accounts", list_accounts)
-  router.change("DELETE /accounts/:id", remove_account)
+  router.change(removal_route, remove_account)
 
   // A code is never stored, so a retry can't be sent the same one. It gets a new one.
   router.change("POST /staff", invite_staff, key: :ignored)

@@ -20,6 +20,7 @@ import ./allocation
 import ./database
 import ./fetch
 import ./joining
+import ./order
 import ./owners
 import ./rollouts
 import ./router_keys
@@ -96,10 +97,13 @@ fn add_password_route(edit router: http.Router<Text>, impatient: Database) {
   from impatient
 
   router.with(members.slow, group => {
-    group.write("POST /password", (by: SignedIn<Text>, request: Request, form: PasswordChange) => {
-      if by.role < access.staff_role { return accounts.change_password(by, request, form) }
-      with Db = impatient { accounts.change_password(by, request, form) }
-    })
+    group.write(
+      accounts.password_route,
+      (by: SignedIn<Text>, request: Request, form: PasswordChange) => {
+        if by.role < access.staff_role { return accounts.change_password(by, request, form) }
+        with Db = impatient { accounts.change_password(by, request, form) }
+      },
+    )
   })
 }
 
@@ -130,7 +134,7 @@ fn main() {
   var impatient = db.open_from_settings(db.all_read_committed())
   impatient.lock_timeout = turns.staff_patience
 
-  turn_order = turns.WritesTakeTurns { max_body: http_config.max_body }
+  request_order = order.RequestOrder { max_body: http_config.max_body }
   cores.each(config.core_count(port), _ => {
     with Db = opened, session.Sessions = session_sql.in_db() {
       http.serve(
@@ -139,7 +143,7 @@ fn main() {
         http_config,
         access.sign_in,
         routes: router => add_routes(edit router, impatient),
-        order: turn_order,
+        order: request_order,
       )
     }
   })

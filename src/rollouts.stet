@@ -12,7 +12,7 @@ import server/verbs { Verbs }
 import ./access { Admin }
 import ./allocation { Allocation }
 import ./changes { Asked, Change, Restorable }
-import ./turns
+import ./large_route
 import ./units { Comment, Kbps }
 
 const max_body = 1 << 20
@@ -23,7 +23,7 @@ const time_limit = 2m
 
 pub fn add_routes(edit router: http.Router<Text>) {
   router.with(http.Options { time_limit, max_body }, group => {
-    turns.add_large_change(edit group, "POST /tenants/:tenant/rollouts", publish_rollout)
+    large_route.add(edit group, publish_rollout)
   })
 
   router.with(http.Options { time_limit }, group => {
