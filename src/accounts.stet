@@ -1,7 +1,6 @@
 // Accounts and sessions. Nobody signs up: each person is invited, and joins in src/joining.stet.
 import error
 import json { Json }
-import tasks
 import server/account { Password }
 import server/auth
 import server/db { Tx }
@@ -14,7 +13,7 @@ import server/verbs { Verbs }
 import ./access
 import ./database { accounts }
 import ./owners
-import ./turns
+import ./staff_patience
 
 const logout_route = "POST /logout"
 pub const password_route = "POST /password"  // src/main.stet adds this one.
@@ -49,10 +48,8 @@ pub fn change_password(caller: SignedIn<Text>, request: Request, form: PasswordC
   })
 }
 
-// A lock timeout wouldn't do here. The library would then fail, but still end the session.
 fn log_out(caller: SignedIn<Text>, request: Request) -> Response {
-  patience = if caller.role < access.staff_role { forever } else { turns.staff_patience }
-  tasks.limit_waits(patience, () => members.log_out(request, caller, accounts))
+  staff_patience.limit_logout(caller.id, () => members.log_out(request, caller, accounts))
 }
 
 // ## Other people's accounts
@@ -99,10 +96,7 @@ fn remove_account(staff: Staff<Text>, edit tx: Tx, id: Str) {
     }
   }
 
-  if access.team_of_in(edit tx, staff, id) is :staff {
-    _ = tx.one<Text>("select set_config('lock_timeout', {turns.staff_patience.ms()}::text, true)")
-  }
-
+  staff_patience.limit_removal(edit tx, staff, id)
   is_predecessor = owners.place_of(edit tx, id) is some(theirs)
     and owners.place_of(edit tx, staff.id) is some(own)
     and theirs < own

@@ -25,8 +25,8 @@ import ./owners
 import ./rollouts
 import ./router_keys
 import ./sites
+import ./staff_patience
 import ./tenants
-import ./turns
 import ./versions
 
 // Only these functions write to the app's tables. So a site's row, or an existing tenant's
@@ -71,14 +71,14 @@ spec fn is_own_site(device: Str) -> Bool {
   any access.Admin.device_id(_, _, _) returned found { found == device }
 }
 
-fn add_routes(edit router: http.Router<Text>, impatient: Database) {
-  from impatient
+fn add_routes(edit router: http.Router<Text>, limited: Database) {
+  from limited
 
   // A write may wait long. If its client gives up, it mustn't be saved later, over newer work.
   router.with(http.Options { cancel_on_disconnect: true }, group => {
     joining.add_routes(edit group)
     accounts.add_routes(edit group)
-    add_password_route(edit group, impatient)
+    add_password_route(edit group, limited)
     tenants.add_routes(edit group)
     admins.add_routes(edit group)
     sites.add_routes(edit group)
@@ -91,17 +91,19 @@ fn add_routes(edit router: http.Router<Text>, impatient: Database) {
   router.health("/healthz", () => true)
 }
 
-// The library begins this transaction itself, so `turns.staff_patience` has to come with the
-// database. Only this file may provide one.
-fn add_password_route(edit router: http.Router<Text>, impatient: Database) {
-  from impatient
+// src/staff_patience.stet says why this route has a second database.
+fn add_password_route(edit router: http.Router<Text>, limited: Database) {
+  from limited
 
   router.with(members.slow, group => {
     group.write(
       accounts.password_route,
       (by: SignedIn<Text>, request: Request, form: PasswordChange) => {
-        if by.role < access.staff_role { return accounts.change_password(by, request, form) }
-        with Db = impatient { accounts.change_password(by, request, form) }
+        if not staff_patience.needs_limited_database(by.id) {
+          return accounts.change_password(by, request, form)
+        }
+
+        with Db = limited { accounts.change_password(by, request, form) }
       },
     )
   })
@@ -131,8 +133,8 @@ fn main() {
   }
 
   // This counts toward the same limit on connections.
-  var impatient = db.open_from_settings(db.all_read_committed())
-  impatient.lock_timeout = turns.staff_patience
+  var limited = db.open_from_settings(db.all_read_committed())
+  staff_patience.limit_database(edit limited)
 
   request_order = order.RequestOrder { max_body: http_config.max_body }
   cores.each(config.core_count(port), _ => {
@@ -142,7 +144,7 @@ fn main() {
         port,
         http_config,
         access.sign_in,
-        routes: router => add_routes(edit router, impatient),
+        routes: router => add_routes(edit router, limited),
         order: request_order,
       )
     }

@@ -58,7 +58,3 @@ fn wait_in<E>(line: Line, request: fn() -> Response fails E) -> Response {
   slots.run_when_free("{line}", () => line.at_once(), longest_wait, request)
     else fail error.with_retry_after(error.unavailable("no turn came", code: "busy"), 5s)
 }
-
-// Staff write to every tenant, so a sign-out only keeps out their new writes for this long. The
-// request is then refused.
-pub const staff_patience = 500ms
