@@ -90,10 +90,6 @@ pub fn undoing(site_id: Int, version: Int) -> Change {
 
 // ## Making the changes
 
-pub fn Change.new_policy(self) -> Policy? {
-  if @content is :policy(content) { content } else { none }
-}
-
 pub fn Change.restored_from(self) -> Int? {
   if @content is :restore(version) { version } else { none }
 }

@@ -13,6 +13,7 @@ import ./access { Admin }
 import ./allocation { Allocation }
 import ./changes { Asked, Change, Restorable }
 import ./large_route
+import ./policy { Policy }
 import ./units { Comment, Kbps }
 
 const max_body = 1 << 20
@@ -194,23 +195,36 @@ fn add_rollout(edit tx: Tx, admin: Admin, plan: Plan, saved: Allocation) -> Int 
     returning *
     """))
 
-  // The database copies a policy that it already has, since 1,000 of them may come to 64 MiB.
   for place, change in plan.changes {
-    site = saved.sites[change.site_id]
+    version = saved.sites[change.site_id].version
     tx.execute("""
       insert into {admin.versions()}
         (site_id, version, restored_from, rollout, rollout_place, published_by, published_at, policy)
       values (
-        {change.site_id}, {site.version}, {change.restored_from()},
+        {change.site_id}, {version}, {change.restored_from()},
         {added.number}, {place}, {added.published_by}, {added.published_at},
-        coalesce({json.as_text(change.new_policy())}::jsonb, (
-          select policy || jsonb_build_object('expedited_kbps', {site.expedited_kbps}::bigint)
-          from {admin.versions()}
-          where site_id = {change.site_id} and version = {change.restored_from() else (site.version - 1)})))
+        (select policy from {policy_after(admin, change, version)}))
       """)
   }
 
   added.number
+}
+
+data NextPolicy is Row { policy: json.AsText<Policy> }
+
+// Returns one row, with the policy that this change gives its site as `version`. The database
+// copies one that it already has, since 1,000 of them may come to 64 MiB.
+fn policy_after(admin: Admin, change: Change, version: Int) -> sql.Rows<NextPolicy> {
+  history = admin.versions().where("site_id = {change.site_id}")
+  match change.content {
+    :policy(new) => "select {json.AsText(new)}::jsonb as policy"
+    :restore(earlier) => "select policy from {history} where version = {earlier}"
+    :bandwidth(kbps) => """
+      select policy || jsonb_build_object('expedited_kbps', {kbps}::bigint) as policy
+      from {history} where version = {version - 1}
+      """
+    :no_policy => panic("`changes.reserve` refuses this")
+  }
 }
 
 // ## History

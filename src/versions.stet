@@ -26,6 +26,21 @@ pub fn add_routes(edit router: http.Router<Text>) {
 pub data Original { site_id: Int, version: Int }
 pub Original is Json { is_saved = true }
 
+// Where a new version's policy comes from.
+type Origin = sent | restored(version: Int) | copied(Original)
+
+fn Origin.restored_from(self) -> Int? {
+  claim every version: Int { (result == version) == (self == :restored(version)) }
+
+  if self is :restored(version) { version } else { none }
+}
+
+fn Origin.copied_from(self) -> Original? {
+  claim every original: Original { (result == original) == (self == :copied(original)) }
+
+  if self is :copied(original) { original } else { none }
+}
+
 data Summary is Json, Row {
   id: Id<Versions>,
   version: Int,
@@ -39,10 +54,9 @@ data Summary is Json, Row {
 
 fn publish_draft(admin: Admin, edit tx: Tx, site: Int, draft: Draft) -> Created<Summary> {
   // It publishes what the tenant wrote, once, at the site that they named.
-  claim before publish(_, _, at, content, restored_from, copied_from) {
+  claim before publish(_, _, at, content, origin) {
     at == site
-      and restored_from is none
-      and copied_from is none
+      and origin == :sent
       and content.expedited_kbps == draft.expedited_kbps
       and content.markings == draft.markings
       and content.queues == draft.queues
@@ -51,7 +65,7 @@ fn publish_draft(admin: Admin, edit tx: Tx, site: Int, draft: Draft) -> Created<
   claim if succeeds { publish returned _ and publish.calls.size == 1 }
 
   checked = draft.to_policy() catch flaw { fail refusal(flaw) }
-  Created(publish(edit tx, admin, site, checked))
+  Created(publish(edit tx, admin, site, checked, :sent))
 }
 
 pub fn refusal(flaw: Flaw) -> error.Error {
@@ -68,10 +82,9 @@ data Rollback is Json { version: Int }
 // The earlier content has to fit the contract as it is today, like any other new version.
 fn roll_back(admin: Admin, edit tx: Tx, site: Int, to: Rollback) -> Created<Summary> {
   // It publishes the content that it read from that version of the same site, once.
-  claim before publish(_, _, at, content, restored_from, copied_from) {
+  claim before publish(_, _, at, content, origin) {
     at == site
-      and restored_from == to.version
-      and copied_from is none
+      and origin == :restored(to.version)
       and last find_version(_, _, site, to.version) returned found
       and content == found.policy.value
   }
@@ -79,16 +92,15 @@ fn roll_back(admin: Admin, edit tx: Tx, site: Int, to: Rollback) -> Created<Summ
   claim if succeeds { publish returned _ and publish.calls.size == 1 }
 
   earlier = find_version(edit tx, admin, site, to.version)
-  Created(publish(edit tx, admin, site, earlier.policy.value, restored_from: to.version))
+  Created(publish(edit tx, admin, site, earlier.policy.value, :restored(to.version)))
 }
 
 // The copy has to fit the contract beside its original, which keeps its own reservation.
 pub fn publish_copy(edit tx: Tx, admin: Admin, site: Int, original: Original) {
-  // It publishes the content that it read from the version which `copied_from` names, once.
-  claim before publish(_, _, at, content, restored_from, copied_from) {
+  // It publishes the content that it read from the version which its origin names, once.
+  claim before publish(_, _, at, content, origin) {
     at == site
-      and restored_from is none
-      and copied_from == original
+      and origin == :copied(original)
       and last find_version(_, _, original.site_id, original.version) returned found
       and content == found.policy.value
   }
@@ -96,24 +108,16 @@ pub fn publish_copy(edit tx: Tx, admin: Admin, site: Int, original: Original) {
   claim if succeeds { publish returned _ and publish.calls.size == 1 }
 
   found = find_version(edit tx, admin, original.site_id, original.version)
-  _ = publish(edit tx, admin, site, found.policy.value, copied_from: original)
+  _ = publish(edit tx, admin, site, found.policy.value, :copied(original))
 }
 
 // Makes `content` the site's current policy, under its next version number.
-fn publish(
-  edit tx: Tx,
-  admin: Admin,
-  site: Int,
-  content: Policy,
-  restored_from: Int? = none,
-  copied_from: Original? = none,
-) -> Summary {
+fn publish(edit tx: Tx, admin: Admin, site: Int, content: Policy, origin: Origin) -> Summary {
   // What's saved is this content, with the number and the bandwidth that its site was just given.
   claim before add_version(_, _, new) {
     new.site_id == site
       and new.policy == content
-      and new.restored_from == restored_from
-      and new.copied_from == copied_from
+      and new.origin == origin
       and last allocation.update_sites returned saved
       and saved.sites.get(site) is some(current)
       and new.version == current.version
@@ -143,30 +147,18 @@ fn publish(
   })
 
   version = saved.sites[site].version
-  add_version(edit tx, admin, NewVersion {
-    site_id: site,
-    version,
-    policy: content,
-    restored_from,
-    copied_from,
-  })
+  add_version(edit tx, admin, NewVersion { site_id: site, version, policy: content, origin })
 }
 
-data NewVersion {
-  site_id: Int,
-  version: Int,
-  policy: Policy,
-  restored_from: Int?,
-  copied_from: Original?,
-}
+data NewVersion { site_id: Int, version: Int, policy: Policy, origin: Origin }
 
 fn add_version(edit tx: Tx, admin: Admin, new: NewVersion) -> Summary {
   row.required(tx.execute_one<Summary>("""
     insert into {admin.versions()}
       (site_id, version, policy, restored_from, copied_from, published_by)
     values (
-      {new.site_id}, {new.version}, {json.AsText(new.policy)}, {new.restored_from},
-      {json.as_text(new.copied_from)}, {admin.account.id})
+      {new.site_id}, {new.version}, {json.AsText(new.policy)}, {new.origin.restored_from()},
+      {json.as_text(new.origin.copied_from())}, {admin.account.id})
     returning *
     """))
 }
