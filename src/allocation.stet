@@ -19,6 +19,14 @@ pub Contract is Row
 pub data Site { name: Text, version: Size = 0, expedited_kbps: Kbps = 0 }
 pub Site is Row
 
+pub fn Site.check_has_policy(self) {
+  claim succeeds == (@version > 0)
+
+  if @version == 0 {
+    fail error.conflict("the site has no policy", code: "no_policy")
+  }
+}
+
 pub data Allocation {
   contract: Contract = Contract { contract_kbps: 0 },
   sites: Map<Int, Site> = Map(),
@@ -27,6 +35,14 @@ pub data Allocation {
 fn Allocation.tables(edit self, edit tables: db_group.Tables) {
   tables.required_row("tenant (id)", edit @contract)
   tables.rows("site (tenant_id, id)", edit @sites)
+}
+
+// Returns a site that a request's body names.
+pub fn Allocation.find_site(self, id: Int) -> read Site {
+  claim succeeds == @sites.has(id)
+  claim if succeeds { @sites.get(id) == result }
+
+  @sites.get(id) else fail error.not_found("the tenant has no such site")
 }
 
 pub fn Allocation.reserved_kbps(self) -> i128 { maps.sum(@sites, site => site.expedited_kbps) }

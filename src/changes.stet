@@ -5,7 +5,6 @@ import maps
 import ./allocation { Allocation }
 import ./policy { Draft, Policy }
 import ./units { Kbps }
-import ./versions
 
 // What a site's next version is to say. `bandwidth` keeps its current markings and queues.
 // `no_policy` is what undoing a site's first version would take, and is always refused.
@@ -74,8 +73,7 @@ fn Asked.content(self) -> Content {
   claim if succeeds { is_as_asked(result, self) }
 
   match (@policy, @restore, @expedited_kbps) {
-    (some(draft), none, none) =>
-      :policy(draft.to_policy() catch flaw { fail versions.refusal(flaw) })
+    (some(draft), none, none) => :policy(draft.to_policy() catch flaw { fail flaw.refusal() })
     (none, some(version), none) => :restore(version)
     (none, none, some(kbps)) => :bandwidth(kbps)
     else => fail error.bad_request("needs exactly one of policy, restore and expedited_kbps")
@@ -154,7 +152,7 @@ spec fn reserves(change: Change, restorable: Restorable, kbps: Int) -> Bool {
 
 // Returns what the site will reserve, or fails with the first reason that it can't be changed.
 fn Change.bandwidth(self, current: Allocation, restorable: Restorable) -> Kbps {
-  site = current.sites.get(@site_id) else fail error.not_found("the tenant has no such site")
+  site = current.find_site(@site_id)
   if @if_version is some(expected) and expected != site.version {
     fail error.conflict("the site is at version {site.version}", code: "stale")
   }
@@ -164,10 +162,7 @@ fn Change.bandwidth(self, current: Allocation, restorable: Restorable) -> Kbps {
     :restore(version) =>
       restorable.get((@site_id, version)) else fail error.not_found("the site has no such version")
     :bandwidth(kbps) => {
-      if site.version == 0 {
-        fail error.conflict("the site has no policy", code: "no_policy")
-      }
-
+      site.check_has_policy()
       kbps
     }
     :no_policy => fail error.conflict("the site had no policy before", code: "no_policy")

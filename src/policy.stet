@@ -1,4 +1,5 @@
 // What a site's policy says, and what makes one valid.
+import error
 import json { Json }
 import ./units { Kbps, SavedName }
 
@@ -24,6 +25,15 @@ pub type Policy {
 pub Policy is Json { is_saved = true }
 
 pub type Flaw = weights_sum_to(Int) | repeated_class | repeated_queue
+
+pub fn Flaw.refusal(self) -> error.Error {
+  match self {
+    :weights_sum_to(total) =>
+      error.bad_request("the weights sum to {total}, not 100", code: "bad_weights")
+    :repeated_class => error.bad_request("a class is marked twice", code: "repeated_class")
+    :repeated_queue => error.bad_request("a queue is listed twice", code: "repeated_queue")
+  }
+}
 
 pub fn Draft.to_policy(self) -> Policy {
   // No draft is refused without a reason.

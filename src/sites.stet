@@ -58,8 +58,12 @@ fn add_site(admin: Admin, edit tx: Tx, new: NewSite) -> Created<Site> {
   })
 
   // If the copy is refused, the transaction is rolled back, and the new site goes with it.
-  if new.copy_from is some(original) {
-    versions.publish_copy(edit tx, admin, id, current_version(saved, original))
+  if new.copy_from is some(from) {
+    original = current_version(saved, from) catch refusal {
+      fail error.with_field(refusal, "copy_from")
+    }
+
+    versions.publish_copy(edit tx, admin, id, original)
   }
 
   Created(row.required(tx.find<Site>(admin.sites(), id)))
@@ -72,12 +76,8 @@ fn current_version(current: Allocation, site_id: Int) -> Original {
     result.site_id == site_id and result.version == current.sites[site_id].version
   }
 
-  site = current.sites.get(site_id)
-    else fail error.with_field(error.not_found("the tenant has no such site"), "copy_from")
-  if site.version == 0 {
-    fail error.with_field(error.conflict("the site has no policy", code: "no_policy"), "copy_from")
-  }
-
+  site = current.find_site(site_id)
+  site.check_has_policy()
   Original { site_id, version: site.version }
 }
 

@@ -11,7 +11,7 @@ import server/row_ids { Id }
 import server/verbs { Verbs }
 import ./access { Admin, Versions }
 import ./allocation
-import ./policy { Draft, Flaw, Policy }
+import ./policy { Draft, Policy }
 
 pub fn add_routes(edit router: http.Router<Text>) {
   router.change("POST /tenants/:tenant/sites/:site/versions", publish_draft)
@@ -64,17 +64,8 @@ fn publish_draft(admin: Admin, edit tx: Tx, site: Int, draft: Draft) -> Created<
 
   claim if succeeds { publish returned _ and publish.calls.size == 1 }
 
-  checked = draft.to_policy() catch flaw { fail refusal(flaw) }
+  checked = draft.to_policy() catch flaw { fail flaw.refusal() }
   Created(publish(edit tx, admin, site, checked, :sent))
-}
-
-pub fn refusal(flaw: Flaw) -> error.Error {
-  match flaw {
-    :weights_sum_to(total) =>
-      error.bad_request("the weights sum to {total}, not 100", code: "bad_weights")
-    :repeated_class => error.bad_request("a class is marked twice", code: "repeated_class")
-    :repeated_queue => error.bad_request("a queue is listed twice", code: "repeated_queue")
-  }
 }
 
 data Rollback is Json { version: Int }
