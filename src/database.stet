@@ -1,4 +1,5 @@
-// The tables, and the rules that the database keeps about them.
+// The tables, as the steps that made them. src/rules.stet has the rules that Postgres keeps about
+// them today, and src/retired_rules.stet has those that a later step drops.
 import server/api_keys_sql
 import server/db
 import server/db_group
@@ -7,6 +8,8 @@ import server/idempotency_sql
 import server/jobs_sql
 import server/members_sql
 import server/session_sql
+import ./retired_rules
+import ./rules
 
 pub const accounts: members_sql.Accounts = members_sql.Accounts {}
 
@@ -54,12 +57,7 @@ pub Migrations is db.Schema {
           unique (tenant_id, name))
         """,
     ),
-    // The server is proved to keep this rule. Here it also binds psql and other programs.
-    db_rules.always(
-      "within_contract",
-      "tenant",
-      "contract_kbps >= (select coalesce(sum(expedited_kbps), 0) from site where tenant_id = tenant.id)",
-    ),
+    rules.within_contract,
     // A version's id is random, so that it's never reused, even after a backup is restored.
     db.step(
       "create_policy_version",
@@ -78,30 +76,17 @@ pub Migrations is db.Schema {
         """,
     ),
     db.step("add_restored_from", "alter table policy_version add column restored_from bigint"),
-    // The contract is checked against the sites' rows, so each has to match its current policy.
-    db_rules.always(
-      "site_matches_policy",
-      "site",
-      """
-        (version = 0 and expedited_kbps = 0) or exists (
-          select 1 from policy_version v
-          where v.tenant_id = site.tenant_id and v.site_id = site.id
-            and v.version = site.version and v.expedited_kbps = site.expedited_kbps)
-        """,
-    ),
-    db_rules.on_insert(
-      "new_version_is_current",
-      "policy_version",
-      "new.version = (select version from site where id = new.site_id)",
-    ),
-    db_rules.on_update("site_version_never_falls", "site", "new.version >= old.version"),
-    db_rules.on_update("version_never_changes", "policy_version", "false"),
-    db_rules.on_delete("version_is_kept", "policy_version", "false"),
+    rules.site_matches_policy,
+    rules.new_version_is_current,
+    rules.site_version_never_falls,
+    rules.version_never_changes,
+    rules.version_is_kept,
     api_keys_sql.create_table,
     db.step(
       "index_version_by_site",
       "create unique index version_by_site on policy_version (site_id, version)",
     ),
+    // Only the column is left. `keep_invited_by` and the step after it drop the key and the index.
     db.step(
       "add_invited_by",
       """
@@ -109,39 +94,9 @@ pub Migrations is db.Schema {
         create index admin_by_inviter on tenant_admin (invited_by)
         """,
     ),
-    // A version never changes, so it's enough to check each as it's added. Numbers are matched as
-    // JSON text, since a cast would accept "46" and round 63.4.
-    db_rules.on_insert(
-      "codes_in_range",
-      "policy_version",
-      """
-        case when jsonb_typeof(new.policy -> 'markings') = 'array' then not exists (
-          select 1 from jsonb_array_elements(new.policy -> 'markings') marking
-          where coalesce((marking.value -> 'dscp')::text, '') !~ '^([1-5]?[0-9]|6[0-3])$')
-        else false end
-        """,
-    ).ignorable(),
-    db_rules.on_insert(
-      "weights_sum_to_100",
-      "policy_version",
-      """
-        case when jsonb_typeof(new.policy -> 'queues') = 'array' then (
-          select count(*) = count(weights.weight) and sum(weights.weight) = 100 from (
-            select substring((queue.value -> 'weight')::text, '^[0-9]+$')::numeric as weight
-            from jsonb_array_elements(new.policy -> 'queues') queue) weights)
-        else false end
-        """,
-    ).ignorable(),
-    db_rules.on_insert(
-      "rollback_restores_content",
-      "policy_version",
-      """
-        new.restored_from is null or exists (
-          select 1 from policy_version earlier
-          where earlier.site_id = new.site_id and earlier.version = new.restored_from
-            and earlier.version < new.version and earlier.policy = new.policy)
-        """,
-    ).ignorable(),
+    retired_rules.codes_in_range,
+    retired_rules.weights_sum_to_100,
+    retired_rules.rollback_restores_content,
     // New sites' ids are random, so this keeps their order. An older build takes the site with the
     // highest id for the one that it has just added, so it mustn't start.
     db.step(
@@ -160,14 +115,8 @@ pub Migrations is db.Schema {
       "index_tenant_by_age",
       "create index concurrently if not exists tenant_by_age on tenant (created_at, id)",
     ),
-    // A key names its site only by id. If that id passed to another site or tenant, the key would
-    // fetch their policy.
-    db_rules.on_update(
-      "site_never_moves",
-      "site",
-      "new.id = old.id and new.tenant_id = old.tenant_id",
-    ).ignorable(),
-    db_rules.on_delete("site_is_kept", "site", "false").ignorable(),
+    rules.site_never_moves,
+    rules.site_is_kept,
     // `now()` is when the transaction began, which may be long before it got the tenant's lock.
     db.step(
       "date_rows_when_saved",
@@ -207,8 +156,7 @@ pub Migrations is db.Schema {
           select encode(sha256(convert_to(lower(name collate "C"), 'UTF8')), 'hex') from st_member)
         """,
     ).ignorable(),
-    // `invited_by` is cleared when the inviter is removed, and their name stays. An older build
-    // wouldn't keep these up to date.
+    // An inviter's name stays when they're removed. An older build wouldn't keep these up to date.
     db.step(
       "add_inviter_name_and_has_joined",
       """
@@ -252,65 +200,14 @@ pub Migrations is db.Schema {
         on policy_version (tenant_id, rollout, rollout_place) where rollout is not null
         """,
     ),
-    // Its versions refer to a rollout, so it can't be deleted either.
-    db_rules.on_update("rollout_never_changes", "rollout", "false").ignorable(),
-    db_rules.on_insert(
-      "rollouts_have_no_gaps",
-      "rollout",
-      """
-        new.number = 1 or exists (
-          select 1 from rollout earlier
-          where earlier.tenant_id = new.tenant_id and earlier.number = new.number - 1)
-        """,
-    ).ignorable(),
-    // A rollout is saved with a version in each of its places, so none can join it later.
-    db_rules.on_insert(
-      "rollout_is_whole",
-      "rollout",
-      """
-        (select count(*) = new.site_count and count(distinct v.site_id) = new.site_count
-        from policy_version v where v.tenant_id = new.tenant_id and v.rollout = new.number)
-        """,
-    ).ignorable(),
-    db_rules.on_insert(
-      "version_has_a_place",
-      "policy_version",
-      """
-        new.rollout is null or exists (
-          select 1 from rollout r
-          where r.tenant_id = new.tenant_id and r.number = new.rollout
-            and new.rollout_place between 0 and r.site_count - 1)
-        """,
-    ).ignorable(),
-    db_rules.on_insert(
-      "undo_replaces_only_its_own",
-      "rollout",
-      """
-        not exists (
-          select 1 from policy_version undone
-          where undone.tenant_id = new.tenant_id and undone.rollout = new.undoes and not exists (
-            select 1 from policy_version v
-            where v.site_id = undone.site_id and v.version = undone.version + 1
-              and v.rollout = new.number and v.restored_from = undone.version - 1))
-        """,
-    ).ignorable(),
+    rules.rollout_never_changes,
+    rules.rollouts_have_no_gaps,
+    rules.rollout_is_whole,
+    rules.version_has_a_place,
+    retired_rules.undo_replaces_only_its_own,
     db.step("add_version_copied_from", "alter table policy_version add column copied_from jsonb")
       .ignorable(),
-    // This reads the copy's policy from its row. Naming `new.policy` would have each new version's
-    // written out as text, copy or not, which nearly doubles the time of the largest rollout.
-    db_rules.on_insert(
-      "copy_matches_original",
-      "policy_version",
-      """
-        new.copied_from is null or (new.version = 1 and new.rollout is null and exists (
-          select 1 from policy_version own, policy_version original
-          where own.id = new.id
-            and original.tenant_id = new.tenant_id and original.site_id <> new.site_id
-            and original.site_id = (new.copied_from ->> 'site_id')::bigint
-            and original.version = (new.copied_from ->> 'version')::bigint
-            and original.policy = own.policy))
-        """,
-    ).ignorable(),
+    retired_rules.copy_matches_original,
     // A write holds its admin's row, so a removal mustn't change the rows of those whom the leaver
     // invited. `invited_by` now stays. An older build would take that for an inviter who's still
     // there, and accept their codes.
@@ -320,81 +217,14 @@ pub Migrations is db.Schema {
     ).block_rollback(),
     db.step("drop_index_admin_by_inviter", "drop index concurrently if exists admin_by_inviter")
       .ignorable(),
-    // A commit checks its rules while it holds their locks, and different tenants' rows sometimes
-    // hash to the same lock. So the checks that read a whole policy are made as each version is
-    // added instead. They need no lock, since no version is ever changed or deleted.
-    db.step(
-      "check_policies_as_added",
-      """
-        create function has_codes_in_range(policy jsonb) returns boolean language plpgsql immutable as $$
-        begin
-          return case when jsonb_typeof(policy -> 'markings') = 'array' then not exists (
-            select 1 from jsonb_array_elements(policy -> 'markings') marking
-            where coalesce((marking.value -> 'dscp')::text, '') !~ '^([1-5]?[0-9]|6[0-3])$')
-          else false end;
-        end $$;
-        create function sum_of_weights(policy jsonb) returns numeric language plpgsql immutable as $$
-        begin
-          return case when jsonb_typeof(policy -> 'queues') = 'array' then (
-            select sum(weights.weight) from (
-              select substring((queue.value -> 'weight')::text, '^[0-9]+$')::numeric as weight
-              from jsonb_array_elements(policy -> 'queues') queue) weights
-            having count(*) = count(weights.weight))
-          end;
-        end $$;
-        alter table policy_version
-          add constraint codes_in_range check (has_codes_in_range(policy) is true) not valid,
-          add constraint weights_sum_to_100 check ((sum_of_weights(policy) = 100) is true) not valid;
-        create function check_restored_content() returns trigger
-        language plpgsql set search_path from current as $$
-        begin
-          if not exists (
-            select 1 from policy_version earlier
-            where earlier.site_id = new.site_id and earlier.version = new.restored_from
-              and earlier.version < new.version and earlier.policy = new.policy)
-          then
-            raise check_violation using constraint = 'rollback_restores_content',
-              message = 'the version would break the rule rollback_restores_content';
-          end if;
-          return null;
-        end $$;
-        create trigger rollback_restores_content after insert on policy_version
-        for each row when (new.restored_from is not null) execute function check_restored_content()
-        """,
-    ).ignorable(),
+    rules.check_policies_as_added,
+    // Each drop is of a rule in `retired_rules`, which a step just above it has replaced.
     db_rules.drop("codes_in_range").ignorable(),
     db_rules.drop("weights_sum_to_100").ignorable(),
     db_rules.drop("rollback_restores_content").ignorable(),
-    // A rule has one lock for all tenants, unless each table that it reads is tied to the same
-    // column of the new row. With `=` on `v.rollout`, Postgres might search the whole undo for
-    // each site.
-    db_rules.on_insert(
-      "undo_replaces_only_its_own_in_tenant",
-      "rollout",
-      """
-        not exists (
-          select 1 from policy_version undone
-          where undone.tenant_id = new.tenant_id and undone.rollout = new.undoes and not exists (
-            select 1 from policy_version v
-            where v.tenant_id = new.tenant_id
-              and v.site_id = undone.site_id and v.version = undone.version + 1
-              and v.rollout is not distinct from new.number and v.restored_from = undone.version - 1))
-        """,
-    ).ignorable(),
+    rules.undo_replaces_only_its_own_in_tenant,
     db_rules.drop("undo_replaces_only_its_own").ignorable(),
-    db_rules.on_insert(
-      "copy_matches_original_in_tenant",
-      "policy_version",
-      """
-        new.copied_from is null or (new.version = 1 and new.rollout is null and exists (
-          select 1 from policy_version own, policy_version original
-          where own.tenant_id = new.tenant_id and own.site_id = new.site_id and own.version = 1
-            and original.tenant_id = new.tenant_id and original.site_id <> new.site_id
-            and original.site_id = (new.copied_from ->> 'site_id')::bigint
-            and original.version = (new.copied_from ->> 'version')::bigint
-            and original.policy = own.policy))
-        """,
-    ).ignorable(),
+    rules.copy_matches_original_in_tenant,
     db_rules.drop("copy_matches_original").ignorable(),
   ]
 }
