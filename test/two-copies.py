@@ -2,14 +2,14 @@
 """Races two copies of the built server on one database, and sends them the largest inputs."""
 import json
 import os
-import subprocess
 import time
 from concurrent.futures import ThreadPoolExecutor
 from contextlib import ExitStack
 from datetime import datetime
 
 from harness import (
-    PASSWORD, add_key, add_site, add_sites_by_sql, add_tenant, at_once, call, log_in, ok, policy, start,
+    PASSWORD, add_key, add_site, add_sites_by_sql, add_tenant, at_once, call, count_lock_waiters, log_in, ok,
+    policy, site_locked, start,
 )
 
 MAX_BODY, MAX_KBPS, MAX_SITES = 65_536, 10**12, 10_000
@@ -58,18 +58,11 @@ def check_held_writes_share_turns(staff):
     """Scenes don't show whether a copy's cores share a tenant's turns."""
     tenant, admin = add_tenant(staff, "held", 1000)
     site = add_site(tenant, admin, "held")
-    psql = ["psql", os.environ["DATABASE_URL"], "-qAt"]
-    with ThreadPoolExecutor(24) as pool, subprocess.Popen(
-        psql, stdin=subprocess.PIPE, stdout=subprocess.PIPE, text=True
-    ) as holder:
-        print("begin; select 1 from site where name = 'held' for update;", file=holder.stdin, flush=True)
-        holder.stdout.readline()
+    with ThreadPoolExecutor(24) as pool, site_locked(ok("GET", site, admin)["id"]):
         held = [pool.submit(ok, "POST", f"{site}/versions", admin, policy(1)) for _ in range(24)]
-        waiting = """select count(*) from pg_stat_activity
-            where datname = current_database() and wait_event_type = 'Lock'"""
         counts = []
         while counts.count(2) < 10 and len(counts) < 150:
-            counts.append(int(subprocess.check_output([*psql, "-c", waiting])))
+            counts.append(count_lock_waiters())
             time.sleep(0.1)
     assert max(counts) == 2, counts
     assert sorted(write.result()["version"] for write in held) == list(range(1, 25))
@@ -121,7 +114,7 @@ def check_rollout_races(staff):
 
 
 def check_thousand_site_rollouts(staff):
-    """This is the ticket's eighth case."""
+    """A rollout or an undo of 1,000 ordinary policies takes under 10 s, and one of 1,001 is refused."""
     tenant, admin = add_tenant(staff, "wide", 1_000_000)
     ids = add_sites_by_sql(tenant, 1001)
     content = policy(1000, classes=8) | {"queues": [{"name": f"q{n}", "weight": 25} for n in range(4)]}
@@ -210,7 +203,7 @@ def check_replacing_owner(owner, successor):
     invitations = [ok("POST", f"{tenant}/admins", owner, {"name": name}) for name in names]
     invitations.append(ok("POST", "/staff", owner, {"name": "spare"}))
 
-    ok("DELETE", f"/accounts/{ok('GET', '/accounts', owner)['items'][0]['id']}", successor, copy=1)
+    ok("DELETE", f"/accounts/{owner.id}", successor, copy=1)
     assert call("GET", "/tenants", owner)[0] == 401
     for invitation in invitations[-2:]:
         status, refusal, _ = call("POST", "/join", body={"code": invitation["code"], "password": PASSWORD})
