@@ -30,9 +30,7 @@
 - A rollout or an undo may take 2 minutes, and any other request 30 seconds.
 - A tenant's writes take turns. One that gets no turn in 25 seconds is refused with 503 `busy`, and can be sent again.
 - An admin's logout, new password or removal waits for any write of theirs that has its turn, and gets 503 if that takes too long. That changes nothing, and it can be sent again. At each copy of the server, only two of a tenant's admins are logged out at once, and others wait behind them. So it is with passwords and removals.
-- For staff those wait only half a second.
 - A write whose admin is removed before its turn saves nothing, and gets 401. A rollout that has waited over 15 seconds may get 504 instead.
-- Hanging up can abandon any write, even a logout or a removal. A client that closes only its sending side counts as having hung up.
 
 ### Policies and versions
 - A policy's markings and queues are separate lists, and nothing says which queue a class goes in.

@@ -1,31 +1,19 @@
 # Site Marking Policy Registry
 
-An HTTP service on Postgres. Tenants publish a DSCP marking and queue policy for each of their sites, and each site's routers fetch it with their own keys. The provider's staff set each tenant's contract for expedited bandwidth, which its sites together can't exceed.
+This is an HTTP service for a network provider, whose customers are its *tenants*. For each of its sites, a tenant publishes a *policy*, which gives each class of traffic a DSCP code, gives each queue a weight, and reserves some bandwidth for expedited traffic. Each site's routers fetch its current policy with their own keys. The provider's staff set each tenant's *contract*, which is the most expedited bandwidth that its sites together may reserve.
 
-## Running it
+## A first example
 
-`stet build` writes the program to tmp/main, beside a stet-tls helper that has to stay in the same folder. It needs Postgres 14 or later, and creates its own tables. Any number of copies can share a database, but no other program may write to its tables.
+This goes from an empty database to a router that has its policy. You need Stet, Postgres 14 or later, curl 7.82 or later, and jq.
 
-    DATABASE_URL=postgres://… OWNER_NAME=owner OWNER_PASSWORD='choose a long one' tmp/main
+Start the server from the project's folder. This builds it, starts a Postgres of its own, and adds the first staff account, which is called the *owner*.
 
-The owner is the first staff account, and is added on the first start. `HOST` and `PORT` default to 127.0.0.1 and 8080, and `HOSTS` lists the names that the server answers to. It speaks plain HTTP, so put a TLS proxy in front of it, and set `STET_BEHIND_PROXY`.
+    OWNER_NAME=owner OWNER_PASSWORD='choose a long one' stet run
 
-To replace the owner, start with a new `OWNER_PASSWORD`, and an `OWNER_NAME` that no account has and no owner has had. The old account works until the new owner finds it in `GET /accounts`, and removes it with `DELETE /accounts/:id`. That ends its sessions and its unused invitations. Staff and admins who have already joined stay.
-
-After someone leaves the staff, look for `inviter_left` in each tenant's list of admins, and remove any whom the tenant doesn't know.
-
-Removing a member of staff gets 503 while they have a write waiting behind a long rollout. Send it again when that has ended. If the rollouts keep coming, first remove the admin who sends them, which nobody can hold off by writing.
-
-A dismissed admin's keys keep working, so that routers do. To find them, list each site's keys: their `created_by` is no longer an `id` in the tenant's list of admins. Give those routers new keys, and then revoke the old ones.
-
-When upgrading from a build that couldn't remove an owner, stop all of its copies first. It accepts staff codes that have ended, and doesn't record who invited or who joined. If its ids were 1, 2, 3, it can also answer a new site's request with another of that tenant's sites. It won't start again on the upgraded database.
-
-Do the same when upgrading from any build that lacks the migration `keep_invited_by`. On the upgraded database, it would accept the codes of someone who has been removed, and it won't start again.
-
-On a new database, this goes from nothing to a router that has its policy:
+Once it says that it's listening, run these in another terminal, in bash or sh:
 
 ```sh
-api() { path=$1 token=$2; shift 2; curl -s "127.0.0.1:8080$path" -H "Authorization: Bearer $token" "$@"; }
+api() { route=$1 token=$2; shift 2; curl -s "127.0.0.1:8080$route" -H "Authorization: Bearer $token" "$@"; }
 log_in() { curl -s 127.0.0.1:8080/login --json "$1" | jq -r .token; }
 
 # Staff add a tenant, and invite its admin, who chooses a password.
@@ -34,52 +22,74 @@ acme=/tenants/$(api /tenants "$staff" --json '{"name": "Acme", "contract_kbps": 
 code=$(api "$acme/admins" "$staff" --json '{"name": "ann"}' | jq -r .code)
 curl -s 127.0.0.1:8080/join --json '{"code": "'"$code"'", "password": "another long one"}'
 
-# The admin adds a site, publishes its policy, and makes a key.
+# The admin adds a site, publishes its policy, and makes a key for its router.
 ann=$(log_in '{"name": "ann", "password": "another long one"}')
-site=$acme/sites/$(api "$acme/sites" "$ann" --json '{"name": "Oslo"}' | jq -r .id)
-api "$site/versions" "$ann" --json '{
+oslo=$(api "$acme/sites" "$ann" --json '{"name": "Oslo"}' | jq -r .id)
+api "$acme/sites/$oslo/versions" "$ann" --json '{
   "expedited_kbps": 2000,
   "markings": [{"class": "voice", "dscp": 46}, {"class": "backup", "dscp": 8}],
-  "queues": [{"name": "realtime", "weight": 30}, {"name": "default", "weight": 70}]}'
-key=$(api "$site/keys" "$ann" --json '{"label": "edge-1", "password": "another long one"}' | jq -r .key)
+  "queues": [{"name": "realtime", "weight": 30}, {"name": "default", "weight": 70}]}' |
+  jq -c '{version, expedited_kbps}'
+key=$(api "$acme/sites/$oslo/keys" "$ann" --json '{"label": "edge-1", "password": "another long one"}' | jq -r .key)
 
-# The router fetches it. While nothing has changed, its ETag gets a 304.
-api /policy "$key" --etag-save etag
-api /policy "$key" --etag-compare etag -w '%{http_code}'
+# The router fetches the policy, and then asks again with the ETag that it was given.
+etag=$(mktemp)
+api /policy "$key" --etag-save "$etag" | jq -c .policy
+api /policy "$key" --etag-compare "$etag" -w '%{http_code}\n'
 ```
+
+That prints the new version, the policy that the router got, and the status 304, which tells the router that nothing has changed:
+
+```text
+{"version":1,"expedited_kbps":2000}
+{"expedited_kbps":2000,"markings":[{"class":"voice","dscp":46},{"class":"backup","dscp":8}],"queues":[{"name":"realtime","weight":30},{"name":"default","weight":70}]}
+304
+```
+
+The names Acme and ann are then taken. To run the example again, stop the server, and remove the database's folder, which `stet run` names as it starts.
 
 ### Starting a site as a copy
 
-A new site with `copy_from` starts at version 1, with the policy that the other site has at that moment. Going on from above:
+A new site with `copy_from` starts at version 1, with the policy that the other site has at that moment. This goes on from the first example, and prints the copy's first version:
 
 ```sh
-oslo=${site##*/}
-bergen=$acme/sites/$(api "$acme/sites" "$ann" --json '{"name": "Bergen", "copy_from": '$oslo'}' | jq -r .id)
-api "$bergen/versions/1" "$ann"  # Oslo's policy, and "copied_from": {"site_id": …, "version": 1}
+bergen=$(api "$acme/sites" "$ann" --json '{"name": "Bergen", "copy_from": '$oslo'}' | jq -r .id)
+api "$acme/sites/$bergen/versions/1" "$ann" | jq -c '{version, expedited_kbps, copied_version: .copied_from.version}'
 ```
 
-The other site's keys and history aren't copied, and a later change to either site leaves the other alone. The copy reserves bandwidth of its own, so Acme has now reserved 4000 kbps.
+```text
+{"version":1,"expedited_kbps":2000,"copied_version":1}
+```
+
+That version's `copied_from` has the other site's `site_id` and `version`. The other site's keys and history aren't copied, and a later change to either site leaves the other alone. The copy reserves bandwidth of its own, so Acme has now reserved 4000 kbps.
 
 A `copy_from` that isn't a whole number gets 400. After `name_taken` and `too_many_sites`, the request gets 404 if the tenant has no such site, 409 `no_policy` if that site has no policy yet, and then 409 `over_contract` if the copy wouldn't fit. A refused request adds no site.
 
 ### Changing many sites at once
 
-A rollout gives up to 1,000 sites their next versions at one instant, or changes nothing. Only the total afterwards has to fit the contract. Going on from above:
+A rollout gives up to 1,000 sites their next versions at one instant, or changes nothing. Only the total afterwards has to fit the contract. This goes on from the copy:
 
 ```sh
 rome=$(api "$acme/sites" "$ann" --json '{"name": "Rome"}' | jq -r .id)
 api "$acme/sites/$rome/versions" "$ann" --json '{
-  "expedited_kbps": 6000, "markings": [], "queues": [{"name": "default", "weight": 100}]}'
+  "expedited_kbps": 6000, "markings": [], "queues": [{"name": "default", "weight": 100}]}' > /dev/null
 
 # The contract is full. Move 5000 kbps from Rome to Oslo, unless someone else has changed either.
 move='"comment": "Move to Oslo", "changes": [
   {"site_id": '$oslo', "if_version": 1, "expedited_kbps": 7000},
   {"site_id": '$rome', "if_version": 1, "expedited_kbps": 1000}]'
-api "$acme/rollouts" "$ann" --json "{$move, \"dry_run\": true}"  # 200, and nothing is saved
-api "$acme/rollouts" "$ann" --json "{$move}"                     # 201, with "number": 1
+brief() { jq -c '{number, reserved_kbps, sites_kbps: [.changes[].expedited_kbps]}'; }
+api "$acme/rollouts" "$ann" --json "{$move, \"dry_run\": true}" | brief
+api "$acme/rollouts" "$ann" --json "{$move}" | brief
+api "$acme/rollouts/1/undo" "$ann" --json '{}' | brief
+```
 
-# This is rollout 2, which restores version 1 at both sites.
-api "$acme/rollouts/1/undo" "$ann" --json '{}'
+The dry run gets 200 and no number, since it saves nothing. The real rollout gets 201 and is number 1. Undoing it is rollout 2, which restores version 1 at both sites:
+
+```text
+{"number":null,"reserved_kbps":10000,"sites_kbps":[7000,1000]}
+{"number":1,"reserved_kbps":10000,"sites_kbps":[7000,1000]}
+{"number":2,"reserved_kbps":10000,"sites_kbps":[2000,6000]}
 ```
 
 Each change has a `site_id`, and exactly one of a whole `policy`, a version to `restore`, and an `expedited_kbps` for the site's current markings and queues. Its optional `if_version` is the version that the site must have now, or 0 for no policy. The reply has the rollout's `number`, any `comment` and `undoes`, `published_by`, `published_at`, the tenant's `reserved_kbps` afterwards, and `changes`: each `site_id` with its new `version` and `expedited_kbps`, and any `restored_from`. A dry run's has only the last two.
@@ -91,12 +101,6 @@ Refusals are decided in this order. One that's about a change has a `field` that
 4. 409 `over_contract`, which says by how many kbps.
 
 On a test machine, a rollout of 1,000 ordinary policies took 0.4 s, and one that changed 1,000 policies of 64 KiB took 3 s. The tenant's other writes wait meanwhile.
-
-### Giving up on a write
-
-If a client hangs up while its write is waiting for the tenant's other writes, nothing is saved. A write that has begun its own work may be saved or not, but only whole. Either way, a retry with the same `Idempotency-Key` takes effect exactly once. The exceptions are an invitation and a router's key, whose secrets aren't stored, so a retry makes a new one.
-
-The server can't see every hang-up. Some proxies keep their own connection open after the client has gone, and a client that loses its network closes nothing. That write is still saved when its turn comes, and may replace a later one. To rule that out, publish by a rollout with `if_version`, even for one site. It gets 409 `stale` if the site has had another version since.
 
 ## Routes
 
@@ -128,7 +132,49 @@ A list has `items`, and a `next` to pass as `?after=` if there are more. A refus
 
 No write takes a query. A POST, PUT or DELETE with anything after its `?`, such as `?dry_run=true`, gets 400 `unexpected_query`, and leaves its `Idempotency-Key` unused.
 
+### Giving up on a write
+
+If a client hangs up while its write is waiting for the tenant's other writes, nothing is saved. That goes for a logout or a removal too, and closing only the sending side counts as hanging up. A write that has begun its own work may be saved or not, but only whole. Either way, a retry with the same `Idempotency-Key` takes effect exactly once. The exceptions are an invitation and a router's key, whose secrets aren't stored, so a retry makes a new secret.
+
+The server can't see every hang-up. Some proxies keep their own connection open after the client has gone, and a client that loses its network closes nothing. That write is still saved when its turn comes, and may replace a later one. To rule that out, publish by a rollout with `if_version`, even for one site. It gets 409 `stale` if the site has had another version since.
+
+## Running it for real
+
+`stet build` writes the program to tmp/main, beside a stet-tls helper that has to stay in the same folder. Give it a Postgres database, in which it creates its own tables. Any number of copies can share a database, but no other program may write to its tables.
+
+    DATABASE_URL=postgres://… OWNER_NAME=owner OWNER_PASSWORD='choose a long one' tmp/main
+
+The owner is added on the first start. `HOST` and `PORT` default to 127.0.0.1 and 8080, and `HOSTS` lists the names that the server answers to. It speaks plain HTTP, so put a TLS proxy in front of it, and set `STET_BEHIND_PROXY`.
+
+### When someone leaves
+
+Find their account in `GET /accounts`, and remove it with `DELETE /accounts/:id`. That ends its sessions and its unused invitations. The staff and admins whom they invited, and who have already joined, stay.
+
+To replace the owner, start the server with a new `OWNER_PASSWORD`, and an `OWNER_NAME` that no account has and no owner has had. The old account works until the new owner removes it.
+
+After someone leaves the staff, look for `inviter_left` in each tenant's list of admins, and remove any whom the tenant doesn't know.
+
+Staff wait only half a second to be logged out, given a new password or removed. So removing one gets 503 while they have a write waiting behind a long rollout. Send it again when that has ended. If the rollouts keep coming, first remove the admin who sends them, which nobody can hold off by writing.
+
+A dismissed admin's keys keep working, so that routers do. To find them, list each site's keys: their `created_by` is no longer an `id` in the tenant's list of admins. Give those routers new keys, and then revoke the old ones.
+
+### Upgrading
+
+Before you upgrade from a build that lacks the migration `keep_invited_by`, stop all of its copies. On the upgraded database it would accept the codes of someone who has been removed, and it won't start again.
+
+A build from before an owner could be removed would do more harm if it kept running. It doesn't record who invited or who joined, and if its ids were 1, 2, 3, it can answer a new site's request with another of that tenant's sites.
+
+### Known limits
+
+- An `Idempotency-Key` is saved for only a day, so a later retry is done again.
+- A stolen session can hold a password change at 429. The way out is to remove the account, or to start with a new owner.
+- Restoring a backup brings back revoked keys and removed people, and reuses version numbers. The log doesn't say which keys were revoked.
+- An account's 20 later logins end a session that's still in use.
+- Many tenants' large rollouts at once can delay the rest.
+
 ## What's proved, and what isn't
+
+A proof covers every input, and a test covers only those that it tries. `stet prove` checks the proofs, and `stet test --scripts` runs the tests. The top of src/main.tests says where each subject's tests are.
 
 ### Proved
 The proofs are about the server's own code, and take the library's sign-in, locking, loading, saving and caching on trust. They all leave these to tests:
@@ -185,4 +231,5 @@ The last two don't look back at versions that were saved before those checks wer
 - A write whose client hangs up while it waits saves nothing, on each route that can wait.
 - The rules hold when admins and staff act at once, and across two copies of the server.
 - While one tenant's changes are being committed, another's writes are still answered. Two tenants' rows sometimes hash to the same lock, and one then waits for the other's commit. That took about 0.1 s for the largest rollout.
+- The examples on this page print what it shows.
 - The largest rollout works, and other tenants are answered within a second beside one of 1,000 large policies. `stet test --scripts` uses smaller ones, so run both scripts in slow/.
