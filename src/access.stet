@@ -156,7 +156,8 @@ pub fn team_of_in(edit tx: Tx, staff: Staff<Text>, account: Str) -> Team {
 }
 
 // ## What's reached without a caller
-// The first start and a joining have none, so package.stet says which file may call each of these.
+// Nobody is signed in as the server starts, or as someone joins. So these ask for no caller, and
+// package.stet says which file may use each.
 
 pub fn succession() -> sql.Writable<Succession, sql.Everyone> { Succession.rows() }
 
